@@ -1,0 +1,51 @@
+// What the store needs from a shingled disk, and what it may assume of one.
+
+pub module
+
+pub const sector_size = 512
+
+pub type Count = Size where it >= 1
+
+// A disk begins with an unshingled region, whose sectors can be written in any order. The bands
+// follow. Writing anywhere on a band's track ruins the next `overlap` tracks of that band.
+pub data Geometry {
+  unshingled_sectors: Size,
+  bands: Count,
+  tracks_per_band: Count,
+  sectors_per_track: Count,
+  overlap: Count,
+}
+
+// 256 MiB in all: 16 MiB that are unshingled, and 240 bands of 1 MiB.
+pub const quarter_gigabyte: Geometry = Geometry {
+  unshingled_sectors: 32_768,
+  bands: 240,
+  tracks_per_band: 16,
+  sectors_per_track: 128,
+  overlap: 2,
+}
+
+pub fn Geometry.band_sectors(self) -> Count { @tracks_per_band * @sectors_per_track }
+
+pub fn Geometry.sectors(self) -> Count { @unshingled_sectors + @bands * @band_sectors() }
+
+// Whether `size` bytes from the sector `first` are whole sectors, and are all on the disk.
+pub fn Geometry.holds(self, first: Size, size: Size) -> Bool {
+  size % sector_size == 0 and first + size / sector_size <= @sectors()
+}
+
+pub data PowerLost {}
+
+PowerLost is Shown {
+  fn text(self) -> Text { "the disk has lost power" }
+}
+
+// Each transfer is of whole sectors, starting with the one numbered `first`.
+pub port Drive {
+  geometry() readonly -> Geometry
+  read(first: Size, edit bytes: [u8]) readonly fails PowerLost
+
+  // Writes sectors in order, and they're durable when it returns. If it fails, the sector that it
+  // had reached may hold anything.
+  write(first: Size, bytes: [u8]) keeps fails PowerLost
+}

@@ -1,0 +1,82 @@
+// Where everything goes on the disk.
+//
+//     unshingled:  label | spare's marker | a marker for each band | the log's slots
+//     shingled:    spare band | the bands that hold blocks
+//
+// The label and each marker have a sector to themselves, so tearing one harms no other. A slot is a
+// block's contents, followed by a marker that says which block it is.
+
+import ../drive { Count, Geometry, sector_size }
+
+pub const label_sector = 0
+pub const spare_marker_sector = 1
+const first_band_marker = 2
+
+pub type Misfit = bad_block_size | too_few_bands | no_room_for_log
+
+Misfit is Shown {
+  fn text(self) -> Text {
+    match self {
+      :bad_block_size => "a block must be one or more whole sectors, and fit in a band"
+      :too_few_bands => "the disk needs at least two bands, since one is the spare"
+      :no_room_for_log => "the unshingled region has no room to log a block"
+    }
+  }
+}
+
+pub type Layout {
+  pub readonly block_sectors: Count,
+  pub readonly blocks_per_band: Count,
+  pub readonly bands: Count,  // The spare isn't counted.
+  pub readonly slots: Count,
+  pub readonly spare_start: Size,
+  band_sectors: Count,
+}
+
+pub fn Layout.new(shape: Geometry, block_size: Int) -> Layout fails Misfit {
+  block_sectors = block_size / sector_size
+  band_sectors = shape.band_sectors()
+  if block_size % sector_size != 0 or not 1 <= block_sectors <= band_sectors {
+    fail :bad_block_size
+  }
+
+  bands = shape.bands - 1
+  if bands < 1 { fail :too_few_bands }
+
+  slots = (shape.unshingled_sectors - first_band_marker - bands) / (block_sectors + 1)
+  if slots < 1 { fail :no_room_for_log }
+
+  Layout {
+    block_sectors,
+    blocks_per_band: band_sectors / block_sectors,
+    bands,
+    slots,
+    spare_start: shape.unshingled_sectors,
+    band_sectors,
+  }
+}
+
+pub fn Layout.blocks(self) -> Size { @bands * @blocks_per_band }
+pub fn Layout.block_size(self) -> Size { @block_sectors * sector_size }
+
+// The bytes of a band that hold blocks. Any sectors after the last whole block go unused.
+pub fn Layout.band_size(self) -> Size { @blocks_per_band * @block_size() }
+
+pub fn Layout.band_of(self, block: Size) -> Size { block / @blocks_per_band }
+pub fn Layout.place_in_band(self, block: Size) -> Size { block % @blocks_per_band }
+
+// The rest return sector numbers.
+
+pub fn band_marker_sector(band: Size) -> Size { first_band_marker + band }
+
+pub fn Layout.slot_start(self, slot: Size) -> Size {
+  first_band_marker + @bands + slot * (@block_sectors + 1)
+}
+
+pub fn Layout.slot_marker_sector(self, slot: Size) -> Size { @slot_start(slot) + @block_sectors }
+
+pub fn Layout.band_start(self, band: Size) -> Size { @spare_start + (band + 1) * @band_sectors }
+
+pub fn Layout.home_of(self, block: Size) -> Size {
+  @band_start(@band_of(block)) + @place_in_band(block) * @block_sectors
+}

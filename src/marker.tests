@@ -1,0 +1,31 @@
+test "a marker reads back as it was written" (marker: Marker) {
+  expect decode(encode(marker)) == marker
+}
+
+test "a blank sector isn't a marker" { expect decode([u8(each(0, 255)); sector_size]) is none }
+
+test "a change to any byte is noticed" {
+  for at in 0..sector_size {
+    var sector = encode(:update(7, 9))
+    sector[at] ^= 1
+    expect decode(sector) is none
+  }
+}
+
+test "a torn marker is the old one, the new one or nothing" (before: Marker, after: Marker) {
+  var sector = encode(before)
+  for at, byte in encode(after) {
+    if sector[at] == byte { continue }
+    sector[at] = byte
+    found = decode(sector)
+    expect found is none or found == before or found == after
+  }
+}
+
+test "the format is the one that's on existing disks" {
+  sector = encode(:update(7, 9))
+  expect sector[..32].load_le64s(word => word) == [2, 7, 9, 0]
+  expect sector.load_le64(504) == 4_101_794_694_591_485_004
+  expect [Marker.label(1), :saved(1, 1), :merged(1, 1)].map(marker => encode(marker)[0])
+    == [1, 3, 4]
+}

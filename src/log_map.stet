@@ -1,0 +1,47 @@
+// The map in memory that says which slot of the log has each block's newest copy. It's kept by
+// band, so that a rewrite finds its updates without a search.
+
+import ./marker { Sequence }
+
+pub data Entry { slot: Size, sequence: Sequence }
+
+// A band's pending updates, by block.
+pub type Backlog { pub readonly entries: Map<Size, Entry> = Map() }
+
+pub type LogMap { pub readonly backlogs: List<Backlog>, free: List<Size> }
+
+// Returns a map that has no slots yet. Give it each one, by `record` or `release`.
+pub fn LogMap.new(bands: Size) -> LogMap {
+  LogMap { backlogs: List.filled(bands, Backlog {}), free: [] }
+}
+
+pub fn LogMap.find(self, band: Size, block: Size) -> Entry? { @backlogs[band].entries.get(block) }
+
+pub fn LogMap.free_slots(self) -> Size { @free.size }
+
+// Hands out a slot that holds nothing of value, or returns none if the log is full.
+pub fn LogMap.take_slot(edit self) -> Size? { @free.pop() }
+
+pub fn LogMap.release(edit self, slot: Size) { @free.push(slot) }
+
+// Notes a copy of a block. If it now has two, the older one's slot is freed. Recovery finds copies
+// in any order, so that may be this one.
+pub fn LogMap.record(edit self, band: Size, block: Size, entry: Entry) {
+  edit backlog = @backlogs[band]
+  if backlog.entries.get(block) is some(known) {
+    if known.sequence > entry.sequence {
+      @free.push(entry.slot)
+      return
+    }
+
+    @free.push(known.slot)
+  }
+
+  backlog.entries[block] = entry
+}
+
+// Forgets all of a band's updates, and frees their slots.
+pub fn LogMap.clear_band(edit self, band: Size) {
+  for _, entry in @backlogs[band].entries { @free.push(entry.slot) }
+  @backlogs[band] = Backlog {}
+}

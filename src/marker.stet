@@ -16,6 +16,13 @@ pub type Marker =
   | saved(band: Size, through: Sequence)     // The spare holds the band, with its updates so far.
   | merged(band: Size, through: Sequence)    // The band itself holds them.
 
+// A sector holds something that no power cut could have left there.
+pub data Corrupt { sector: Size }
+
+Corrupt is Shown {
+  fn text(self) -> Text { "the store's records are corrupt at sector {@sector}" }
+}
+
 const checksum_at = sector_size - 8
 
 // "shingle1" in ASCII. Another version of the format should use another seed.

@@ -1,0 +1,55 @@
+// Rewrites a band so that the job can be finished after a power cut. There are four steps:
+//
+//  1. Write the merged band to the spare.
+//  2. Write the spare's marker. Until it lands, nothing that matters has changed.
+//  3. Write the band, from its first sector to its last.
+//  4. Write the band's marker, which retires its updates in the log, and frees the spare.
+//
+// A rewrite is unfinished if the spare's marker is ahead of the band's. Steps 3 and 4 change
+// nothing that they depend on, so they can be started again any number of times.
+
+import ../drive { Drive }
+import ./layout { Layout, band_marker_sector, spare_marker_sector }
+import ./marker { Corrupt, Sequence }
+
+// Fills every band with zeros, and leaves no rewrite unfinished.
+pub fn format(layout: Layout) {
+  marker.erase(spare_marker_sector)
+  zeros = List.filled(layout.band_size(), u8(0))
+  for band in 0..layout.bands { overwrite(layout, band, 0, zeros) }
+}
+
+// Replaces a band with `contents`, which has all of its updates up to the one numbered `through`.
+pub fn rewrite(layout: Layout, band: Size, through: Sequence, contents: [u8]) {
+  Drive.write(layout.spare_start, contents)
+  marker.write(spare_marker_sector, :saved(band, through))
+  overwrite(layout, band, through, contents)
+}
+
+// Finishes the rewrite that a power cut interrupted, if there is one. The buffer is a band's size.
+pub fn recover(layout: Layout, edit buffer: [u8]) {
+  found = marker.read(spare_marker_sector) else return
+  :saved(band, through) = found else fail Corrupt { sector: spare_marker_sector }
+  if band >= layout.bands { fail Corrupt { sector: spare_marker_sector } }
+
+  // If that rewrite finished, the spare may already hold part of the next.
+  if marker.read(band_marker_sector(band)) == :merged(band, through) { return }
+
+  Drive.read(layout.spare_start, edit buffer)
+  overwrite(layout, band, through, buffer)
+}
+
+// Returns a sequence number, up to which the band holds all of its updates. Call `recover` first,
+// which mends the one band marker that a power cut may have torn.
+pub fn merged_through(band: Size) -> Sequence {
+  sector = band_marker_sector(band)
+  match marker.read(sector) {
+    some(:merged(named, through)) if named == band => through
+    else => fail Corrupt { sector }
+  }
+}
+
+fn overwrite(layout: Layout, band: Size, through: Sequence, contents: [u8]) {
+  Drive.write(layout.band_start(band), contents)
+  marker.write(band_marker_sector(band), :merged(band, through))
+}

@@ -1,0 +1,58 @@
+import ../drive { PowerLost }
+import ../simulator { SimulatedDisk }
+import ./fixtures { tears, tiny, tiny_block_size }
+
+const tiny_layout: Layout = Layout(tiny, tiny_block_size) catch _ { panic("the tiny disk fits") }
+
+fn band_of(byte: u8) -> List<u8> { List.filled(tiny_layout.band_size(), byte) }
+
+fn run_recovery(edit disk: SimulatedDisk) {
+  var buffer = band_of(0)
+  with Drive = edit disk { recover(tiny_layout, edit buffer) }
+}
+
+fn holds(band: Size, through: Sequence, byte: u8) -> Bool {
+  var contents = band_of(0)
+  Drive.read(tiny_layout.band_start(band), edit contents)
+  contents == band_of(byte) and merged_through(band) == through
+}
+
+test "a rewrite happens in full if the spare's marker landed, and otherwise not at all" {
+  cut = each(0..=18)
+  tear = each(tears)
+  var disk = SimulatedDisk(tiny)
+  with Drive = edit disk {
+    format(tiny_layout)
+    rewrite(tiny_layout, 1, 5, band_of('a'))
+    rewrite(tiny_layout, 2, 6, band_of('b'))
+  }
+
+  disk.cut_power_after(cut, tear)
+  with Drive = edit disk {
+    rewrite(tiny_layout, 1, 7, band_of('c')) catch _ {}
+  }
+
+  // Recovery is cut too, a sector later each time, until it has room to finish.
+  for recovery_cut in 0..=9 {
+    disk.restore_power()
+    disk.cut_power_after(recovery_cut, tear)
+    run_recovery(edit disk) catch PowerLost(_) {}
+  }
+
+  was_saved = cut > 8 or (cut == 8 and tear == :prefix(512))
+  with Drive = edit disk {
+    expect if was_saved { holds(1, 7, 'c') } else { holds(1, 5, 'a') }
+    expect holds(0, 0, 0) and holds(2, 6, 'b')
+  }
+}
+
+test "recovery writes nothing after a rewrite that finished" {
+  var disk = SimulatedDisk(tiny)
+  with Drive = edit disk {
+    format(tiny_layout)
+    rewrite(tiny_layout, 1, 5, band_of('a'))
+  }
+
+  disk.cut_power_after(0)
+  expect run_recovery(edit disk) succeeds
+}

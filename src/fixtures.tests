@@ -1,0 +1,17 @@
+import ../drive { Geometry }
+import ../simulator { Tear }
+
+// With blocks of two sectors, this has three bands of four blocks, and a log of four slots. Some
+// blocks cross tracks, and each band has a sector left over.
+pub const tiny: Geometry = Geometry {
+  unshingled_sectors: 17,
+  bands: 4,
+  tracks_per_band: 3,
+  sectors_per_track: 3,
+  overlap: 1,
+}
+
+pub const tiny_block_size = 1024
+
+// A prefix of 24 bytes gives a marker its new numbers and its old checksum.
+pub const tears: List<Tear> = [:prefix(0), :prefix(24), :prefix(512), :noise]

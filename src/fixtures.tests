@@ -1,3 +1,4 @@
+import random
 import ../drive { Geometry }
 import ../simulator { Tear }
 
@@ -15,3 +16,11 @@ pub const tiny_block_size = 1024
 
 // A prefix of 24 bytes gives a marker its new numbers and its old checksum.
 pub const tears: List<Tear> = [:prefix(0), :prefix(24), :prefix(512), :noise]
+
+// Version 0 is a block that was never written. The others differ from each other throughout, so a
+// mixture of two is neither.
+pub fn tile(version: Int, size: Size = tiny_block_size) -> List<u8> {
+  if version == 0 { return List.filled(size, u8(0)) }
+  var rng = random.new(version)
+  rng.bytes(size)
+}

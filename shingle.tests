@@ -1,0 +1,60 @@
+import ./simulator { SimulatedDisk }
+import ./src/fixtures { tile, tiny, tiny_block_size }
+
+with Drive = SimulatedDisk(tiny)
+
+test "a read returns the latest write, and other blocks stay zeros" {
+  var store = Store.format(tiny_block_size)
+  store.write(5, tile(1))
+  store.write(5, tile(2))
+  expect store.blocks() == 12
+  for block in 0..12 {
+    expect store.read(block) == tile(if block == 5 { 2 } else { 0 })
+  }
+}
+
+test "a full log costs one rewrite, which clears all of that band's updates" {
+  var store = Store.format(tiny_block_size)
+  for block in [4, 5, 7, 0] { store.write(block, tile(block + 1)) }
+  expect store.rewrites == 0
+
+  for block in [8, 9, 1] { store.write(block, tile(block + 1)) }
+  expect store.rewrites == 1 and store.log.backlogs[1].entries.is_empty()
+  for block, version in [1, 2, 0, 0, 5, 6, 0, 8, 9, 10, 0, 0] {
+    expect store.read(block) == tile(version)
+  }
+}
+
+test "revising the same few blocks never rewrites a band" {
+  var store = Store.format(tiny_block_size)
+  for version in 1..100 { store.write(version % 3 * 4, tile(version)) }
+  expect store.rewrites == 0
+}
+
+test "a bad block number or size is refused, and harms nothing" {
+  var store = Store.format(tiny_block_size)
+  written = Drive.sectors_written
+  for block in [Int.min_value(), -1, 12, Int.max_value()] {
+    expect store.read(block) fails :no_such_block(_)
+    expect store.write(block, tile(1)) fails :no_such_block(_)
+  }
+
+  for size in [0, 512, 1025, 2048] {
+    var contents = tile(1, size)
+    expect store.write(0, contents) fails :wrong_size(_)
+    expect store.read_into(0, edit contents) fails :wrong_size(_)
+  }
+
+  expect Store.format(100) fails :bad_block_size
+  expect Drive.sectors_written == written
+  expect store.write(0, tile(1)) succeeds
+}
+
+test "a store whose write was interrupted refuses to go on" {
+  var store = Store.format(tiny_block_size)
+  Drive.cut_power_after(1)
+  expect store.write(0, tile(1)) fails PowerLost {}
+  Drive.restore_power()
+  expect store.read(0) fails :needs_recovery
+  expect store.write(1, tile(2)) fails :needs_recovery
+}

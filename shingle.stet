@@ -12,6 +12,13 @@ import ./src/log_map { Entry, LogMap }
 import ./src/marker { Sequence }
 
 pub type Misfit = layout.Misfit
+pub type Corrupt = marker.Corrupt
+
+pub data NotFormatted {}
+
+NotFormatted is Shown {
+  fn text(self) -> Text { "the disk isn't formatted" }
+}
 
 // A call that's refused changes nothing.
 pub type Refusal = no_such_block(Int) | wrong_size(Size) | needs_recovery
@@ -56,8 +63,43 @@ pub fn Store.format(block_size: Int = 4096) -> Store fails Misfit | PowerLost us
   store
 }
 
+// Opens a formatted disk, and recovers from the power cut, if there was one. If the power is lost
+// again meanwhile, just call this again.
+pub fn Store.open() -> Store fails NotFormatted | Corrupt | PowerLost uses Drive {
+  some(:label(block_size)) = marker.read(label_sector) else fail NotFormatted {}
+  found = Layout(Drive.geometry(), block_size) catch _ { fail Corrupt { sector: label_sector } }
+
+  var store = Store.without_slots(found)
+  bands.recover(store.layout, edit store.band_buffer)
+  store.scan_log()
+  store
+}
+
 fn Store.without_slots(layout: Layout) -> Store {
   Store { layout, log: LogMap(layout.bands), band_buffer: List.filled(layout.band_size(), u8(0)) }
+}
+
+// Rebuilds the map and the last sequence number from the markers.
+fn Store.scan_log(edit self) {
+  merged_through = List.filled_by(@layout.bands, band => bands.merged_through(band))
+  for through in merged_through { @last_sequence = max(@last_sequence, through) }
+
+  for slot in reverse 0..@layout.slots {
+    sector = @layout.slot_marker_sector(slot)
+    match marker.read(sector) {
+      none => @log.release(slot)
+      some(:update(block, sequence)) if block < @blocks() => {
+        @last_sequence = max(@last_sequence, sequence)
+        band = @layout.band_of(block)
+        if sequence > merged_through[band] {
+          @log.record(band, block, Entry { slot, sequence })
+        } else {
+          @log.release(slot)
+        }
+      }
+      some(_) => fail Corrupt { sector }
+    }
+  }
 }
 
 // Blocks are numbered from 0.

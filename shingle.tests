@@ -58,3 +58,53 @@ test "a store whose write was interrupted refuses to go on" {
   expect store.read(0) fails :needs_recovery
   expect store.write(1, tile(2)) fails :needs_recovery
 }
+
+test "a disk has to be formatted before it's opened" { expect Store.open() fails NotFormatted {} }
+
+test "opening finds the block size, and the updates in both the log and the bands" {
+  var first = Store.format(tiny_block_size)
+  for block in 0..12 { first.write(block, tile(block + 1)) }
+  written = Drive.sectors_written
+
+  second = Store.open()
+  for block in 0..12 { expect second.read(block) == tile(block + 1) }
+  expect Drive.sectors_written == written
+}
+
+test "formatting erases what the disk held" {
+  var first = Store.format(tiny_block_size)
+  for block in 0..12 { first.write(block, tile(block + 1)) }
+
+  block_size = each(512, tiny_block_size)
+  _ = Store.format(block_size)
+  second = Store.open()
+  for block in 0..second.blocks() { expect second.read(block) == tile(0, block_size) }
+}
+
+test "a marker that no power cut could have left is reported" {
+  (sector, wrong) = each(
+    (0, marker.Marker.label(100)),
+    (1, marker.Marker.saved(3, 1)),
+    (1, marker.Marker.merged(0, 1)),
+    (2, marker.Marker.merged(1, 0)),
+    (7, marker.Marker.update(12, 1)),
+    (7, marker.Marker.saved(0, 1)),
+  )
+
+  _ = Store.format(tiny_block_size)
+  marker.write(sector, wrong)
+  reported = {
+    _ = Store.open()
+    -1
+  } catch Corrupt(corrupt) {
+    corrupt.sector
+  }
+
+  expect reported == sector
+}
+
+test "a band's lost marker is reported, since stale updates could come back without it" {
+  _ = Store.format(tiny_block_size)
+  marker.erase(3)
+  expect Store.open() fails Corrupt { sector: 3 }
+}

@@ -1,0 +1,94 @@
+// Runs 300,000 updates of each kind on the 256 MiB disk, and prints what they cost. After each run
+// it cuts the power during a rewrite and again during recovery, and then checks every block.
+
+import random
+import ../drive { Drive, PowerLost, quarter_gigabyte }
+import ../shingle { Store }
+import ../simulator { SimulatedDisk }
+
+const updates = 300_000
+
+// A workload makes `burst` updates within `span` neighbouring blocks, and then moves elsewhere. It
+// must average at least `per_rewrite` updates for each band that's rewritten.
+table Workload   | burst: Int | span: Int | per_rewrite: Int {
+  clustered      | 500        | 400       | 100
+  small_clusters | 50         | 100       | 65
+  hot_spot       | 300_000    | 5000      | 750
+  scattered      | 1          | 1         | 30
+}
+
+fn Workload.targets(self, blocks: Size) -> List<Int> {
+  var rng = random.new(1), targets = List<Int>()
+  while targets.size < updates {
+    start = rng.between(0, blocks - @span)
+    for _ in 0..@burst { targets.push(start + rng.below(@span)) }
+  }
+
+  targets
+}
+
+// Version 0 is zeros, and any two versions differ in every word.
+fn draw(edit tile: [u8], version: Int) {
+  for at in 0..tile.size by 8 { tile.store_le64(at, u64(version * (at + 1))) }
+}
+
+// Writes blocks with what they already hold, until the power fails in the middle of a band.
+fn interrupt_a_rewrite(edit disk: SimulatedDisk) {
+  for cut in 3000..100_000 by 1000 {
+    disk.cut_power_after(cut)
+    with Drive = edit disk {
+      var store = Store.open()
+      for block in 0..store.blocks() {
+        store.write(block, store.read(block)) catch PowerLost(_) { break }
+      }
+    }
+
+    // Recovery only writes, and so only meets this cut, if a rewrite was unfinished.
+    disk.restore_power()
+    disk.cut_power_after(700)
+    with Drive = edit disk {
+      _ = Store.open() catch PowerLost(_) { return }
+    }
+  }
+
+  panic("no cut fell in a rewrite")
+}
+
+fn check_every_block(versions: [Int]) {
+  store = Store.open()
+  var tile = List.filled(store.block_size(), u8(0))
+  for block, version in versions {
+    draw(edit tile, version)
+    if store.read(block) != tile { panic("block {block} isn't at version {version}") }
+  }
+}
+
+// Returns the version that each block should now have.
+fn Workload.run(self) -> List<Int> {
+  var store = Store.format()
+  var versions = List.filled(store.blocks(), 0), tile = List.filled(store.block_size(), u8(0))
+  targets = @targets(store.blocks())
+
+  start = Clock.monotonic()
+  for done, block in targets {
+    versions[block] = done + 1
+    draw(edit tile, versions[block])
+    store.write(block, tile)
+  }
+
+  elapsed = Clock.monotonic() - start
+  average = (F64(updates) / F64(store.rewrites)).to_fixed(1)
+  Console.print("{@name}: {elapsed.ms()} ms, {store.rewrites} rewrites, {average} updates for each")
+  if store.rewrites * @per_rewrite > updates { panic("too many rewrites") }
+  versions
+}
+
+fn main() {
+  for workload in Workload.all {
+    var disk = SimulatedDisk(quarter_gigabyte)
+    versions = with Drive = edit disk { workload.run() }
+    interrupt_a_rewrite(edit disk)
+    disk.restore_power()
+    with Drive = edit disk { check_every_block(versions) }
+  }
+}

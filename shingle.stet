@@ -10,6 +10,7 @@ import ./src/bands
 import ./src/layout { Layout, label_sector }
 import ./src/log_map { Entry, LogMap }
 import ./src/marker { Sequence }
+import ./src/policy
 
 pub type Misfit = layout.Misfit
 pub type Corrupt = marker.Corrupt
@@ -132,7 +133,7 @@ pub fn Store.write(edit self, block: Int, contents: [u8]) fails Refusal | PowerL
   if @refusal(block, contents.size) is some(reason) { fail reason }
 
   @was_interrupted = true
-  if @log.free_slots() == 0 { @clean(@fullest_band()) }
+  if @log.free_slots() == 0 { @clean(policy.band_to_clean(@log.backlogs, @last_sequence)) }
   @log_update(block, contents)
   @was_interrupted = false
 }
@@ -154,10 +155,6 @@ fn Store.log_update(edit self, block: Size, contents: [u8]) {
   Drive.write(@layout.slot_start(slot), contents)
   marker.write(@layout.slot_marker_sector(slot), :update(block, @last_sequence))
   @log.record(@layout.band_of(block), block, Entry { slot, sequence: @last_sequence })
-}
-
-fn Store.fullest_band(self) -> Size {
-  @log.backlogs.find_max_by(backlog => backlog.entries.size) else panic("a layout has a band")
 }
 
 // Moves all of a band's pending updates from the log to the band.

@@ -6,7 +6,10 @@ import ./marker { Sequence }
 pub data Entry { slot: Size, sequence: Sequence }
 
 // A band's pending updates, by block.
-pub type Backlog { pub readonly entries: Map<Size, Entry> = Map() }
+pub type Backlog { pub readonly entries: Map<Size, Entry> = Map(), sequence_sum: i128 = 0 }
+
+// Adds up how many updates have been made since each of these.
+pub fn Backlog.total_wait(self, now: Sequence) -> i128 { i128(now) * @entries.size - @sequence_sum }
 
 pub type LogMap { pub readonly backlogs: List<Backlog>, free: List<Size> }
 
@@ -35,9 +38,11 @@ pub fn LogMap.record(edit self, band: Size, block: Size, entry: Entry) {
     }
 
     @free.push(known.slot)
+    backlog.sequence_sum -= known.sequence
   }
 
   backlog.entries[block] = entry
+  backlog.sequence_sum += entry.sequence
 }
 
 // Forgets all of a band's updates, and frees their slots.

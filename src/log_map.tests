@@ -4,6 +4,7 @@ test "the newer copy of a block wins, in whichever order they're found" {
   var map = LogMap(1)
   for entry in each([older, newer], [newer, older]) { map.record(0, 9, entry) }
   expect map.find(0, 9) == newer
+  expect map.backlogs[0].total_wait(10) == 3
   expect map.take_slot() == 4
   expect map.take_slot() is none
 }

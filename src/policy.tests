@@ -1,0 +1,29 @@
+import ./log_map { Entry, LogMap }
+
+// Takes the sequence numbers of each band's pending updates, and chooses at update 100.
+fn choice(bands: List<List<Sequence>>) -> Int {
+  var map = LogMap(bands.size)
+  for band, sequences in bands {
+    for sequence in sequences {
+      map.record(band, sequence, Entry { slot: sequence, sequence })
+    }
+  }
+
+  band_to_clean(map.backlogs, 100)
+}
+
+test "of two backlogs of the same age, the larger is cleaned" {
+  expect choice([[49, 51], [48, 50, 52], []]) == 1
+}
+
+test "a finished cluster is cleaned before a larger one that's still growing" {
+  expect choice([[97, 98, 99, 100], [10, 11], []]) == 1
+}
+
+test "a straggler isn't worth a rewrite, however old it is" {
+  expect choice([[1], [97, 98, 99]]) == 1
+}
+
+test "a band with nothing pending is never cleaned, even if no update has waited" {
+  expect choice([[], [100], []]) == 1
+}

@@ -32,8 +32,17 @@ pub type Layout {
   pub readonly spare_start: Size,
   band_sectors: Count,
 }
+  claim @blocks_per_band * @block_sectors <= @band_sectors
+  claim first_band_marker + @bands + @slots * (@block_sectors + 1) <= @spare_start
 
 pub fn Layout.new(shape: Geometry, block_size: Int) -> Layout fails Misfit {
+  // The spare and the other bands are exactly the disk's own.
+  claim if succeeds {
+    result.spare_start == shape.unshingled_sectors
+      and result.band_sectors == shape.tracks_per_band * shape.sectors_per_track
+      and result.bands + 1 == shape.bands
+  }
+
   block_sectors = block_size / sector_size
   band_sectors = shape.band_sectors()
   if block_size % sector_size != 0 or not 1 <= block_sectors <= band_sectors {
@@ -79,4 +88,36 @@ pub fn Layout.band_start(self, band: Size) -> Size { @spare_start + (band + 1) *
 
 pub fn Layout.home_of(self, block: Size) -> Size {
   @band_start(@band_of(block)) + @place_in_band(block) * @block_sectors
+}
+
+pub proof fn a_block_is_inside_its_band(layout: Layout, block: Size) {
+  require block < layout.bands * layout.blocks_per_band
+
+  claim layout.band_of(block) < layout.bands
+  claim layout.band_start(layout.band_of(block)) <= layout.home_of(block)
+  claim layout.home_of(block) + layout.block_sectors
+    <= layout.band_start(layout.band_of(block)) + layout.band_sectors
+}
+
+pub proof fn bands_are_apart(layout: Layout, band: Size, later: Size) {
+  require band < later
+
+  claim layout.band_size() <= layout.band_sectors * sector_size
+  claim layout.spare_start + layout.band_sectors <= layout.band_start(band)
+  claim layout.band_start(band) + layout.band_sectors <= layout.band_start(later)
+}
+
+pub proof fn blocks_are_apart(layout: Layout, block: Size, later: Size) {
+  require block < later
+
+  claim layout.home_of(block) + layout.block_sectors <= layout.home_of(later)
+}
+
+pub proof fn slots_are_apart_and_unshingled(layout: Layout, slot: Size, other: Size, band: Size) {
+  require slot < layout.slots, band < layout.bands
+
+  claim spare_marker_sector < band_marker_sector(band) < layout.slot_start(slot)
+  claim layout.slot_start(slot) + layout.block_sectors <= layout.slot_marker_sector(slot)
+  claim layout.slot_marker_sector(slot) < layout.spare_start
+  claim if slot < other { layout.slot_marker_sector(slot) < layout.slot_start(other) }
 }

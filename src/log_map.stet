@@ -30,6 +30,18 @@ pub fn LogMap.release(edit self, slot: Size) { @free.push(slot) }
 // Notes a copy of a block. If it now has two, the older one's slot is freed. Recovery finds copies
 // in any order, so that may be this one.
 pub fn LogMap.record(edit self, band: Size, block: Size, entry: Entry) {
+  claim @find(band, block) == match (old self).find(band, block) {
+    some(known) if known.sequence > entry.sequence => known
+    else => entry
+  }
+
+  claim every other_band in 0..@backlogs.size {
+    every other: Size {
+      (other_band == band and other == block)
+        or @find(other_band, other) == (old self).find(other_band, other)
+    }
+  }
+
   edit backlog = @backlogs[band]
   if backlog.entries.get(block) is some(known) {
     if known.sequence > entry.sequence {
@@ -47,6 +59,12 @@ pub fn LogMap.record(edit self, band: Size, block: Size, entry: Entry) {
 
 // Forgets all of a band's updates, and frees their slots.
 pub fn LogMap.clear_band(edit self, band: Size) {
+  claim @backlogs[band].entries.is_empty()
+  claim @free.size == old @free.size + (old @backlogs)[band].entries.size
+  claim every other, backlog in @backlogs {
+    other == band or identical(backlog, (old @backlogs)[other])
+  }
+
   for _, entry in @backlogs[band].entries { @free.push(entry.slot) }
   @backlogs[band] = Backlog {}
 }

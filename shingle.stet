@@ -130,6 +130,11 @@ pub fn Store.read_into(self, block: Int, edit contents: [u8]) fails Refusal | Po
 // Replaces a block. Once this returns, the update survives any power cut. If the power is lost
 // first, the block is wholly old or wholly new, and this Store refuses every later call.
 pub fn Store.write(edit self, block: Int, contents: [u8]) fails Refusal | PowerLost uses Drive {
+  claim (fails Refusal)
+    == (old @was_interrupted or not 0 <= block < @blocks() or contents.size != @block_size())
+  claim if fails Refusal { Drive.write never called }
+  claim if Drive.write failed _ { fails PowerLost and @was_interrupted }
+
   if @refusal(block, contents.size) is some(reason) { fail reason }
 
   @was_interrupted = true
@@ -150,6 +155,18 @@ fn Store.refusal(self, block: Int, size: Size) -> Refusal? {
 // A free slot may still have an old marker while its contents are replaced. That's harmless, since
 // a slot is only freed once a newer marker outranks it: another update's, or its band's.
 fn Store.log_update(edit self, block: Size, contents: [u8]) {
+  claim before marker.write(sector, _) {
+    Drive.write(sector - old @layout.block_sectors, contents) returned _
+  }
+
+  claim if succeeds {
+    @log.find(@layout.band_of(block), block) is some(entry) and entry.sequence >= @last_sequence
+  }
+
+  claim if succeeds {
+    marker.write(marker: :update(block, @last_sequence)) returned _
+  }
+
   slot = @log.take_slot() else panic("cleaning frees at least one slot")
   @last_sequence += 1
   Drive.write(@layout.slot_start(slot), contents)

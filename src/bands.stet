@@ -21,6 +21,23 @@ pub fn format(layout: Layout) {
 
 // Replaces a band with `contents`, which has all of its updates up to the one numbered `through`.
 pub fn rewrite(layout: Layout, band: Size, through: Sequence, contents: [u8]) {
+  // The four steps come in order, and none follows one that failed.
+  claim before Drive.write(first, bytes) {
+    not (Drive.write failed _) and match Drive.write.calls.size {
+      0 => first == layout.spare_start and bytes == contents
+      1 => first == spare_marker_sector
+      2 => first == layout.band_start(band) and bytes == contents
+      3 => first == band_marker_sector(band)
+      else => false
+    }
+  }
+
+  claim before overwrite(_, _, _, _) {
+    marker.write(spare_marker_sector, :saved(band, through)) returned _
+  }
+
+  claim if succeeds { Drive.write.calls.size == 4 and not (Drive.write failed _) }
+
   Drive.write(layout.spare_start, contents)
   marker.write(spare_marker_sector, :saved(band, through))
   overwrite(layout, band, through, contents)

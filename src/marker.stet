@@ -60,6 +60,8 @@ fn decode(sector: [u8; sector_size]) -> Marker? {
   }
 }
 
+pub proof fn reads_back(marker: Marker) { claim decode(encode(marker)) == marker }
+
 // Returns none if the sector is blank or torn.
 pub fn read(sector: Size) -> Marker? {
   var bytes = [u8(0); sector_size]

@@ -47,15 +47,29 @@ pub unique type Store {
   // How many bands this Store has rewritten to make room in the log.
   pub readonly rewrites: Int = 0,
 }
+  claim every pub method {
+    if (old self).accounts_for_slots() { @accounts_for_slots() }
+  }
+
+// Each slot is either free or one block's, so an update can't land on a copy that's still needed.
+spec fn Store.accounts_for_slots(self) -> Bool {
+  @was_interrupted or every slot: Int { @log.listings(slot) == Int(0 <= slot < @layout.slots) }
+}
 
 // Erases the disk, and returns a store whose blocks are all zeros.
 pub fn Store.format(block_size: Int = 4096) -> Store fails Misfit | PowerLost uses Drive {
+  claim if succeeds { not result.was_interrupted and result.accounts_for_slots() }
+
   var store = Store.without_slots(Layout(Drive.geometry(), block_size))
 
   // The label goes first and comes back last, so a disk that's half erased can't be opened.
   marker.erase(label_sector)
   bands.format(store.layout)
   for slot in reverse 0..store.layout.slots {
+    invariant every done: Int {
+      store.log.listings(done) == Int(slot <= done < store.layout.slots)
+    }
+
     marker.erase(store.layout.slot_marker_sector(slot))
     store.log.release(slot)
   }
@@ -67,6 +81,8 @@ pub fn Store.format(block_size: Int = 4096) -> Store fails Misfit | PowerLost us
 // Opens a formatted disk, and recovers from the power cut, if there was one. If the power is lost
 // again meanwhile, just call this again.
 pub fn Store.open() -> Store fails NotFormatted | Corrupt | PowerLost uses Drive {
+  claim if succeeds { not result.was_interrupted and result.accounts_for_slots() }
+
   some(:label(block_size)) = marker.read(label_sector) else fail NotFormatted {}
   found = Layout(Drive.geometry(), block_size) catch _ { fail Corrupt { sector: label_sector } }
 
@@ -82,10 +98,14 @@ fn Store.without_slots(layout: Layout) -> Store {
 
 // Rebuilds the map and the last sequence number from the markers.
 fn Store.scan_log(edit self) {
+  proved require every slot: Int { @log.listings(slot) == 0 }
+
   merged_through = List.filled_by(@layout.bands, band => bands.merged_through(band))
   for through in merged_through { @last_sequence = max(@last_sequence, through) }
 
   for slot in reverse 0..@layout.slots {
+    invariant every done: Int { @log.listings(done) == Int(slot <= done < @layout.slots) }
+
     sector = @layout.slot_marker_sector(slot)
     match marker.read(sector) {
       none => @log.release(slot)
@@ -134,6 +154,7 @@ pub fn Store.write(edit self, block: Int, contents: [u8]) fails Refusal | PowerL
     == (old @was_interrupted or not 0 <= block < @blocks() or contents.size != @block_size())
   claim if fails Refusal { Drive.write never called }
   claim if Drive.write failed _ { fails PowerLost and @was_interrupted }
+  claim if succeeds { not @was_interrupted }
 
   if @refusal(block, contents.size) is some(reason) { fail reason }
 

@@ -13,8 +13,16 @@ pub fn Backlog.total_wait(self, now: Sequence) -> i128 { i128(now) * @entries.si
 
 pub type LogMap { pub readonly backlogs: List<Backlog>, free: List<Size> }
 
+// How many times a slot is listed, as free or as some block's copy.
+pub spec fn LogMap.listings(self, slot: Int) -> Int {
+  @free.count(each => each == slot)
+    + @backlogs.sum(backlog => backlog.entries.values().count(entry => entry.slot == slot))
+}
+
 // Returns a map that has no slots yet. Give it each one, by `record` or `release`.
 pub fn LogMap.new(bands: Size) -> LogMap {
+  claim every slot: Int { result.listings(slot) == 0 }
+
   LogMap { backlogs: List.filled(bands, Backlog {}), free: [] }
 }
 
@@ -23,9 +31,21 @@ pub fn LogMap.find(self, band: Size, block: Size) -> Entry? { @backlogs[band].en
 pub fn LogMap.free_slots(self) -> Size { @free.size }
 
 // Hands out a slot that holds nothing of value, or returns none if the log is full.
-pub fn LogMap.take_slot(edit self) -> Size? { @free.pop() }
+pub fn LogMap.take_slot(edit self) -> Size? {
+  claim every slot: Int {
+    @listings(slot) == (old self).listings(slot) - Int(result is some(taken) and taken == slot)
+  }
 
-pub fn LogMap.release(edit self, slot: Size) { @free.push(slot) }
+  @free.pop()
+}
+
+pub fn LogMap.release(edit self, freed: Size) {
+  claim every slot: Int {
+    @listings(slot) == (old self).listings(slot) + Int(slot == freed)
+  }
+
+  @free.push(freed)
+}
 
 // Notes a copy of a block. If it now has two, the older one's slot is freed. Recovery finds copies
 // in any order, so that may be this one.
@@ -40,6 +60,10 @@ pub fn LogMap.record(edit self, band: Size, block: Size, entry: Entry) {
       (other_band == band and other == block)
         or @find(other_band, other) == (old self).find(other_band, other)
     }
+  }
+
+  claim every slot: Int {
+    @listings(slot) == (old self).listings(slot) + Int(slot == entry.slot)
   }
 
   edit backlog = @backlogs[band]
@@ -64,6 +88,8 @@ pub fn LogMap.clear_band(edit self, band: Size) {
   claim every other, backlog in @backlogs {
     other == band or identical(backlog, (old @backlogs)[other])
   }
+
+  claim every slot: Int { @listings(slot) == (old self).listings(slot) }
 
   for _, entry in @backlogs[band].entries { @free.push(entry.slot) }
   @backlogs[band] = Backlog {}

@@ -4,6 +4,9 @@ pub module
 
 pub const sector_size = 512
 
+// The disk's size in bytes has to fit in a Size.
+const max_sectors = (1 << 56) / sector_size
+
 pub type Count = Size where it >= 1
 
 // A disk begins with an unshingled region, whose sectors can be written in any order. The bands
@@ -14,7 +17,7 @@ pub data Geometry {
   tracks_per_band: Count,
   sectors_per_track: Count,
   overlap: Count,
-}
+} where bands <= (max_sectors - unshingled_sectors) / tracks_per_band / sectors_per_track
 
 // 256 MiB in all: 16 MiB that are unshingled, and 240 bands of 1 MiB.
 pub const quarter_gigabyte: Geometry = Geometry {
@@ -40,12 +43,13 @@ PowerLost is Shown {
   fn text(self) -> Text { "the disk has lost power" }
 }
 
-// Each transfer is of whole sectors, starting with the one numbered `first`.
+// Each transfer is of whole sectors, starting with the one numbered `first`. The caller must keep
+// it on the disk, as `Geometry.holds` tests.
 pub port Drive {
   geometry() readonly -> Geometry
   read(first: Size, edit bytes: [u8]) readonly fails PowerLost
 
   // Writes sectors in order, and they're durable when it returns. If it fails, the sector that it
-  // had reached may hold anything.
+  // had reached may be old, new, new only up to some byte, or noise.
   write(first: Size, bytes: [u8]) keeps fails PowerLost
 }

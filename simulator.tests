@@ -9,6 +9,8 @@ const small = Geometry {
 
 // Writes a sector that's full of each letter.
 fn write_letters(edit disk: SimulatedDisk, first: Size, letters: [u8]) {
+  require first + letters.size <= 19
+
   bytes = letters.flat_map(letter => List.filled(sector_size, letter))
   with Drive = edit disk { Drive.write(first, bytes) }
 }

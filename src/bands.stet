@@ -21,6 +21,8 @@ pub fn format(layout: Layout) {
 
 // Replaces a band with `contents`, which has all of its updates up to the one numbered `through`.
 pub fn rewrite(layout: Layout, band: Size, through: Sequence, contents: [u8]) {
+  require contents.size == layout.band_size()
+
   // The four steps come in order, and none follows one that failed.
   claim before Drive.write(first, bytes) {
     not (Drive.write failed _) and match Drive.write.calls.size {
@@ -43,8 +45,10 @@ pub fn rewrite(layout: Layout, band: Size, through: Sequence, contents: [u8]) {
   overwrite(layout, band, through, contents)
 }
 
-// Finishes the rewrite that a power cut interrupted, if there is one. The buffer is a band's size.
+// Finishes the rewrite that a power cut interrupted, if there is one.
 pub fn recover(layout: Layout, edit buffer: [u8]) {
+  require buffer.size == layout.band_size()
+
   found = marker.read(spare_marker_sector) else return
   :saved(band, through) = found else fail Corrupt { sector: spare_marker_sector }
   if band >= layout.bands { fail Corrupt { sector: spare_marker_sector } }

@@ -21,3 +21,8 @@ test "the smallest disk has one spare band, one band of blocks and one slot" {
   expect Layout(Geometry { ..smallest, bands: 1 }, 512) fails :too_few_bands
   expect Layout(Geometry { ..smallest, unshingled_sectors: each(0..5) }, 512) fails :no_room_for_log
 }
+
+test "whatever the geometry, the last block is on the disk" (shape: Geometry, sectors: u8) {
+  layout = Layout(shape, Int(sectors) * sector_size) catch _ { return }
+  expect shape.holds(layout.home_of(layout.blocks() - 1), layout.block_size())
+}

@@ -159,3 +159,16 @@ test "a disk of any shape survives one power cut after another" (seed: u64) {
     survey.expect_recovery(interrupted)
   }
 }
+
+// Only the band's marker then knows how far the sequence numbers had got.
+test "updates still count after a cut that tears the log's only marker" {
+  var survey = Survey(Geometry { ..tiny, unshingled_sectors: 8 }, tiny_block_size)
+  expect survey.revise([0]) is none
+
+  // A rewrite takes 18 sectors, and the next update's contents take 2.
+  survey.disk.cut_power_after(20)
+  expect survey.revise([4]) == 4
+  survey.expect_recovery(4)
+  expect survey.revise([0]) is none
+  survey.expect_recovery(none)
+}

@@ -15,3 +15,14 @@
 4. A tile whose write was interrupted is wholly old or wholly new, and then stays that way.
 5. A band is never rewritten until its merged copy is safe in the spare area.
 6. One rewrite clears all of a band's pending changes, so I pay for few rewrites per update.
+
+## Other rules
+- A block that was never written reads as zeros.
+- A block number that's out of range, or contents that aren't exactly one block, are refused.
+- After an interrupted write, that Store refuses reads and writes, even once the power is back.
+- An interrupted format leaves the old store untouched, no store at all, or the new empty one.
+- A format whose block size doesn't suit the disk fails with `Misfit`, and erases nothing.
+- Opening fails with `Corrupt` if a band's marker is lost, or a marker names what can't be there.
+- Opening writes nothing unless a rewrite was unfinished.
+- Bands are rewritten only when the log is full. There's nothing to flush or close.
+- `rewrites` starts at 0 for each Store, and doesn't count one that recovery finished.

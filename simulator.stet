@@ -4,6 +4,7 @@ pub module
 
 import random
 import ./drive { Drive, Geometry, PowerLost, sector_size }
+import ./src/transfer
 
 pub type SectorBytes = Int where 0 <= it <= sector_size
 
@@ -44,7 +45,7 @@ pub SimulatedDisk is Drive {
   fn read(self, first: Size, edit bytes: [u8]) {
     start = @offset_of_transfer(first, bytes.size)
     if not @has_power() { fail PowerLost {} }
-    bytes.copy_from(@surface[start..start + bytes.size])
+    transfer.fetch(edit bytes, @surface[start..start + bytes.size])
   }
 
   fn write(edit self, first: Size, bytes: [u8]) {
@@ -107,7 +108,7 @@ fn SimulatedDisk.ruin_ahead(edit self, first: Size, end: Size, replaced_end: Siz
 }
 
 fn SimulatedDisk.lay(edit self, offset: Size, bytes: [u8]) {
-  @surface[offset..offset + bytes.size].copy_from(bytes)
+  transfer.store(edit @surface[offset..offset + bytes.size], bytes)
 }
 
 fn SimulatedDisk.scramble(edit self, first: Size, end: Size) {

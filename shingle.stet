@@ -207,4 +207,5 @@ fn Store.clean(edit self, band: Size) {
   bands.rewrite(@layout, band, @last_sequence, @band_buffer)
   @log.clear_band(band)
   @rewrites += 1
+  if @rewrites % @layout.bands == 0 { @log.fade_history() }
 }

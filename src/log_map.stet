@@ -5,11 +5,14 @@ import ./marker { Sequence }
 
 pub data Entry { slot: Size, sequence: Sequence }
 
-// A band's pending updates, by block.
-pub type Backlog { pub readonly entries: Map<Size, Entry> = Map(), sequence_sum: i128 = 0 }
+pub type Backlog {
+  // A band's pending updates, by block.
+  pub readonly entries: Map<Size, Entry> = Map(),
+  pub readonly newest: Sequence = 0,
 
-// Adds up how many updates have been made since each of these.
-pub fn Backlog.total_wait(self, now: Sequence) -> i128 { i128(now) * @entries.size - @sequence_sum }
+  // How many updates have been cleared from the band, with older ones counting for less.
+  pub readonly cleared_lately: Int = 0,
+}
 
 pub type LogMap { pub readonly backlogs: List<Backlog>, free: List<Size> }
 
@@ -74,11 +77,10 @@ pub fn LogMap.record(edit self, band: Size, block: Size, entry: Entry) {
     }
 
     @free.push(known.slot)
-    backlog.sequence_sum -= known.sequence
   }
 
   backlog.entries[block] = entry
-  backlog.sequence_sum += entry.sequence
+  backlog.newest = max(backlog.newest, entry.sequence)
 }
 
 // Forgets all of a band's updates, and frees their slots.
@@ -91,6 +93,13 @@ pub fn LogMap.clear_band(edit self, band: Size) {
 
   claim every slot: Int { @listings(slot) == (old self).listings(slot) }
 
-  for _, entry in @backlogs[band].entries { @free.push(entry.slot) }
-  @backlogs[band] = Backlog {}
+  edit backlog = @backlogs[band]
+  for _, entry in backlog.entries { @free.push(entry.slot) }
+  backlog.cleared_lately += backlog.entries.size
+  backlog.entries = Map()
+}
+
+// Halves what each band has had cleared so far, so that a spot that has cooled is forgotten.
+pub fn LogMap.fade_history(edit self) {
+  for edit backlog in @backlogs { backlog.cleared_lately /= 2 }
 }

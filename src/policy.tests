@@ -27,3 +27,12 @@ test "a straggler isn't worth a rewrite, however old it is" {
 test "a band with nothing pending is never cleaned, even if no update has waited" {
   expect choice([[], [100], []]) == 1
 }
+
+test "a hot spot waits longer than a band that's seldom cleaned" {
+  var map = LogMap(2)
+  map.record(0, 0, Entry { slot: 0, sequence: 1 })
+  map.clear_band(0)
+  map.record(0, 0, Entry { slot: 0, sequence: 2 })
+  map.record(1, 1, Entry { slot: 1, sequence: 3 })
+  expect band_to_clean(map.backlogs, 100) == 1
+}

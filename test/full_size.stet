@@ -11,8 +11,8 @@ const updates = 300_000
 // A workload makes `burst` updates within `span` neighbouring blocks, and then moves elsewhere. It
 // must average at least `per_rewrite` updates for each band that's rewritten.
 table Workload   | burst: Int | span: Int | per_rewrite: Int {
-  clustered      | 500        | 400       | 240
-  small_clusters | 50         | 100       | 65
+  clustered      | 500        | 400       | 280
+  small_clusters | 50         | 100       | 75
   hot_spot       | 300_000    | 5000      | 750
   scattered      | 1          | 1         | 30
 }

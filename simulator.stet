@@ -4,7 +4,7 @@ pub module
 
 import random
 import ./drive { Drive, Geometry, PowerLost, sector_size }
-import ./src/transfer
+import ./src/transfer { transfer }
 
 pub type SectorBytes = Int where 0 <= it <= sector_size
 
@@ -45,7 +45,7 @@ pub SimulatedDisk is Drive {
   fn read(self, first: Size, edit bytes: [u8]) {
     start = @offset_of_transfer(first, bytes.size)
     if not @has_power() { fail PowerLost {} }
-    transfer.fetch(edit bytes, @surface[start..start + bytes.size])
+    transfer(edit bytes, @surface[start..start + bytes.size])
   }
 
   fn write(edit self, first: Size, bytes: [u8]) {
@@ -108,7 +108,7 @@ fn SimulatedDisk.ruin_ahead(edit self, first: Size, end: Size, replaced_end: Siz
 }
 
 fn SimulatedDisk.lay(edit self, offset: Size, bytes: [u8]) {
-  transfer.store(edit @surface[offset..offset + bytes.size], bytes)
+  transfer(edit @surface[offset..offset + bytes.size], bytes)
 }
 
 fn SimulatedDisk.scramble(edit self, first: Size, end: Size) {

@@ -9,7 +9,7 @@ const page_size = 8 * stride
 
 // Waking the other cores isn't worth it for less than this.
 const long_transfer = 256 << 10
-const part_size = 64 << 10
+const part_size = 128 << 10
 
 // Does what `copy_from` does, and is quicker when the bytes aren't in a cache.
 pub fn transfer(edit to: [u8], from: [u8]) {
@@ -26,13 +26,18 @@ pub fn transfer(edit to: [u8], from: [u8]) {
   }
 }
 
-// With AVX-512, a block comes from memory a quarter sooner this way than by `copy_from`.
+// With AVX-512, a block comes from memory a quarter sooner this way than by `copy_from`. Stores
+// wait for their lines in turn, so it also pays to ask for each line just before it's stored.
 simd fn copy_in_order(edit to: [u8], from: [u8]) {
   require to.size == from.size
 
   var at: Size = 0
   while at + stride <= to.size {
-    for line in 0..8 { copy_line(edit to, from, at + line * line_size) }
+    for line in 0..8 {
+      to.prefetch(at + line * line_size)
+      copy_line(edit to, from, at + line * line_size)
+    }
+
     at += stride
   }
 

@@ -4,7 +4,7 @@ pub module
 
 import random
 import ./drive { Drive, Geometry, PowerLost, sector_size }
-import ./src/transfer { transfer }
+import ./src/transfer { transfer, transfer_changes }
 
 pub type SectorBytes = Int where 0 <= it <= sector_size
 
@@ -108,7 +108,7 @@ fn SimulatedDisk.ruin_ahead(edit self, first: Size, end: Size, replaced_end: Siz
 }
 
 fn SimulatedDisk.lay(edit self, offset: Size, bytes: [u8]) {
-  transfer(edit @surface[offset..offset + bytes.size], bytes)
+  transfer_changes(edit @surface[offset..offset + bytes.size], bytes)
 }
 
 fn SimulatedDisk.scramble(edit self, first: Size, end: Size) {

@@ -26,6 +26,19 @@ pub fn transfer(edit to: [u8], from: [u8]) {
   }
 }
 
+// The same as `transfer`, for when much of a long `to` may already be right, as in a band that's
+// rewritten. Long runs of zeros that are written over a fresh disk then take no memory.
+pub fn transfer_changes(edit to: [u8], from: [u8]) {
+  require to.size == from.size
+  tested claim to == from
+
+  if to.size < long_transfer {
+    copy_in_order(edit to, from)
+  } else {
+    to.parallel_chunks(part_size, (start, edit part) => copy_changes(edit part, from[start..]))
+  }
+}
+
 // With AVX-512, a block comes from memory a quarter sooner this way than by `copy_from`. Stores
 // wait for their lines in turn, so it also pays to ask for each line just before it's stored.
 simd fn copy_in_order(edit to: [u8], from: [u8]) {
@@ -62,6 +75,34 @@ simd fn copy_reading_ahead(edit to: [u8], from: [u8]) {
   }
 
   to[page..].copy_from(from[page..to.size])
+}
+
+simd fn copy_changes(edit to: [u8], from: [u8]) {
+  require to.size <= from.size
+
+  var at: Size = 0
+  while at + stride <= to.size {
+    if stride_differs(to, from, at) {
+      for line in 0..8 { copy_line(edit to, from, at + line * line_size) }
+    }
+
+    at += stride
+  }
+
+  to[at..].copy_from(from[at..to.size])
+}
+
+inline fn stride_differs(to: [u8], from: [u8], at: Size) -> Bool {
+  require at + stride <= to.size <= from.size
+
+  var changes = [u8(0); line_size], any_change: u8 = 0
+  for line in 0..8 {
+    start = at + line * line_size
+    for k in 0..line_size { changes[k] |= to[start + k] ^ from[start + k] }
+  }
+
+  for k in 0..line_size { any_change |= changes[k] }
+  any_change != 0
 }
 
 inline fn copy_line(edit to: [u8], from: [u8], at: Size) {

@@ -4,8 +4,8 @@
 // It begins with three little-endian 64-bit numbers: its kind, its subject and a sequence number.
 // Zeros follow, and the last 8 bytes are the XXH64 of the rest.
 
-import xxh
 import ../drive { Drive, sector_size }
+import ./checksum
 
 // Updates are numbered from 1, in the order that they were made.
 pub type Sequence = Size
@@ -23,10 +23,7 @@ Corrupt is Shown {
   fn text(self) -> Text { "the store's records are corrupt at sector {@sector}" }
 }
 
-const checksum_at = sector_size - 8
-
-// "shingle1" in ASCII. Another version of the format should use another seed.
-const checksum_seed: u64 = 0x7368_696e_676c_6531
+const checksum_at = checksum.summed_size
 
 fn encode(marker: Marker) -> [u8; sector_size] {
   (kind, subject, sequence) = match marker {
@@ -40,14 +37,12 @@ fn encode(marker: Marker) -> [u8; sector_size] {
   sector.store_le64(0, u64(kind))
   sector.store_le64(8, u64(subject))
   sector.store_le64(16, u64(sequence))
-  sector.store_le64(checksum_at, xxh.xxh64(sector[..checksum_at], checksum_seed))
+  sector.store_le64(checksum_at, checksum.of_words(u64(kind), u64(subject), u64(sequence)))
   sector
 }
 
 fn decode(sector: [u8; sector_size]) -> Marker? {
-  if sector.load_le64(checksum_at) != xxh.xxh64(sector[..checksum_at], checksum_seed) {
-    return none
-  }
+  if sector.load_le64(checksum_at) != checksum.of_bytes(sector[..checksum_at]) { return none }
 
   subject = try Size.of(sector.load_le64(8))
   sequence = try Sequence.of(sector.load_le64(16))

@@ -39,7 +39,7 @@ pub unique type Store {
   layout: Layout,
   log: LogMap,
   last_sequence: Sequence = 0,
-  band_buffer: List<u8>,
+  band_buffer: List<u8> = [],  // It's empty until the first rewrite.
 
   // After a write fails, only the disk knows how far it got.
   was_interrupted: Bool = false,
@@ -87,14 +87,12 @@ pub fn Store.open() -> Store fails NotFormatted | Corrupt | PowerLost uses Drive
   found = Layout(Drive.geometry(), block_size) catch _ { fail Corrupt { sector: label_sector } }
 
   var store = Store.without_slots(found)
-  bands.recover(store.layout, edit store.band_buffer)
+  bands.recover(store.layout)
   store.scan_log()
   store
 }
 
-fn Store.without_slots(layout: Layout) -> Store {
-  Store { layout, log: LogMap(layout.bands), band_buffer: List.filled(layout.band_size(), u8(0)) }
-}
+fn Store.without_slots(layout: Layout) -> Store { Store { layout, log: LogMap(layout.bands) } }
 
 // Rebuilds the map and the last sequence number from the markers.
 fn Store.scan_log(edit self) {
@@ -197,6 +195,7 @@ fn Store.log_update(edit self, block: Size, contents: [u8]) {
 
 // Moves all of a band's pending updates from the log to the band.
 fn Store.clean(edit self, band: Size) {
+  @band_buffer.grow_to(@layout.band_size(), 0)
   Drive.read(@layout.band_start(band), edit @band_buffer)
   block_size = @block_size()
   for block, entry in @log.backlogs[band].entries {

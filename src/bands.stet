@@ -8,9 +8,12 @@
 // A rewrite is unfinished if the spare's marker is ahead of the band's. Steps 3 and 4 change
 // nothing that they depend on, so they can be started again any number of times.
 
-import ../drive { Drive }
+import ../drive { Drive, sector_size }
 import ./layout { Layout, band_marker_sector, spare_marker_sector }
 import ./marker { Corrupt, Sequence }
+
+// Recovery copies this much at a time, so that opening a disk takes no room for a whole band.
+const piece_size = 128 * sector_size
 
 // Fills every band with zeros, and leaves no rewrite unfinished.
 pub fn format(layout: Layout) {
@@ -46,9 +49,7 @@ pub fn rewrite(layout: Layout, band: Size, through: Sequence, contents: [u8]) {
 }
 
 // Finishes the rewrite that a power cut interrupted, if there is one.
-pub fn recover(layout: Layout, edit buffer: [u8]) {
-  require buffer.size == layout.band_size()
-
+pub fn recover(layout: Layout) {
   found = marker.read(spare_marker_sector) else return
   :saved(band, through) = found else fail Corrupt { sector: spare_marker_sector }
   if band >= layout.bands { fail Corrupt { sector: spare_marker_sector } }
@@ -56,8 +57,14 @@ pub fn recover(layout: Layout, edit buffer: [u8]) {
   // If that rewrite finished, the spare may already hold part of the next.
   if marker.read(band_marker_sector(band)) == :merged(band, through) { return }
 
-  Drive.read(layout.spare_start, edit buffer)
-  overwrite(layout, band, through, buffer)
+  var buffer = List.filled(min(piece_size, layout.band_size()), u8(0))
+  for done in 0..layout.band_size() by piece_size {
+    edit piece = buffer[..min(piece_size, layout.band_size() - done)]
+    Drive.read(layout.spare_start + done / sector_size, edit piece)
+    Drive.write(layout.band_start(band) + done / sector_size, piece)
+  }
+
+  marker.write(band_marker_sector(band), :merged(band, through))
 }
 
 // Returns a sequence number, up to which the band holds all of its updates. Call `recover` first,

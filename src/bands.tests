@@ -1,14 +1,13 @@
-import ../drive { PowerLost }
+import ../drive { Geometry, PowerLost }
 import ../simulator { SimulatedDisk }
-import ./fixtures { tears, tiny, tiny_block_size }
+import ./fixtures { tears, tile, tiny, tiny_block_size }
 
 const tiny_layout: Layout = Layout(tiny, tiny_block_size) catch _ { panic("the tiny disk fits") }
 
 fn band_of(byte: u8) -> List<u8> { List.filled(tiny_layout.band_size(), byte) }
 
 fn run_recovery(edit disk: SimulatedDisk) {
-  var buffer = band_of(0)
-  with Drive = edit disk { recover(tiny_layout, edit buffer) }
+  with Drive = edit disk { recover(tiny_layout) }
 }
 
 fn holds(band: Size, through: Sequence, byte: u8) -> Bool {
@@ -55,4 +54,27 @@ test "recovery writes nothing after a rewrite that finished" {
 
   disk.cut_power_after(0)
   expect run_recovery(edit disk) succeeds
+}
+
+test "recovery copies a band of several pieces, which needn't end where its tracks do" {
+  shape = Geometry { ..tiny, bands: 2, sectors_per_track: 90 }
+  layout = Layout(shape, sector_size)
+  contents = tile(1, layout.band_size())
+  var disk = SimulatedDisk(shape)
+  with Drive = edit disk { format(layout) }
+
+  disk.cut_power_after(300)
+  with Drive = edit disk { expect rewrite(layout, 0, 1, contents) fails PowerLost {} }
+
+  disk.restore_power()
+  disk.cut_power_after(each(127, 128, 256, 270))
+  with Drive = edit disk { expect recover(layout) fails PowerLost {} }
+
+  disk.restore_power()
+  var found = tile(0, layout.band_size())
+  with Drive = edit disk {
+    recover(layout)
+    Drive.read(layout.band_start(0), edit found)
+    expect found == contents and merged_through(0) == 1
+  }
 }

@@ -1,9 +1,11 @@
-// The XXH64 of a marker, without reading the zeros that make up nearly all of it.
+// The XXH64 of a marker, without hashing the zeros that make up nearly all of it.
 
 import xxh
+import ../drive { sector_size }
 
-// Three words and then zeros, which make 15 stripes of four words, with three words left over.
-pub const summed_size = 504
+// The bytes before this make 15 stripes of four words, with three words left over.
+pub const checksum_at = sector_size - 8
+const padding = [u8(0); checksum_at - 24]
 
 // "shingle1" in ASCII. Another version of the format should use another seed.
 const seed: u64 = 0x7368_696e_676c_6531
@@ -13,19 +15,17 @@ const prime2: u64 = 0xc2b2_ae3d_27d4_eb4f
 const prime3: u64 = 0x1656_67b1_9e37_79f9
 const prime4: u64 = 0x85eb_ca77_c2b2_ae63
 
-pub fn of_bytes(bytes: [u8]) -> u64 { xxh.xxh64(bytes, seed) }
+fn plain_checksum(sector: [u8; sector_size]) -> u64 { xxh.xxh64(sector[..checksum_at], seed) }
 
-fn plain_of_words(first: u64, second: u64, third: u64) -> u64 {
-  var bytes = [u8(0); summed_size]
-  bytes.store_le64(0, first)
-  bytes.store_le64(8, second)
-  bytes.store_le64(16, third)
-  of_bytes(bytes)
+pub fn checksum(sector: [u8; sector_size]) -> u64 {
+  tested claim same as plain_checksum
+
+  if sector[24..checksum_at] != padding { return plain_checksum(sector) }
+  checksum_of_words(sector.load_le64(0), sector.load_le64(8), sector.load_le64(16))
 }
 
-pub fn of_words(first: u64, second: u64, third: u64) -> u64 {
-  tested claim same as plain_of_words
-
+// The checksum of a sector that has these words, and then zeros.
+pub fn checksum_of_words(first: u64, second: u64, third: u64) -> u64 {
   // In an array, the lanes would be multiplied as a vector, which is slower.
   var a = round(seed +% prime1 +% prime2, first)
   var b = round(seed +% prime2, second)
@@ -36,7 +36,7 @@ pub fn of_words(first: u64, second: u64, third: u64) -> u64 {
   }
 
   var hash = a.rotate_left(1) +% b.rotate_left(7) +% c.rotate_left(12) +% d.rotate_left(18)
-  hash = merge(merge(merge(merge(hash, a), b), c), d) +% summed_size
+  hash = merge(merge(merge(merge(hash, a), b), c), d) +% checksum_at
   for _ in 0..3 { hash = hash.rotate_left(27) *% prime1 +% prime4 }
 
   hash = (hash ^ (hash >> 33)) *% prime2

@@ -5,7 +5,7 @@
 // Zeros follow, and the last 8 bytes are the XXH64 of the rest.
 
 import ../drive { Drive, sector_size }
-import ./checksum
+import ./checksum { checksum, checksum_at, checksum_of_words }
 
 // Updates are numbered from 1, in the order that they were made.
 pub type Sequence = Size
@@ -23,8 +23,6 @@ Corrupt is Shown {
   fn text(self) -> Text { "the store's records are corrupt at sector {@sector}" }
 }
 
-const checksum_at = checksum.summed_size
-
 fn encode(marker: Marker) -> [u8; sector_size] {
   (kind, subject, sequence) = match marker {
     :label(block_size) => (1, block_size, Sequence(0))
@@ -37,12 +35,12 @@ fn encode(marker: Marker) -> [u8; sector_size] {
   sector.store_le64(0, u64(kind))
   sector.store_le64(8, u64(subject))
   sector.store_le64(16, u64(sequence))
-  sector.store_le64(checksum_at, checksum.of_words(u64(kind), u64(subject), u64(sequence)))
+  sector.store_le64(checksum_at, checksum_of_words(u64(kind), u64(subject), u64(sequence)))
   sector
 }
 
 fn decode(sector: [u8; sector_size]) -> Marker? {
-  if sector.load_le64(checksum_at) != checksum.of_bytes(sector[..checksum_at]) { return none }
+  if sector.load_le64(checksum_at) != checksum(sector) { return none }
 
   subject = try Size.of(sector.load_le64(8))
   sequence = try Sequence.of(sector.load_le64(16))

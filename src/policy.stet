@@ -12,7 +12,7 @@ import ./marker { Sequence }
 // clear less than a band's share of the log.
 pub fn band_to_clean(backlogs: [Backlog], now: Sequence) -> Size {
   require backlogs.size > 0
-  tested claim backlogs[result].entries.size * backlogs.size
+  claim backlogs[result].entries.size * backlogs.size
     >= backlogs.sum(backlog => backlog.entries.size)
 
   pending = backlogs.sum(backlog => backlog.entries.size)

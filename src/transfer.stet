@@ -14,7 +14,7 @@ const part_size = 128 << 10
 // Does what `copy_from` does, and is quicker when the bytes aren't in a cache.
 pub fn transfer(edit to: [u8], from: [u8]) {
   require to.size == from.size
-  tested claim to == from
+  claim to == from
 
   if to.size < long_transfer {
     copy_in_order(edit to, from)
@@ -30,7 +30,7 @@ pub fn transfer(edit to: [u8], from: [u8]) {
 // rewritten. Long runs of zeros that are written over a fresh disk then take no memory.
 pub fn transfer_changes(edit to: [u8], from: [u8]) {
   require to.size == from.size
-  tested claim to == from
+  claim to == from
 
   if to.size < long_transfer {
     copy_in_order(edit to, from)
@@ -79,9 +79,12 @@ simd fn copy_reading_ahead(edit to: [u8], from: [u8]) {
 
 simd fn copy_changes(edit to: [u8], from: [u8]) {
   require to.size <= from.size
+  claim to == from[..to.size]
 
   var at: Size = 0
   while at + stride <= to.size {
+    invariant every done in 0..at { to[done] == from[done] }
+
     if stride_differs(to, from, at) {
       for line in 0..8 { copy_line(edit to, from, at + line * line_size) }
     }
@@ -94,14 +97,30 @@ simd fn copy_changes(edit to: [u8], from: [u8]) {
 
 inline fn stride_differs(to: [u8], from: [u8], at: Size) -> Bool {
   require at + stride <= to.size <= from.size
+  claim result or every k in at..at + stride { to[k] == from[k] }
 
   var changes = [u8(0); line_size], any_change: u8 = 0
   for line in 0..8 {
+    invariant every done in at..at + line * line_size {
+      changes[(done - at) % line_size] != 0 or to[done] == from[done]
+    }
+
     start = at + line * line_size
-    for k in 0..line_size { changes[k] |= to[start + k] ^ from[start + k] }
+    for k in 0..line_size {
+      invariant every done in at..start + k {
+        changes[(done - at) % line_size] != 0 or to[done] == from[done]
+      }
+
+      changes[k] |= to[start + k] ^ from[start + k]
+    }
   }
 
-  for k in 0..line_size { any_change |= changes[k] }
+  for k in 0..line_size {
+    invariant any_change != 0 or every done in 0..k { changes[done] == 0 }
+
+    any_change |= changes[k]
+  }
+
   any_change != 0
 }
 

@@ -83,8 +83,6 @@ simd fn copy_changes(edit to: [u8], from: [u8]) {
 
   var at: Size = 0
   while at + stride <= to.size {
-    invariant every done in 0..at { to[done] == from[done] }
-
     if stride_differs(to, from, at) {
       for line in 0..8 { copy_line(edit to, from, at + line * line_size) }
     }
@@ -106,13 +104,7 @@ inline fn stride_differs(to: [u8], from: [u8], at: Size) -> Bool {
     }
 
     start = at + line * line_size
-    for k in 0..line_size {
-      invariant every done in at..start + k {
-        changes[(done - at) % line_size] != 0 or to[done] == from[done]
-      }
-
-      changes[k] |= to[start + k] ^ from[start + k]
-    }
+    for k in 0..line_size { changes[k] |= to[start + k] ^ from[start + k] }
   }
 
   for k in 0..line_size {

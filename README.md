@@ -50,18 +50,25 @@ disk, give `SimulatedDisk` your own `Geometry`, or provide the `Drive` port in d
 An update goes into a free slot of a log in the unshingled region, followed by a checksummed marker
 with its block and sequence number. The slot of the copy that it replaces is then free. When none
 is free, one band is merged with all of its updates, saved to the spare band, and only then
-rewritten (src/bands.stet). That's the band whose updates have waited longest in total, among those
-with at least an average number (src/policy.stet).
+rewritten (src/bands.stet). That's the band whose slots are likely to stay free for longest, among
+those with at least an average number of updates (src/policy.stet).
+
+## Speed
 
 The standard disk is 256 MiB: 61,184 blocks of 4 KiB in 239 bands, a spare, and a log of 3,614
 slots. test/full_size.stet makes 300,000 updates of each kind on it:
 
 | Updates | For each rewrite | Time |
 |-|-:|-:|
-| In bursts of 500, within 400 blocks | 249 | 0.5 s |
-| In bursts of 50, within 100 blocks | 71 | 1.2 s |
-| All within 5,000 blocks | 815 | 0.2 s |
-| Scattered over the whole disk | 32 | 2.4 s |
+| In bursts of 500, within 400 blocks | 289 | 0.5 s |
+| In bursts of 50, within 100 blocks | 79 | 0.8 s |
+| All within 5,000 blocks | 781 | 0.4 s |
+| Scattered over the whole disk | 32 | 1.2 s |
+
+bench/season.stet runs five seasons of mixed work, each with 300,000 updates and ten power cuts. On
+the same four-core Xeon that takes 3.5 to 4.7 s, depending on how busy the machine is, and 260 MiB.
+Nearly all of the time goes on copying bytes from and to the simulated disk, so the simulator shares
+transfers of 256 KiB or more among the cores. With `STET_CORES=1` it takes about 9 s.
 
 ## What's proved
 
@@ -74,13 +81,15 @@ slots. test/full_size.stet makes 300,000 updates of each kind on it:
 - The band that's chosen for cleaning has at least an average share of the pending updates.
 - A write is refused exactly when its block or size is wrong or the Store was interrupted, and then
   it writes nothing. If the disk fails, the write isn't acknowledged.
+- The simulator's ways of copying bytes (src/transfer.stet) give exactly what a plain copy does.
 
 ## What's only tested
 
 That those parts add up to the promises at the top is tested, against a plain list of blocks. On a
 small disk, the tests cut the power at every sector of a workload and again at every sector of its
 recovery, with four kinds of tear, and check every block. They also try disks of random shapes, and
-the full-size one. The simulator is tested against a version that writes a sector at a time.
+the full-size one. The simulator is tested against a version that writes a sector at a time, and a
+marker's checksum, which skips its zeros, against the standard XXH64.
 
 Checked at run time, by a panic: a `Geometry` has no zero counts and at most 2^56 bytes, and a
 direct call of the simulator's `Drive` is for whole sectors that are on the disk. We assume that

@@ -66,9 +66,10 @@ slots. test/full_size.stet makes 300,000 updates of each kind on it:
 | Scattered over the whole disk | 32 | 1.2 s |
 
 bench/season.stet runs five seasons of mixed work, each with 300,000 updates and ten power cuts. On
-the same four-core Xeon that takes 3.5 to 4.7 s, depending on how busy the machine is, and 260 MiB.
+a four-core Xeon that takes 260 MiB and 3.5 s, or up to twice as long when its host is busy.
 Nearly all of the time goes on copying bytes from and to the simulated disk, so the simulator shares
 transfers of 256 KiB or more among the cores. With `STET_CORES=1` it takes about 9 s.
+These times are for `stet build`. A development build, as from `stet run`, is several times slower.
 
 ## What's proved
 

@@ -97,29 +97,38 @@ inline fn stride_differs(to: [u8], from: [u8], at: Size) -> Bool {
   require at + stride <= to.size <= from.size
   claim result or every k in at..at + stride { to[k] == from[k] }
 
-  var changes = [u8(0); line_size], any_change: u8 = 0
+  var changes = [u64(0); 8], any_change: u64 = 0
   for line in 0..8 {
-    invariant every done in at..at + line * line_size {
-      changes[(done - at) % line_size] != 0 or to[done] == from[done]
+    invariant every word in 0..line * 8 {
+      changes[word % 8] != 0 or to.load_le64(at + word * 8) == from.load_le64(at + word * 8)
     }
 
-    start = at + line * line_size
-    for k in 0..line_size { changes[k] |= to[start + k] ^ from[start + k] }
+    for k in 0..8 {
+      start = at + (line * 8 + k) * 8
+      changes[k] |= to.load_le64(start) ^ from.load_le64(start)
+    }
   }
 
-  for k in 0..line_size {
+  for k in 0..8 {
     invariant any_change != 0 or every done in 0..k { changes[done] == 0 }
 
     any_change |= changes[k]
   }
 
+  prove every k in at..at + stride { any_change != 0 or to[k] == from[k] } by {
+    word = (k - at) / 8
+    prove any_change != 0 or changes[word % 8] == 0
+    loads_same(to, at + word * 8, from, at + word * 8)
+  }
+
   any_change != 0
 }
 
+// A line is eight words and not 64 bytes, since a development build copies its lanes one by one.
 inline fn copy_line(edit to: [u8], from: [u8], at: Size) {
   require at + line_size <= to.size <= from.size
 
-  var line = [u8(0); line_size]
-  for k in 0..line_size { line[k] = from[at + k] }
-  for k in 0..line_size { to[at + k] = line[k] }
+  var line = [u64(0); 8]
+  for k in 0..8 { line[k] = from.load_le64(at + k * 8) }
+  for k in 0..8 { to.store_le64(at + k * 8, line[k]) }
 }

@@ -117,7 +117,6 @@ inline fn stride_differs(to: [u8], from: [u8], at: Size) -> Bool {
 
   prove every k in at..at + stride { any_change != 0 or to[k] == from[k] } by {
     word = (k - at) / 8
-    prove any_change != 0 or changes[word % 8] == 0
     loads_same(to, at + word * 8, from, at + word * 8)
   }
 

@@ -50,6 +50,19 @@ pub fn rewrite(layout: Layout, band: Size, through: Sequence, contents: [u8]) {
 
 // Finishes the rewrite that a power cut interrupted, if there is one.
 pub fn recover(layout: Layout) {
+  // The spare is only copied to the band that its marker names, and that band's marker comes last.
+  claim never uses Drive.write except [copy_spare_to, marker.write]
+  claim before copy_spare_to(_, band) {
+    marker.write never called and marker.read(spare_marker_sector) returned some(:saved(band, _))
+  }
+
+  claim before marker.write(sector, written) {
+    written is :merged(band, through)
+      and sector == band_marker_sector(band)
+      and marker.read(spare_marker_sector) returned some(:saved(band, through))
+      and copy_spare_to(layout, band) returned _
+  }
+
   found = marker.read(spare_marker_sector) else return
   :saved(band, through) = found else fail Corrupt { sector: spare_marker_sector }
   if band >= layout.bands { fail Corrupt { sector: spare_marker_sector } }
@@ -57,14 +70,35 @@ pub fn recover(layout: Layout) {
   // If that rewrite finished, the spare may already hold part of the next.
   if marker.read(band_marker_sector(band)) == :merged(band, through) { return }
 
+  copy_spare_to(layout, band)
+  marker.write(band_marker_sector(band), :merged(band, through))
+}
+
+fn copy_spare_to(layout: Layout, band: Size) {
+  // Each write is the next piece of the band, and is what was just read from that piece of the
+  // spare. None follows one that failed, and none is left out.
+  claim before Drive.write(first, bytes) {
+    done = Drive.write.calls.size * piece_size
+    not (Drive.write failed _)
+      and first == layout.band_start(band) + done / sector_size
+      and bytes.size == min(piece_size, layout.band_size() - done)
+      and last Drive.read(from, piece) returned _
+      and from == layout.spare_start + done / sector_size
+      and piece == bytes
+  }
+
+  claim if succeeds {
+    Drive.write.calls.size * piece_size >= layout.band_size() and not (Drive.write failed _)
+  }
+
   var buffer = List.filled(min(piece_size, layout.band_size()), u8(0))
   for done in 0..layout.band_size() by piece_size {
+    invariant Drive.write.calls.size * piece_size == done
+
     edit piece = buffer[..min(piece_size, layout.band_size() - done)]
     Drive.read(layout.spare_start + done / sector_size, edit piece)
     Drive.write(layout.band_start(band) + done / sector_size, piece)
   }
-
-  marker.write(band_marker_sector(band), :merged(band, through))
 }
 
 // Returns a sequence number, up to which the band holds all of its updates. Call `recover` first,

@@ -186,6 +186,17 @@ fn Store.log_update(edit self, block: Size, contents: [u8]) {
     marker.write(marker: :update(block, @last_sequence)) returned _
   }
 
+  // The map is told of the very slot that was written, and only once its marker has landed.
+  claim before LogMap.record(_, _, recorded, entry) {
+    recorded == block
+      and LogMap.take_slot returned some(entry.slot)
+      and Drive.write((old @layout).slot_start(entry.slot), contents) returned _
+      and marker.write(
+        (old @layout).slot_marker_sector(entry.slot),
+        :update(block, entry.sequence),
+      ) returned _
+  }
+
   slot = @log.take_slot() else panic("cleaning frees at least one slot")
   @last_sequence += 1
   Drive.write(@layout.slot_start(slot), contents)
@@ -195,6 +206,10 @@ fn Store.log_update(edit self, block: Size, contents: [u8]) {
 
 // Moves all of a band's pending updates from the log to the band.
 fn Store.clean(edit self, band: Size) {
+  // Its slots can't be used again until the rewrite has finished.
+  claim before LogMap.clear_band(_, cleared) { bands.rewrite(band: cleared) returned _ }
+  claim if fails { identical(@log, old @log) }
+
   @band_buffer.grow_to(@layout.band_size(), 0)
   Drive.read(@layout.band_start(band), edit @band_buffer)
   block_size = @block_size()

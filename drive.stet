@@ -5,7 +5,7 @@ pub module
 pub const sector_size = 512
 
 // The disk's size in bytes has to fit in a Size.
-const max_sectors = (1 << 56) / sector_size
+internal const max_sectors = (1 << 56) / sector_size
 
 pub type Count = Size where it >= 1
 
@@ -35,6 +35,19 @@ pub fn Geometry.sectors(self) -> Count { @unshingled_sectors + @bands * @band_se
 // Whether `size` bytes from the sector `first` are whole sectors, and are all on the disk.
 pub fn Geometry.holds(self, first: Size, size: Size) -> Bool {
   size % sector_size == 0 and first + size / sector_size <= @sectors()
+}
+
+// The disk's size in bytes.
+internal spec fn Geometry.size(self) -> Int {
+  (@unshingled_sectors + @bands * (@tracks_per_band * @sectors_per_track)) * sector_size
+}
+
+// A write that stops before the sector `end` may ruin the rest of its band, but no sector from this
+// one on.
+internal spec fn Geometry.end_of_harm(self, end: Int) -> Int {
+  if end <= @unshingled_sectors { return end }
+  band_sectors = @tracks_per_band * @sectors_per_track
+  @unshingled_sectors + ((end - 1 - @unshingled_sectors) / band_sectors + 1) * band_sectors
 }
 
 pub data PowerLost {}

@@ -6,7 +6,7 @@
 // The label and each marker have a sector to themselves, so tearing one harms no other. A slot is a
 // block's contents, followed by a marker that says which block it is.
 
-import ../drive { Count, Geometry, sector_size }
+import ../drive { Count, Geometry, max_sectors, sector_size }
 
 pub const label_sector = 0
 pub const spare_marker_sector = 1
@@ -34,13 +34,19 @@ pub type Layout {
 }
   claim @blocks_per_band * @block_sectors <= @band_sectors
   claim first_band_marker + @bands + @slots * (@block_sectors + 1) <= @spare_start
+  claim @spare_start + (@bands + 1) * @band_sectors <= max_sectors
+
+// The spare and the other bands are exactly the disk's own.
+pub spec fn Layout.is_for(self, shape: Geometry) -> Bool {
+  @spare_start == shape.unshingled_sectors
+    and @band_sectors == shape.tracks_per_band * shape.sectors_per_track
+    and @bands + 1 == shape.bands
+}
 
 pub fn Layout.new(shape: Geometry, block_size: Int) -> Layout fails Misfit {
-  // The spare and the other bands are exactly the disk's own.
+  claim never panics
   claim if succeeds {
-    result.spare_start == shape.unshingled_sectors
-      and result.band_sectors == shape.tracks_per_band * shape.sectors_per_track
-      and result.bands + 1 == shape.bands
+    result.is_for(shape) and result.block_sectors * sector_size == block_size
   }
 
   block_sectors = block_size / sector_size
@@ -120,4 +126,59 @@ pub proof fn slots_are_apart_and_unshingled(layout: Layout, slot: Size, other: S
   claim layout.slot_start(slot) + layout.block_sectors <= layout.slot_marker_sector(slot)
   claim layout.slot_marker_sector(slot) < layout.spare_start
   claim if slot < other { layout.slot_marker_sector(slot) < layout.slot_start(other) }
+}
+
+// The parts of the disk, as the proofs name them. Each write is meant for one of these.
+pub spec type Area =
+  | label
+  | spare_marker
+  | band_marker(Int)
+  | slot(Int)
+  | slot_marker(Int)
+  | spare
+  | band(Int)
+
+pub spec fn Layout.has(self, area: Area) -> Bool {
+  match area {
+    :label | :spare_marker | :spare => true
+    :band_marker(band) | :band(band) => 0 <= band < @bands
+    :slot(slot) | :slot_marker(slot) => 0 <= slot < @slots
+  }
+}
+
+// The area's first sector.
+pub spec fn Layout.start_of(self, area: Area) -> Int {
+  match area {
+    :label => 0
+    :spare_marker => 1
+    :band_marker(band) => 2 + band
+    :slot(slot) => 2 + @bands + slot * (@block_sectors + 1)
+    :slot_marker(slot) => 2 + @bands + slot * (@block_sectors + 1) + @block_sectors
+    :spare => @spare_start
+    :band(band) => @spare_start + (band + 1) * @band_sectors
+  }
+}
+
+pub spec fn Layout.sectors_of(self, area: Area) -> Int {
+  match area {
+    :label | :spare_marker | :band_marker(_) | :slot_marker(_) => 1
+    :slot(_) => @block_sectors
+    :spare | :band(_) => @blocks_per_band * @block_sectors
+  }
+}
+
+pub proof fn an_area_is_on_the_disk(layout: Layout, shape: Geometry, area: Area) {
+  require layout.is_for(shape), layout.has(area)
+
+  claim layout.start_of(area) >= 0 and layout.sectors_of(area) >= 1
+  claim (layout.start_of(area) + layout.sectors_of(area)) * sector_size <= shape.size()
+}
+
+// A write that ends in one area can't ruin another.
+pub proof fn areas_are_apart(layout: Layout, shape: Geometry, area: Area, end: Int, other: Area) {
+  require layout.is_for(shape), layout.has(area), layout.has(other), other != area
+  require layout.start_of(area) < end <= layout.start_of(area) + layout.sectors_of(area)
+
+  claim layout.start_of(other) + layout.sectors_of(other) <= layout.start_of(area)
+    or shape.end_of_harm(end) <= layout.start_of(other)
 }

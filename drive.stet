@@ -50,6 +50,19 @@ internal spec fn Geometry.end_of_harm(self, end: Int) -> Int {
   @unshingled_sectors + ((end - 1 - @unshingled_sectors) / band_sectors + 1) * band_sectors
 }
 
+// Whether a write, finished or not, left alone every byte that it had to.
+internal spec fn Geometry.spares_the_rest(
+  self,
+  was: [u8],
+  now: [u8],
+  first: Int,
+  size: Int,
+) -> Bool {
+  harm_end = @end_of_harm(first + size / sector_size) * sector_size
+  now.size == was.size
+    and every at in 0..was.size { first * sector_size <= at < harm_end or now[at] == was[at] }
+}
+
 pub data PowerLost {}
 
 PowerLost is Shown {

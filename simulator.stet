@@ -21,6 +21,7 @@ pub type SimulatedDisk {
   power: Power = :on,
   noise: random.Rng,
 }
+  claim @surface.size == @shape.size()
 
 // Returns a disk that's full of zeros.
 pub fn SimulatedDisk.new(shape: Geometry) -> SimulatedDisk {
@@ -43,12 +44,19 @@ pub SimulatedDisk is Drive {
   fn geometry(self) -> Geometry { @shape }
 
   fn read(self, first: Size, edit bytes: [u8]) {
+    claim fails == (@power is :off)
+    claim if succeeds { appears_at(@surface, bytes, first * sector_size) }
+
     start = @offset_of_transfer(first, bytes.size)
     if not @has_power() { fail PowerLost {} }
     transfer(edit bytes, @surface[start..start + bytes.size])
   }
 
   fn write(edit self, first: Size, bytes: [u8]) {
+    claim @shape.spares_the_rest(old @surface, @surface, first, bytes.size)
+    claim if succeeds { appears_at(@surface, bytes, first * sector_size) }
+    claim if old @power is :on { succeeds }
+
     start = @offset_of_transfer(first, bytes.size)
     sectors = bytes.size / sector_size
     match @power {
@@ -76,6 +84,9 @@ fn SimulatedDisk.offset_of_transfer(self, first: Size, size: Size) -> Size {
 
 // Writes all of these sectors but the last, and tears that one.
 fn SimulatedDisk.write_torn(edit self, first: Size, bytes: [u8], tear: Tear) {
+  proved require bytes.size >= sector_size and bytes.size % sector_size == 0
+  claim @shape.spares_the_rest(old @surface, @surface, first, bytes.size)
+
   whole = bytes.size / sector_size - 1
   torn = first + whole
   @ruin_ahead(first, torn + 1, torn)
@@ -93,6 +104,9 @@ fn SimulatedDisk.write_torn(edit self, first: Size, bytes: [u8], tear: Tear) {
 // Does the damage of a head that wrote the sectors `first..end` in order. It replaced those before
 // `replaced_end` after any harm that it did them, so time isn't spent on ruining those.
 fn SimulatedDisk.ruin_ahead(edit self, first: Size, end: Size, replaced_end: Size) {
+  proved require first <= replaced_end <= end
+  claim @shape.spares_the_rest(old @surface, @surface, first, (end - first) * sector_size)
+
   last_shingled = end - 1 - @shape.unshingled_sectors
   if end == first or last_shingled < 0 { return }
 
@@ -112,6 +126,10 @@ fn SimulatedDisk.lay(edit self, offset: Size, bytes: [u8]) {
 }
 
 fn SimulatedDisk.scramble(edit self, first: Size, end: Size) {
+  claim every at, byte in old @surface {
+    first * sector_size <= at < end * sector_size or @surface[at] == byte
+  }
+
   for offset in first * sector_size..end * sector_size by 8 {
     @surface.store_le64(offset, @noise.next())
   }

@@ -108,3 +108,21 @@ test "a band's lost marker is reported, since stale updates could come back with
   marker.erase(3)
   expect Store.open() fails Corrupt { sector: 3 }
 }
+
+// The first tear changes only the marker's block, and the second changes it back.
+test "a stale marker that two tears bring back doesn't count" {
+  var first = Store.format(tiny_block_size)
+  for version in 1..=2 { first.write(0, tile(version)) }
+  sector = first.layout.slot_marker_sector(0)
+
+  for (block, left) in [(5, none), (0, some(marker.Marker.update(0, 1)))] {
+    var store = Store.open()
+    Drive.cut_power_after(2, :prefix(16))
+    expect store.write(block, tile(3)) fails PowerLost {}
+    Drive.restore_power()
+    expect marker.read(sector) == left
+  }
+
+  last = Store.open()
+  expect last.read(0) == tile(2) and last.read(5) == tile(0)
+}

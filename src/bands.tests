@@ -78,3 +78,25 @@ test "recovery copies a band of several pieces, which needn't end where its trac
     expect found == contents and merged_through(0) == 1
   }
 }
+
+// The first tear changes only the marker's band, and the second changes it back.
+test "a finished rewrite's marker that two tears bring back doesn't start it again" {
+  var disk = SimulatedDisk(tiny)
+  with Drive = edit disk {
+    format(tiny_layout)
+    rewrite(tiny_layout, 1, 5, band_of('a'))
+  }
+
+  for (band, left) in [(2, none), (1, some(marker.Marker.saved(1, 5)))] {
+    disk.cut_power_after(8, :prefix(16))
+    with Drive = edit disk {
+      expect rewrite(tiny_layout, band, 7, band_of('b')) fails PowerLost {}
+    }
+
+    disk.restore_power()
+    run_recovery(edit disk)
+    with Drive = edit disk { expect marker.read(spare_marker_sector) == left }
+  }
+
+  with Drive = edit disk { expect holds(1, 5, 'a') and holds(2, 0, 0) }
+}

@@ -7,6 +7,7 @@ pub module
 
 import ./drive { Drive, PowerLost }
 import ./src/bands
+import ./src/disk { Disk }
 import ./src/layout { Layout, label_sector }
 import ./src/log_map { Entry, LogMap }
 import ./src/marker { Sequence }
@@ -38,6 +39,7 @@ Refusal is Shown {
 pub unique type Store {
   layout: Layout,
   log: LogMap,
+  disk: Disk = Disk(),
   last_sequence: Sequence = 0,
   band_buffer: List<u8> = [],  // It's empty until the first rewrite.
 
@@ -61,21 +63,24 @@ pub fn Store.format(block_size: Int = 4096) -> Store fails Misfit | PowerLost us
   claim if succeeds { not result.was_interrupted and result.accounts_for_slots() }
 
   var store = Store.without_slots(Layout(Drive.geometry(), block_size))
+  store.erase()
+  store
+}
 
-  // The label goes first and comes back last, so a disk that's half erased can't be opened.
-  marker.erase(label_sector)
-  bands.format(store.layout)
-  for slot in reverse 0..store.layout.slots {
-    invariant every done: Int {
-      store.log.listings(done) == Int(slot <= done < store.layout.slots)
-    }
+// The label goes first and comes back last, so a disk that's half erased can't be opened.
+fn Store.erase(edit self) {
+  proved require every slot: Int { @log.listings(slot) == 0 }
 
-    marker.erase(store.layout.slot_marker_sector(slot))
-    store.log.release(slot)
+  @disk.write_marker(label_sector, none)
+  bands.format(edit @disk, @layout)
+  for slot in reverse 0..@layout.slots {
+    invariant every done: Int { @log.listings(done) == Int(slot <= done < @layout.slots) }
+
+    @disk.write_marker(@layout.slot_marker_sector(slot), none)
+    @log.release(slot)
   }
 
-  marker.write(label_sector, :label(store.block_size()))
-  store
+  @disk.write_marker(label_sector, :label(@block_size()))
 }
 
 // Opens a formatted disk, and recovers from the power cut, if there was one. If the power is lost
@@ -83,13 +88,20 @@ pub fn Store.format(block_size: Int = 4096) -> Store fails Misfit | PowerLost us
 pub fn Store.open() -> Store fails NotFormatted | Corrupt | PowerLost uses Drive {
   claim if succeeds { not result.was_interrupted and result.accounts_for_slots() }
 
-  some(:label(block_size)) = marker.read(label_sector) else fail NotFormatted {}
+  var disk = Disk()
+  some(:label(block_size)) = disk.read_marker(label_sector) else fail NotFormatted {}
   found = Layout(Drive.geometry(), block_size) catch _ { fail Corrupt { sector: label_sector } }
 
   var store = Store.without_slots(found)
-  bands.recover(store.layout)
-  store.scan_log()
+  store.recover()
   store
+}
+
+fn Store.recover(edit self) {
+  proved require every slot: Int { @log.listings(slot) == 0 }
+
+  bands.recover(edit @disk, @layout)
+  @scan_log()
 }
 
 fn Store.without_slots(layout: Layout) -> Store { Store { layout, log: LogMap(layout.bands) } }
@@ -98,14 +110,14 @@ fn Store.without_slots(layout: Layout) -> Store { Store { layout, log: LogMap(la
 fn Store.scan_log(edit self) {
   proved require every slot: Int { @log.listings(slot) == 0 }
 
-  merged_through = List.filled_by(@layout.bands, band => bands.merged_through(band))
+  merged_through = List.filled_by(@layout.bands, band => bands.merged_through(edit @disk, band))
   for through in merged_through { @last_sequence = max(@last_sequence, through) }
 
   for slot in reverse 0..@layout.slots {
     invariant every done: Int { @log.listings(done) == Int(slot <= done < @layout.slots) }
 
     sector = @layout.slot_marker_sector(slot)
-    match marker.read(sector) {
+    match @disk.read_marker(sector) {
       none => @log.release(slot)
       some(:update(block, sequence)) if block < @blocks() => {
         @last_sequence = max(@last_sequence, sequence)
@@ -174,7 +186,7 @@ fn Store.refusal(self, block: Int, size: Size) -> Refusal? {
 // A free slot may still have an old marker while its contents are replaced. That's harmless, since
 // a slot is only freed once a newer marker outranks it: another update's, or its band's.
 fn Store.log_update(edit self, block: Size, contents: [u8]) {
-  claim before marker.write(sector, _) {
+  claim before Disk.write_marker(_, sector, _) {
     Drive.write(sector - old @layout.block_sectors, contents) returned _
   }
 
@@ -183,7 +195,7 @@ fn Store.log_update(edit self, block: Size, contents: [u8]) {
   }
 
   claim if succeeds {
-    marker.write(marker: :update(block, @last_sequence)) returned _
+    Disk.write_marker(written: :update(block, @last_sequence)) returned _
   }
 
   // The map is told of the very slot that was written, and only once its marker has landed.
@@ -191,7 +203,8 @@ fn Store.log_update(edit self, block: Size, contents: [u8]) {
     recorded == block
       and LogMap.take_slot returned some(entry.slot)
       and Drive.write((old @layout).slot_start(entry.slot), contents) returned _
-      and marker.write(
+      and Disk.write_marker(
+        _,
         (old @layout).slot_marker_sector(entry.slot),
         :update(block, entry.sequence),
       ) returned _
@@ -199,8 +212,8 @@ fn Store.log_update(edit self, block: Size, contents: [u8]) {
 
   slot = @log.take_slot() else panic("cleaning frees at least one slot")
   @last_sequence += 1
-  Drive.write(@layout.slot_start(slot), contents)
-  marker.write(@layout.slot_marker_sector(slot), :update(block, @last_sequence))
+  @disk.write(@layout.slot_start(slot), contents)
+  @disk.write_marker(@layout.slot_marker_sector(slot), :update(block, @last_sequence))
   @log.record(@layout.band_of(block), block, Entry { slot, sequence: @last_sequence })
 }
 
@@ -211,14 +224,14 @@ fn Store.clean(edit self, band: Size) {
   claim if fails { identical(@log, old @log) }
 
   @band_buffer.grow_to(@layout.band_size(), 0)
-  Drive.read(@layout.band_start(band), edit @band_buffer)
+  @disk.read(@layout.band_start(band), edit @band_buffer)
   block_size = @block_size()
   for block, entry in @log.backlogs[band].entries {
     edit home = @band_buffer.chunk(@layout.place_in_band(block), block_size)
-    Drive.read(@layout.slot_start(entry.slot), edit home)
+    @disk.read(@layout.slot_start(entry.slot), edit home)
   }
 
-  bands.rewrite(@layout, band, @last_sequence, @band_buffer)
+  bands.rewrite(edit @disk, @layout, band, @last_sequence, @band_buffer)
   @log.clear_band(band)
   @rewrites += 1
   if @rewrites % @layout.bands == 0 { @log.fade_history() }

@@ -92,7 +92,7 @@ test "a marker that no power cut could have left is reported" {
   )
 
   _ = Store.format(tiny_block_size)
-  marker.write(sector, wrong)
+  Disk().write_marker(sector, wrong)
   reported = {
     _ = Store.open()
     -1
@@ -105,7 +105,7 @@ test "a marker that no power cut could have left is reported" {
 
 test "a band's lost marker is reported, since stale updates could come back without it" {
   _ = Store.format(tiny_block_size)
-  marker.erase(3)
+  Disk().write_marker(3, none)
   expect Store.open() fails Corrupt { sector: 3 }
 }
 
@@ -120,7 +120,7 @@ test "a stale marker that two tears bring back doesn't count" {
     Drive.cut_power_after(2, :prefix(16))
     expect store.write(block, tile(3)) fails PowerLost {}
     Drive.restore_power()
-    expect marker.read(sector) == left
+    expect Disk().read_marker(sector) == left
   }
 
   last = Store.open()

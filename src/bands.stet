@@ -9,6 +9,7 @@
 // nothing that they depend on, so they can be started again any number of times.
 
 import ../drive { Drive, sector_size }
+import ./disk { Disk }
 import ./layout { Layout, band_marker_sector, spare_marker_sector }
 import ./marker { Corrupt, Sequence }
 
@@ -16,14 +17,14 @@ import ./marker { Corrupt, Sequence }
 const piece_size = 128 * sector_size
 
 // Fills every band with zeros, and leaves no rewrite unfinished.
-pub fn format(layout: Layout) {
-  marker.erase(spare_marker_sector)
+pub fn format(edit disk: Disk, layout: Layout) {
+  disk.write_marker(spare_marker_sector, none)
   zeros = List.filled(layout.band_size(), u8(0))
-  for band in 0..layout.bands { overwrite(layout, band, 0, zeros) }
+  for band in 0..layout.bands { overwrite(edit disk, layout, band, 0, zeros) }
 }
 
 // Replaces a band with `contents`, which has all of its updates up to the one numbered `through`.
-pub fn rewrite(layout: Layout, band: Size, through: Sequence, contents: [u8]) {
+pub fn rewrite(edit disk: Disk, layout: Layout, band: Size, through: Sequence, contents: [u8]) {
   require contents.size == layout.band_size()
 
   // The four steps come in order, and none follows one that failed.
@@ -37,44 +38,45 @@ pub fn rewrite(layout: Layout, band: Size, through: Sequence, contents: [u8]) {
     }
   }
 
-  claim before overwrite(_, _, _, _) {
-    marker.write(spare_marker_sector, :saved(band, through)) returned _
+  claim before overwrite(_, _, _, _, _) {
+    Disk.write_marker(_, spare_marker_sector, :saved(band, through)) returned _
   }
 
   claim if succeeds { Drive.write.calls.size == 4 and not (Drive.write failed _) }
 
-  Drive.write(layout.spare_start, contents)
-  marker.write(spare_marker_sector, :saved(band, through))
-  overwrite(layout, band, through, contents)
+  disk.write(layout.spare_start, contents)
+  disk.write_marker(spare_marker_sector, :saved(band, through))
+  overwrite(edit disk, layout, band, through, contents)
 }
 
 // Finishes the rewrite that a power cut interrupted, if there is one.
-pub fn recover(layout: Layout) {
+pub fn recover(edit disk: Disk, layout: Layout) {
   // The spare is only copied to the band that its marker names, and that band's marker comes last.
-  claim never uses Drive.write except [copy_spare_to, marker.write]
-  claim before copy_spare_to(_, band) {
-    marker.write never called and marker.read(spare_marker_sector) returned some(:saved(band, _))
+  claim never uses Drive.write except [copy_spare_to, Disk.write_marker]
+  claim before copy_spare_to(_, _, band) {
+    Disk.write_marker never called
+      and Disk.read_marker(_, spare_marker_sector) returned some(:saved(band, _))
   }
 
-  claim before marker.write(sector, written) {
-    written is :merged(band, through)
+  claim before Disk.write_marker(_, sector, written) {
+    written is some(:merged(band, through))
       and sector == band_marker_sector(band)
-      and marker.read(spare_marker_sector) returned some(:saved(band, through))
-      and copy_spare_to(layout, band) returned _
+      and Disk.read_marker(_, spare_marker_sector) returned some(:saved(band, through))
+      and copy_spare_to(_, layout, band) returned _
   }
 
-  found = marker.read(spare_marker_sector) else return
+  found = disk.read_marker(spare_marker_sector) else return
   :saved(band, through) = found else fail Corrupt { sector: spare_marker_sector }
   if band >= layout.bands { fail Corrupt { sector: spare_marker_sector } }
 
   // If that rewrite finished, the spare may already hold part of the next.
-  if marker.read(band_marker_sector(band)) == :merged(band, through) { return }
+  if disk.read_marker(band_marker_sector(band)) == :merged(band, through) { return }
 
-  copy_spare_to(layout, band)
-  marker.write(band_marker_sector(band), :merged(band, through))
+  copy_spare_to(edit disk, layout, band)
+  disk.write_marker(band_marker_sector(band), :merged(band, through))
 }
 
-fn copy_spare_to(layout: Layout, band: Size) {
+fn copy_spare_to(edit disk: Disk, layout: Layout, band: Size) {
   // Each write is the next piece of the band, and is what was just read from that piece of the
   // spare. None follows one that failed, and none is left out.
   claim before Drive.write(first, bytes) {
@@ -96,22 +98,22 @@ fn copy_spare_to(layout: Layout, band: Size) {
     invariant Drive.write.calls.size * piece_size == done
 
     edit piece = buffer[..min(piece_size, layout.band_size() - done)]
-    Drive.read(layout.spare_start + done / sector_size, edit piece)
-    Drive.write(layout.band_start(band) + done / sector_size, piece)
+    disk.read(layout.spare_start + done / sector_size, edit piece)
+    disk.write(layout.band_start(band) + done / sector_size, piece)
   }
 }
 
 // Returns a sequence number, up to which the band holds all of its updates. Call `recover` first,
 // which mends the one band marker that a power cut may have torn.
-pub fn merged_through(band: Size) -> Sequence {
+pub fn merged_through(edit disk: Disk, band: Size) -> Sequence {
   sector = band_marker_sector(band)
-  match marker.read(sector) {
+  match disk.read_marker(sector) {
     some(:merged(named, through)) if named == band => through
     else => fail Corrupt { sector }
   }
 }
 
-fn overwrite(layout: Layout, band: Size, through: Sequence, contents: [u8]) {
-  Drive.write(layout.band_start(band), contents)
-  marker.write(band_marker_sector(band), :merged(band, through))
+fn overwrite(edit disk: Disk, layout: Layout, band: Size, through: Sequence, contents: [u8]) {
+  disk.write(layout.band_start(band), contents)
+  disk.write_marker(band_marker_sector(band), :merged(band, through))
 }

@@ -6,97 +6,100 @@ const tiny_layout: Layout = Layout(tiny, tiny_block_size) catch _ { panic("the t
 
 fn band_of(byte: u8) -> List<u8> { List.filled(tiny_layout.band_size(), byte) }
 
-fn run_recovery(edit disk: SimulatedDisk) {
-  with Drive = edit disk { recover(tiny_layout) }
+fn run_recovery(edit device: SimulatedDisk) {
+  var disk = Disk()
+  with Drive = edit device { recover(edit disk, tiny_layout) }
 }
 
 fn holds(band: Size, through: Sequence, byte: u8) -> Bool {
-  var contents = band_of(0)
+  var contents = band_of(0), disk = Disk()
   Drive.read(tiny_layout.band_start(band), edit contents)
-  contents == band_of(byte) and merged_through(band) == through
+  contents == band_of(byte) and merged_through(edit disk, band) == through
 }
 
 test "a rewrite happens in full if the spare's marker landed, and otherwise not at all" {
   cut = each(0..=18)
   tear = each(tears)
-  var disk = SimulatedDisk(tiny)
-  with Drive = edit disk {
-    format(tiny_layout)
-    rewrite(tiny_layout, 1, 5, band_of('a'))
-    rewrite(tiny_layout, 2, 6, band_of('b'))
+  var device = SimulatedDisk(tiny), disk = Disk()
+  with Drive = edit device {
+    format(edit disk, tiny_layout)
+    rewrite(edit disk, tiny_layout, 1, 5, band_of('a'))
+    rewrite(edit disk, tiny_layout, 2, 6, band_of('b'))
   }
 
-  disk.cut_power_after(cut, tear)
-  with Drive = edit disk {
-    rewrite(tiny_layout, 1, 7, band_of('c')) catch _ {}
+  device.cut_power_after(cut, tear)
+  with Drive = edit device {
+    rewrite(edit disk, tiny_layout, 1, 7, band_of('c')) catch _ {}
   }
 
   // Recovery is cut too, a sector later each time, until it has room to finish.
   for recovery_cut in 0..=9 {
-    disk.restore_power()
-    disk.cut_power_after(recovery_cut, tear)
-    run_recovery(edit disk) catch PowerLost(_) {}
+    device.restore_power()
+    device.cut_power_after(recovery_cut, tear)
+    run_recovery(edit device) catch PowerLost(_) {}
   }
 
   was_saved = cut > 8 or (cut == 8 and tear == :prefix(512))
-  with Drive = edit disk {
+  with Drive = edit device {
     expect if was_saved { holds(1, 7, 'c') } else { holds(1, 5, 'a') }
     expect holds(0, 0, 0) and holds(2, 6, 'b')
   }
 }
 
 test "recovery writes nothing after a rewrite that finished" {
-  var disk = SimulatedDisk(tiny)
-  with Drive = edit disk {
-    format(tiny_layout)
-    rewrite(tiny_layout, 1, 5, band_of('a'))
+  var device = SimulatedDisk(tiny), disk = Disk()
+  with Drive = edit device {
+    format(edit disk, tiny_layout)
+    rewrite(edit disk, tiny_layout, 1, 5, band_of('a'))
   }
 
-  disk.cut_power_after(0)
-  expect run_recovery(edit disk) succeeds
+  device.cut_power_after(0)
+  expect run_recovery(edit device) succeeds
 }
 
 test "recovery copies a band of several pieces, which needn't end where its tracks do" {
   shape = Geometry { ..tiny, bands: 2, sectors_per_track: 90 }
   layout = Layout(shape, sector_size)
   contents = tile(1, layout.band_size())
-  var disk = SimulatedDisk(shape)
-  with Drive = edit disk { format(layout) }
+  var device = SimulatedDisk(shape), disk = Disk()
+  with Drive = edit device { format(edit disk, layout) }
 
-  disk.cut_power_after(300)
-  with Drive = edit disk { expect rewrite(layout, 0, 1, contents) fails PowerLost {} }
+  device.cut_power_after(300)
+  with Drive = edit device {
+    expect rewrite(edit disk, layout, 0, 1, contents) fails PowerLost {}
+  }
 
-  disk.restore_power()
-  disk.cut_power_after(each(127, 128, 256, 270))
-  with Drive = edit disk { expect recover(layout) fails PowerLost {} }
+  device.restore_power()
+  device.cut_power_after(each(127, 128, 256, 270))
+  with Drive = edit device { expect recover(edit disk, layout) fails PowerLost {} }
 
-  disk.restore_power()
+  device.restore_power()
   var found = tile(0, layout.band_size())
-  with Drive = edit disk {
-    recover(layout)
+  with Drive = edit device {
+    recover(edit disk, layout)
     Drive.read(layout.band_start(0), edit found)
-    expect found == contents and merged_through(0) == 1
+    expect found == contents and merged_through(edit disk, 0) == 1
   }
 }
 
 // The first tear changes only the marker's band, and the second changes it back.
 test "a finished rewrite's marker that two tears bring back doesn't start it again" {
-  var disk = SimulatedDisk(tiny)
-  with Drive = edit disk {
-    format(tiny_layout)
-    rewrite(tiny_layout, 1, 5, band_of('a'))
+  var device = SimulatedDisk(tiny), disk = Disk()
+  with Drive = edit device {
+    format(edit disk, tiny_layout)
+    rewrite(edit disk, tiny_layout, 1, 5, band_of('a'))
   }
 
   for (band, left) in [(2, none), (1, some(marker.Marker.saved(1, 5)))] {
-    disk.cut_power_after(8, :prefix(16))
-    with Drive = edit disk {
-      expect rewrite(tiny_layout, band, 7, band_of('b')) fails PowerLost {}
+    device.cut_power_after(8, :prefix(16))
+    with Drive = edit device {
+      expect rewrite(edit disk, tiny_layout, band, 7, band_of('b')) fails PowerLost {}
     }
 
-    disk.restore_power()
-    run_recovery(edit disk)
-    with Drive = edit disk { expect marker.read(spare_marker_sector) == left }
+    device.restore_power()
+    run_recovery(edit device)
+    with Drive = edit device { expect disk.read_marker(spare_marker_sector) == left }
   }
 
-  with Drive = edit disk { expect holds(1, 5, 'a') and holds(2, 0, 0) }
+  with Drive = edit device { expect holds(1, 5, 'a') and holds(2, 0, 0) }
 }

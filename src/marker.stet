@@ -4,7 +4,7 @@
 // It begins with three little-endian 64-bit numbers: its kind, its subject and a sequence number.
 // Zeros follow, and the last 8 bytes are the XXH64 of the rest.
 
-import ../drive { Drive, sector_size }
+import ../drive { sector_size }
 import ./checksum { checksum, checksum_at, checksum_of_words }
 
 // Updates are numbered from 1, in the order that they were made.
@@ -23,7 +23,7 @@ Corrupt is Shown {
   fn text(self) -> Text { "the store's records are corrupt at sector {@sector}" }
 }
 
-fn encode(marker: Marker) -> [u8; sector_size] {
+pub fn encode(marker: Marker) -> [u8; sector_size] {
   (kind, subject, sequence) = match marker {
     :label(block_size) => (1, block_size, Sequence(0))
     :update(block, number) => (2, block, number)
@@ -39,7 +39,8 @@ fn encode(marker: Marker) -> [u8; sector_size] {
   sector
 }
 
-fn decode(sector: [u8; sector_size]) -> Marker? {
+// Returns none if the sector is blank or torn.
+pub fn decode(sector: [u8; sector_size]) -> Marker? {
   if sector.load_le64(checksum_at) != checksum(sector) { return none }
 
   subject = try Size.of(sector.load_le64(8))
@@ -54,14 +55,3 @@ fn decode(sector: [u8; sector_size]) -> Marker? {
 }
 
 pub proof fn reads_back(marker: Marker) { claim decode(encode(marker)) == marker }
-
-// Returns none if the sector is blank or torn.
-pub fn read(sector: Size) -> Marker? {
-  var bytes = [u8(0); sector_size]
-  Drive.read(sector, edit bytes)
-  decode(bytes)
-}
-
-pub fn write(sector: Size, marker: Marker) { Drive.write(sector, encode(marker)) }
-
-pub fn erase(sector: Size) { Drive.write(sector, [u8(0); sector_size]) }

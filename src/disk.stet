@@ -1,0 +1,146 @@
+// The store's way to the Drive. For the proofs alone, it also follows what's on the disk, so this
+// file says all that they assume of one.
+//
+// What's on a disk, and what each write will leave there, is up to the disk. So a Disk is given
+// those surfaces in advance, and notes whether each read and write kept the rules below. Claims
+// hold for any surfaces, and so for the ones that a real disk goes through. None of this is built.
+
+import ../drive { Drive, Geometry, quarter_gigabyte, sector_size }
+import ./marker { Marker, decode, encode, reads_back }
+
+pub spec data Surface {
+  shape: Geometry,
+  bytes: List<u8>,
+
+  // The last marker that landed whole in each sector, even if a tear has since spoiled it.
+  last_markers: SpecMap<Int, Marker>,
+}
+
+// Nothing is assumed of a transfer that isn't whole sectors of the disk.
+pub spec fn Surface.has_room(self, first: Int, size: Int) -> Bool {
+  first >= 0 and size % sector_size == 0 and first * sector_size + size <= @shape.size()
+}
+
+pub spec fn Surface.shows(self, first: Int, bytes: [u8]) -> Bool {
+  not @has_room(first, bytes.size) or appears_at(@bytes, bytes, first * sector_size)
+}
+
+pub spec fn Surface.marker_at(self, sector: Int) -> Marker? {
+  opaque
+  start = sector * sector_size
+  if 0 <= start <= @bytes.size - sector_size {
+    decode(@bytes[start..start + sector_size])
+  } else {
+    none
+  }
+}
+
+// A write, finished or not, harms at most its own sectors and the rest of their band.
+pub spec fn Surface.may_become(self, next: Surface, first: Int, size: Int) -> Bool {
+  opaque
+  next.shape == @shape
+    and (not @has_room(first, size) or @shape.spares_the_rest(@bytes, next.bytes, first, size))
+    and every sector: Int {
+      sector == first or next.last_markers.get(sector) == @last_markers.get(sector)
+    }
+}
+
+// A marker's write leaves that marker, no marker, or the last one that landed there. That needn't
+// be what the sector held just before, since a second tear can undo the first.
+pub spec fn Surface.may_be_marked(self, next: Surface, sector: Int, written: Marker?) -> Bool {
+  found = next.marker_at(sector)
+  last = if found == written { written } else { @last_markers.get(sector) }
+  next.last_markers.get(sector) == last and (found is none or found == last)
+}
+
+pub type Disk {
+  pub readonly now: ProofOnly<Surface>,
+  later: ProofOnly<List<Surface>>,
+
+  // Whether every read and write so far has kept the rules.
+  pub readonly is_faithful: ProofOnly<Bool>,
+}
+
+// No claim relies on these values.
+pub fn Disk.new() -> Disk {
+  Disk {
+    now: proof_only(Surface { shape: quarter_gigabyte, bytes: [], last_markers: SpecMap() }),
+    later: proof_only([]),
+    is_faithful: proof_only(true),
+  }
+}
+
+// What the next write will leave.
+pub spec fn Disk.next(self) -> Surface { @later.first() else @now }
+
+pub fn Disk.read(edit self, first: Size, edit bytes: [u8]) {
+  claim if succeeds {
+    last Drive.read(from, found) returned _ and from == first and found == bytes
+  }
+
+  claim identical(@now, old @now)
+  claim @is_faithful == (old @is_faithful and (fails or @now.shows(first, bytes)))
+
+  Drive.read(first, edit bytes)
+  @is_faithful = proof_only(@is_faithful and @now.shows(first, bytes))
+}
+
+pub fn Disk.write(edit self, first: Size, bytes: [u8]) {
+  claim Drive.write.calls.size == 1 and Drive.write(first, bytes) called
+  claim fails == (Drive.write failed _)
+  claim identical(@now, (old self).next())
+  claim @is_faithful
+    == (old @is_faithful
+      and (old @now).may_become(@now, first, bytes.size)
+      and (fails or @now.shows(first, bytes)))
+
+  @is_faithful = proof_only(@is_faithful and @now.may_become(@next(), first, bytes.size))
+  (@now, @later) = (proof_only(@next()), proof_only(@later[min(1, @later.size)..]))
+  Drive.write(first, bytes)
+  @is_faithful = proof_only(@is_faithful and @now.shows(first, bytes))
+}
+
+// Returns none if the sector is blank or torn.
+pub fn Disk.read_marker(edit self, sector: Size) -> Marker? {
+  claim identical(@now, old @now)
+  claim if @is_faithful { old @is_faithful }
+  claim if succeeds and @is_faithful and @now.has_room(sector, sector_size) {
+    result == @now.marker_at(sector)
+  }
+
+  var bytes = [u8(0); sector_size]
+  @read(sector, edit bytes)
+  proof shown_bytes_are_decoded(@now, sector, bytes)
+  decode(bytes)
+}
+
+// Writing none erases the sector.
+pub fn Disk.write_marker(edit self, sector: Size, written: Marker?) {
+  claim identical(@now, (old self).next())
+  claim if @is_faithful {
+    old @is_faithful
+      and (old @now).may_become(@now, sector, sector_size)
+      and (old @now).may_be_marked(@now, sector, written)
+      and (fails or not @now.has_room(sector, sector_size) or @now.marker_at(sector) == written)
+  }
+
+  bytes = if written is some(marker) { encode(marker) } else { [u8(0); sector_size] }
+  proof if written is some(marker) { reads_back(marker) }
+  prove decode(bytes) == written
+  proof shown_bytes_are_decoded(@next(), sector, bytes)
+
+  @is_faithful = proof_only(@is_faithful and @now.may_be_marked(@next(), sector, written))
+  @write(sector, bytes)
+}
+
+proof fn shown_bytes_are_decoded(surface: Surface, sector: Int, bytes: [u8; sector_size]) {
+  claim if surface.has_room(sector, sector_size) and surface.shows(sector, bytes) {
+    surface.marker_at(sector) == decode(bytes)
+  }
+
+  unfold surface.marker_at(sector)
+  start = sector * sector_size
+  prove if appears_at(surface.bytes, bytes, start) {
+    surface.bytes[start..start + sector_size] == bytes
+  }
+}

@@ -8,6 +8,7 @@ pub module
 import ./drive { Drive, PowerLost }
 import ./src/bands
 import ./src/disk { Disk }
+import ./src/image { Image }
 import ./src/layout { Layout, label_sector }
 import ./src/log_map { Entry, LogMap }
 import ./src/marker { Sequence }
@@ -56,6 +57,26 @@ pub unique type Store {
 // Each slot is either free or one block's, so an update can't land on a copy that's still needed.
 spec fn Store.accounts_for_slots(self) -> Bool {
   @was_interrupted or every slot: Int { @log.listings(slot) == Int(0 <= slot < @layout.slots) }
+}
+
+spec fn Store.image(self) -> Image { Image.of(@disk, @layout) }
+
+// The disk has kept its rules, and what the Store remembers of it is right.
+spec fn Store.is_ready(self) -> Bool {
+  @disk.is_faithful and not @was_interrupted and @is_in_step()
+}
+
+spec fn Store.is_in_step(self) -> Bool {
+  @image().is_sound()
+    and @image().is_at_rest()
+    and @image().is_mapped_by(@log)
+    and @image().has_no_update_after(@last_sequence)
+    and every slot: Int { @log.listings(slot) == Int(0 <= slot < @layout.slots) }
+}
+
+// Each read so far gave what's on the disk.
+spec fn Store.reads_were_faithful(self) -> Bool {
+  every Drive.read(first, found) returned _ { @disk.now.shows(first, found) }
 }
 
 // Erases the disk, and returns a store whose blocks are all zeros.
@@ -140,6 +161,8 @@ pub fn Store.block_size(self) -> Size { @layout.block_size() }
 
 // Returns what was last written to a block.
 pub fn Store.read(self, block: Int) -> List<u8> fails Refusal | PowerLost uses Drive {
+  claim if succeeds and @is_ready() and @reads_were_faithful() { result == @image().tile(block) }
+
   var contents = List.filled(@block_size(), u8(0))
   @read_into(block, edit contents)
   contents
@@ -147,6 +170,12 @@ pub fn Store.read(self, block: Int) -> List<u8> fails Refusal | PowerLost uses D
 
 // The same as `read`, into a buffer that's the size of a block.
 pub fn Store.read_into(self, block: Int, edit contents: [u8]) fails Refusal | PowerLost uses Drive {
+  claim (fails Refusal)
+    == (@was_interrupted or not 0 <= block < @blocks() or contents.size != @block_size())
+  claim (fails PowerLost) == (Drive.read failed _)
+  claim if succeeds and @is_ready() and @reads_were_faithful() { contents == @image().tile(block) }
+  claim never uses Drive.write
+
   if @refusal(block, contents.size) is some(reason) { fail reason }
 
   sector = match @log.find(@layout.band_of(block), block) {
@@ -155,6 +184,7 @@ pub fn Store.read_into(self, block: Int, edit contents: [u8]) fails Refusal | Po
   }
 
   Drive.read(sector, edit contents)
+  proof image.a_tile_is_where_the_map_says(@image(), @log, block, sector, contents)
 }
 
 // Replaces a block. Once this returns, the update survives any power cut. If the power is lost

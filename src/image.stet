@@ -1,0 +1,183 @@
+// The disk format, for the proofs: which tiles a disk holds, going by its bytes alone. None of this
+// is built, and none of it calls the code that it's used to check.
+
+import ../drive { sector_size }
+import ./disk { Disk, Surface }
+import ./layout { Area, Layout, an_area_is_on_the_disk, areas_are_apart }
+import ./log_map { Entry, LogMap }
+import ./marker { Marker, Sequence }
+
+part proofs/areas
+
+pub spec data Image { layout: Layout, surface: Surface }
+
+pub spec fn Image.of(disk: Disk, layout: Layout) -> Image { Image { layout, surface: disk.now } }
+
+// The image that the disk's next write will leave.
+pub spec fn Image.next(disk: Disk, layout: Layout) -> Image {
+  Image { layout, surface: disk.next() }
+}
+
+pub spec fn Image.fits(self) -> Bool {
+  opaque
+  @layout.is_for(@surface.shape) and @surface.bytes.size == @surface.shape.size()
+}
+
+pub spec fn Image.bytes_in(self, area: Area) -> [u8] {
+  opaque
+  if not @layout.has(area) { return [] }
+  part_of(@surface.bytes, @layout.start_of(area), @layout.sectors_of(area))
+}
+
+// Some whole sectors of these bytes.
+pub spec fn part_of(bytes: [u8], first: Int, sectors: Int) -> [u8] {
+  (start, end) = (first * sector_size, (first + sectors) * sector_size)
+  if 0 <= start <= end <= bytes.size { bytes[start..end] } else { [] }
+}
+
+pub spec fn Image.marker_in(self, area: Area) -> Marker? {
+  opaque
+  if @layout.has(area) { @surface.marker_at(@layout.start_of(area)) } else { none }
+}
+
+pub spec fn Image.last_marker_in(self, area: Area) -> Marker? {
+  opaque
+  if @layout.has(area) { @surface.last_markers.get(@layout.start_of(area)) } else { none }
+}
+
+// What a block holds: its newest copy in the log, or else its part of its band.
+pub spec fn Image.tile(self, block: Size) -> [u8] {
+  opaque
+  match @newest(block) {
+    some(entry) => @bytes_in(:slot(entry.slot))
+    none => @home_in(@band(@layout.band_of(block)), block)
+  }
+}
+
+pub spec fn Image.home_in(self, band: [u8], block: Size) -> [u8] {
+  sectors = @layout.block_sectors
+  part_of(band, block % @layout.blocks_per_band * sectors, sectors)
+}
+
+// The spare stands in for a band until its rewrite is finished.
+pub spec fn Image.band(self, band: Int) -> [u8] {
+  if @is_unfinished(band) { @bytes_in(:spare) } else { @bytes_in(:band(band)) }
+}
+
+pub spec fn Image.is_unfinished(self, band: Int) -> Bool {
+  @marker_in(:spare_marker) is some(:saved(saved, through))
+    and saved == band
+    and @marker_in(:band_marker(band)) != :merged(saved, through)
+}
+
+// The band holds its updates up to this one.
+pub spec fn Image.merged_through(self, band: Int) -> Sequence {
+  if @marker_in(:spare_marker) is some(:saved(saved, through)) and saved == band { return through }
+  if @marker_in(:band_marker(band)) is some(:merged(_, through)) { through } else { 0 }
+}
+
+// The number of the update of this block that a slot holds, or 0 if it holds none.
+pub spec fn Image.sequence_in(self, slot: Int, block: Size) -> Sequence {
+  match @marker_in(:slot_marker(slot)) {
+    some(:update(updated, sequence)) if updated == block => sequence
+    else => 0
+  }
+}
+
+// The block's latest update in the log, unless its band holds that already.
+pub spec fn Image.newest(self, block: Size) -> Entry? { @newest_from(0, block) }
+
+// The same, leaving out the slots before `first`.
+pub spec fn Image.newest_from(self, first: Size, block: Size) -> Entry? {
+  spec through = @merged_through(@layout.band_of(block))
+
+  decreases @layout.slots - first
+
+  claim if result is some(entry) {
+    first <= entry.slot < @layout.slots
+      and @sequence_in(entry.slot, block) == entry.sequence > through
+  }
+
+  claim every slot in first..@layout.slots {
+    @sequence_in(slot, block) <= (result?.sequence else through)
+  }
+
+  if first >= @layout.slots { return none }
+  later = @newest_from(first + 1, block)
+  sequence = @sequence_in(first, block)
+  if sequence <= @merged_through(@layout.band_of(block)) { return later }
+  if sequence < (later?.sequence else 0) { return later }
+  Entry { slot: first, sequence }
+}
+
+// No update of the block has a higher number than this.
+pub spec fn Image.version(self, block: Size) -> Sequence {
+  @newest(block)?.sequence else @merged_through(@layout.band_of(block))
+}
+
+pub spec fn Image.is_stale(self, block: Size, sequence: Sequence) -> Bool {
+  sequence <= @merged_through(@layout.band_of(block)) or sequence < @version(block)
+}
+
+// What's true of a formatted disk at every moment, even in the middle of a write.
+pub spec fn Image.is_sound(self) -> Bool {
+  @fits()
+    and @marker_in(:label) is some(:label(size))
+    and size == @layout.block_sectors * sector_size
+    and @has_sound_bands()
+    and @has_sound_log()
+}
+
+// A marker that a tear could bring back has to be harmless.
+pub spec fn Image.has_sound_bands(self) -> Bool {
+  opaque
+  spare = @marker_in(:spare_marker)
+  is_spare_sound = match @last_marker_in(:spare_marker) {
+    none => spare is none
+    some(:saved(band, through)) => band < @layout.bands
+      and (spare == :saved(band, through)
+        or (spare is none and @marker_in(:band_marker(band)) == :merged(band, through)))
+    else => false
+  }
+
+  is_spare_sound and every band in 0..@layout.bands {
+    @is_unfinished(band)
+      or (@marker_in(:band_marker(band)) is some(:merged(named, _)) and named == band)
+  }
+}
+
+pub spec fn Image.has_sound_log(self) -> Bool {
+  opaque
+  every slot in 0..@layout.slots { @has_sound_slot(slot) }
+}
+
+spec fn Image.has_sound_slot(self, slot: Size) -> Bool {
+  found = @marker_in(:slot_marker(slot))
+  match @last_marker_in(:slot_marker(slot)) {
+    none => found is none
+    some(:update(block, sequence)) => (found is none or found == :update(block, sequence))
+      and @layout.band_of(block) < @layout.bands
+      and (@is_stale(block, sequence) or @newest(block) == Entry { slot, sequence })
+    else => false
+  }
+}
+
+// No rewrite is unfinished.
+pub spec fn Image.is_at_rest(self) -> Bool {
+  not (@marker_in(:spare_marker) is some(:saved(band, _)) and @is_unfinished(band))
+}
+
+// The map has each block's newest copy, filed under its own band, and nothing else.
+pub spec fn Image.is_mapped_by(self, log: LogMap) -> Bool {
+  opaque
+  log.backlogs.size == @layout.bands and every band, backlog in log.backlogs {
+    every block: Size {
+      backlog.entries.get(block)
+        == if @layout.band_of(block) == band { @newest(block) } else { none }
+    }
+  }
+}
+
+pub spec fn Image.has_no_update_after(self, sequence: Sequence) -> Bool {
+  every block: Size { @version(block) <= sequence }
+}

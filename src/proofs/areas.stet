@@ -1,0 +1,149 @@
+// From sectors to areas: what a read finds in one, and that a write changes no other.
+
+part of image
+
+pub spec fn Image.has_part(self, area: Area, skip: Int, size: Int) -> Bool {
+  @fits()
+    and @layout.has(area)
+    and skip >= 0
+    and size > 0
+    and size % sector_size == 0
+    and skip + size / sector_size <= @layout.sectors_of(area)
+}
+
+pub spec fn Image.differs_only_in(self, now: Image, area: Area) -> Bool {
+  now.layout == @layout
+    and now.fits()
+    and every other: Area { other == area or now.bytes_in(other) == @bytes_in(other) }
+    and every other: Area { other == area or now.marker_in(other) == @marker_in(other) }
+    and every other: Area {
+      other == area or now.last_marker_in(other) == @last_marker_in(other)
+    }
+}
+
+// For bytes that were read or written `skip` sectors into an area.
+pub proof fn shown_bytes_are_in_their_area(image: Image, area: Area, skip: Int, bytes: [u8]) {
+  spec first = image.layout.start_of(area) + skip
+  claim if image.has_part(area, skip, bytes.size) and image.surface.shows(first, bytes) {
+    image.bytes_in(area).size == image.layout.sectors_of(area) * sector_size
+      and part_of(image.bytes_in(area), skip, bytes.size / sector_size) == bytes
+  }
+
+  if not image.has_part(area, skip, bytes.size) { return }
+  unfold image.fits()
+  unfold image.bytes_in(area)
+  an_area_is_on_the_disk(image.layout, image.surface.shape, area)
+}
+
+pub proof fn a_marker_is_in_its_area(image: Image, area: Area) {
+  spec sector = image.layout.start_of(area)
+  claim if image.fits() and image.layout.has(area) {
+    image.surface.has_room(sector, sector_size)
+      and image.marker_in(area) == image.surface.marker_at(sector)
+      and image.last_marker_in(area) == image.surface.last_markers.get(sector)
+  }
+
+  if not (image.fits() and image.layout.has(area)) { return }
+  unfold image.fits()
+  an_area_is_on_the_disk(image.layout, image.surface.shape, area)
+}
+
+pub proof fn a_write_stays_in_its_area(was: Image, now: Image, area: Area, skip: Int, size: Int) {
+  spec first = was.layout.start_of(area) + skip
+  spec applies = now.layout == was.layout
+    and was.has_part(area, skip, size)
+    and was.surface.may_become(now.surface, first, size)
+  claim if applies { was.differs_only_in(now, area) }
+  claim if applies {
+    part_of(now.bytes_in(area), 0, skip) == part_of(was.bytes_in(area), 0, skip)
+  }
+
+  if not applies { return }
+  unfold was.fits()
+  unfold now.fits()
+  unfold was.surface.may_become(now.surface, first, size)
+  an_area_is_on_the_disk(was.layout, was.surface.shape, area)
+  prove was.surface.shape.spares_the_rest(was.surface.bytes, now.surface.bytes, first, size)
+  prove every other: Area {
+    other == area
+      or (now.bytes_in(other) == was.bytes_in(other)
+        and now.marker_in(other) == was.marker_in(other)
+        and now.last_marker_in(other) == was.last_marker_in(other))
+  } by {
+    if other != area and was.layout.has(other) {
+      an_area_is_on_the_disk(was.layout, was.surface.shape, other)
+      areas_are_apart(was.layout, was.surface.shape, area, first + size / sector_size, other)
+      spared_sectors_are_the_same(
+        was.surface,
+        now.surface,
+        first,
+        size,
+        was.layout.start_of(other),
+        was.layout.sectors_of(other),
+      )
+    }
+  }
+
+  unfold was.bytes_in(area)
+  unfold now.bytes_in(area)
+}
+
+proof fn spared_sectors_are_the_same(
+  was: Surface,
+  now: Surface,
+  first: Int,
+  size: Int,
+  other: Int,
+  sectors: Int,
+) {
+  require was.shape.spares_the_rest(was.bytes, now.bytes, first, size), other >= 0, sectors >= 1
+  require other + sectors <= first or was.shape.end_of_harm(first + size / sector_size) <= other
+  claim part_of(now.bytes, other, sectors) == part_of(was.bytes, other, sectors)
+  claim now.marker_at(other) == was.marker_at(other)
+
+  prove part_of(now.bytes, other, 1) == part_of(was.bytes, other, 1)
+
+  unfold now.marker_at(other)
+  unfold was.marker_at(other)
+}
+
+pub proof fn a_home_is_in_its_band(layout: Layout, block: Size) {
+  spec skip = block % layout.blocks_per_band * layout.block_sectors
+  claim (block < layout.bands * layout.blocks_per_band) == (layout.band_of(block) < layout.bands)
+  claim 0 <= skip and skip + layout.block_sectors <= layout.blocks_per_band * layout.block_sectors
+}
+
+pub proof fn a_tile_is_where_the_map_says(
+  image: Image,
+  log: LogMap,
+  block: Size,
+  sector: Int,
+  contents: [u8],
+) {
+  spec layout = image.layout
+  spec band = layout.band_of(block)
+  spec skip = block % layout.blocks_per_band * layout.block_sectors
+
+  require block < layout.bands * layout.blocks_per_band
+  require contents.size == layout.block_sectors * sector_size
+
+  claim if image.fits()
+      and image.is_at_rest()
+      and image.is_mapped_by(log)
+      and image.surface.shows(sector, contents) {
+    band < log.backlogs.size and match log.backlogs[band].entries.get(block) {
+      some(entry) => if sector == layout.start_of(:slot(entry.slot)) {
+        contents == image.tile(block)
+      }
+      none => if sector == layout.start_of(:band(band)) + skip { contents == image.tile(block) }
+    }
+  }
+
+  a_home_is_in_its_band(layout, block)
+  unfold image.is_mapped_by(log)
+  unfold image.tile(block)
+  shown_bytes_are_in_their_area(image, :band(band), skip, contents)
+  if image.newest(block) is some(entry) {
+    shown_bytes_are_in_their_area(image, :slot(entry.slot), 0, contents)
+  }
+}

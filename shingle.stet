@@ -90,18 +90,34 @@ pub fn Store.format(block_size: Int = 4096) -> Store fails Misfit | PowerLost us
 
 // The label goes first and comes back last, so a disk that's half erased can't be opened.
 fn Store.erase(edit self) {
-  proved require every slot: Int { @log.listings(slot) == 0 }
+  proved require @log.is_empty(@layout.bands), every slot: Int { @log.listings(slot) == 0 }
+  claim if succeeds {
+    every slot: Int { @log.listings(slot) == Int(0 <= slot < @layout.slots) }
+  }
 
+  claim if succeeds and @disk.is_faithful and (old self).image().fits() {
+    @is_in_step() and @image().has_only_zeros()
+  }
+
+  proof image.marking(@disk, @layout, :label, none)
   @disk.write_marker(label_sector, none)
   bands.format(edit @disk, @layout)
   for slot in reverse 0..@layout.slots {
     invariant every done: Int { @log.listings(done) == Int(slot <= done < @layout.slots) }
+    invariant @log.is_empty(@layout.bands)
+    invariant if @disk.is_faithful and (old self).image().fits() {
+      @image().has_blank_bands()
+        and every done in slot..@layout.slots { @image().is_blank_slot(done) }
+    }
 
+    proof image.marking(@disk, @layout, :slot_marker(slot), none)
     @disk.write_marker(@layout.slot_marker_sector(slot), none)
     @log.release(slot)
   }
 
+  proof image.marking(@disk, @layout, :label, :label(@block_size()))
   @disk.write_marker(label_sector, :label(@block_size()))
+  proof if @image().is_blank() { image.a_blank_disk_is_sound(@image(), @log) }
 }
 
 // Opens a formatted disk, and recovers from the power cut, if there was one. If the power is lost

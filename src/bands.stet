@@ -10,6 +10,7 @@
 
 import ../drive { Drive, sector_size }
 import ./disk { Disk }
+import ./image { Image }
 import ./layout { Layout, band_marker_sector, spare_marker_sector }
 import ./marker { Corrupt, Sequence }
 
@@ -18,9 +19,26 @@ const piece_size = 128 * sector_size
 
 // Fills every band with zeros, and leaves no rewrite unfinished.
 pub fn format(edit disk: Disk, layout: Layout) {
+  spec was = Image.of(old disk, layout)
+  claim if disk.is_faithful { (old disk).is_faithful }
+  claim if succeeds and disk.is_faithful and was.fits() { Image.of(disk, layout).has_blank_bands() }
+
+  proof image.marking(disk, layout, :spare_marker, none)
   disk.write_marker(spare_marker_sector, none)
   zeros = List.filled(layout.band_size(), u8(0))
-  for band in 0..layout.bands { overwrite(edit disk, layout, band, 0, zeros) }
+  prove zeros == repeated_byte(0, layout.sectors_of(:spare) * sector_size)
+  for band in 0..layout.bands {
+    spec now = Image.of(disk, layout)
+
+    invariant if disk.is_faithful { (old disk).is_faithful }
+    invariant if disk.is_faithful and Image.of(old disk, layout).fits() {
+      now.fits()
+        and now.is_erased(:spare_marker)
+        and every done in 0..band { now.is_blank_band(done) }
+    }
+
+    overwrite(edit disk, layout, band, 0, zeros)
+  }
 }
 
 // Replaces a band with `contents`, which has all of its updates up to the one numbered `through`.
@@ -114,6 +132,8 @@ pub fn merged_through(edit disk: Disk, band: Size) -> Sequence {
 }
 
 fn overwrite(edit disk: Disk, layout: Layout, band: Size, through: Sequence, contents: [u8]) {
+  proof image.writing(disk, layout, :band(band), contents)
   disk.write(layout.band_start(band), contents)
+  proof image.marking(disk, layout, :band_marker(band), :merged(band, through))
   disk.write_marker(band_marker_sector(band), :merged(band, through))
 }

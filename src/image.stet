@@ -7,7 +7,7 @@ import ./layout { Area, Layout, an_area_is_on_the_disk, areas_are_apart }
 import ./log_map { Entry, LogMap }
 import ./marker { Marker, Sequence }
 
-part proofs/areas
+part proofs/areas, proofs/format
 
 pub spec data Image { layout: Layout, surface: Surface }
 
@@ -85,22 +85,30 @@ pub spec fn Image.sequence_in(self, slot: Int, block: Size) -> Sequence {
 }
 
 // The block's latest update in the log, unless its band holds that already.
-pub spec fn Image.newest(self, block: Size) -> Entry? { @newest_from(0, block) }
+pub spec fn Image.newest(self, block: Size) -> Entry? {
+  opaque
 
-// The same, leaving out the slots before `first`.
+  claim @is_newest_from(0, block, result)
+
+  @newest_from(0, block)
+}
+
+spec fn Image.is_newest_from(self, first: Int, block: Size, newest: Entry?) -> Bool {
+  through = @merged_through(@layout.band_of(block))
+  match newest {
+    none => every slot in first..@layout.slots { @sequence_in(slot, block) <= through }
+    some(entry) => first <= entry.slot < @layout.slots
+      and @sequence_in(entry.slot, block) == entry.sequence > through
+      and every slot in first..@layout.slots { @sequence_in(slot, block) <= entry.sequence }
+  }
+}
+
+// The same as `newest`, leaving out the slots before `first`.
 pub spec fn Image.newest_from(self, first: Size, block: Size) -> Entry? {
-  spec through = @merged_through(@layout.band_of(block))
+  opaque
 
   decreases @layout.slots - first
-
-  claim if result is some(entry) {
-    first <= entry.slot < @layout.slots
-      and @sequence_in(entry.slot, block) == entry.sequence > through
-  }
-
-  claim every slot in first..@layout.slots {
-    @sequence_in(slot, block) <= (result?.sequence else through)
-  }
+  claim @is_newest_from(first, block, result)
 
   if first >= @layout.slots { return none }
   later = @newest_from(first + 1, block)

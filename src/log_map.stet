@@ -22,8 +22,14 @@ pub spec fn LogMap.listings(self, slot: Int) -> Int {
     + @backlogs.sum(backlog => backlog.entries.values().count(entry => entry.slot == slot))
 }
 
+// It has this many bands, and no updates.
+pub spec fn LogMap.is_empty(self, bands: Int) -> Bool {
+  @backlogs.size == bands and every backlog in @backlogs { backlog.entries.is_empty() }
+}
+
 // Returns a map that has no slots yet. Give it each one, by `record` or `release`.
 pub fn LogMap.new(bands: Size) -> LogMap {
+  claim result.is_empty(bands)
   claim every slot: Int { result.listings(slot) == 0 }
 
   LogMap { backlogs: List.filled(bands, Backlog {}), free: [] }

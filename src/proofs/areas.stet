@@ -147,3 +147,53 @@ pub proof fn a_tile_is_where_the_map_says(
     shown_bytes_are_in_their_area(image, :slot(entry.slot), 0, contents)
   }
 }
+
+// The two lemmas that follow are cited just before a write, and say what it will do.
+
+pub proof fn writing(disk: Disk, layout: Layout, area: Area, bytes: [u8]) {
+  spec was = Image.of(disk, layout)
+  spec now = Image.next(disk, layout)
+  spec first = layout.start_of(area)
+  claim if was.fits()
+      and layout.has(area)
+      and bytes.size == layout.sectors_of(area) * sector_size
+      and was.surface.may_become(now.surface, first, bytes.size) {
+    was.differs_only_in(now, area)
+      and if now.surface.shows(first, bytes) { now.bytes_in(area) == bytes }
+  }
+
+  if not (was.fits() and layout.has(area)) { return }
+  unfold was.fits()
+  an_area_is_on_the_disk(layout, was.surface.shape, area)
+  a_write_stays_in_its_area(was, now, area, 0, bytes.size)
+  shown_bytes_are_in_their_area(now, area, 0, bytes)
+}
+
+pub proof fn marking(disk: Disk, layout: Layout, area: Area, written: Marker?) {
+  spec was = Image.of(disk, layout)
+  spec now = Image.next(disk, layout)
+  spec sector = layout.start_of(area)
+  claim if was.fits()
+      and layout.has(area)
+      and was.surface.may_become(now.surface, sector, sector_size)
+      and was.surface.may_be_marked(now.surface, sector, written) {
+    was.may_be_marked(now, area, written)
+      and now.surface.has_room(sector, sector_size)
+      and now.marker_in(area) == now.surface.marker_at(sector)
+  }
+
+  if not (was.fits() and layout.has(area)) { return }
+  unfold was.fits()
+  an_area_is_on_the_disk(layout, was.surface.shape, area)
+  a_write_stays_in_its_area(was, now, area, 0, sector_size)
+  a_marker_is_in_its_area(was, area)
+  a_marker_is_in_its_area(now, area)
+}
+
+pub spec fn Image.may_be_marked(self, now: Image, area: Area, written: Marker?) -> Bool {
+  found = now.marker_in(area)
+  last = if found == written { written } else { @last_marker_in(area) }
+  @differs_only_in(now, area)
+    and now.last_marker_in(area) == last
+    and (found is none or found == last)
+}

@@ -1,0 +1,68 @@
+// Why a disk that's just been formatted is sound, and holds only zeros.
+
+part of image
+
+pub spec fn Image.is_erased(self, area: Area) -> Bool {
+  @marker_in(area) is none and @last_marker_in(area) is none
+}
+
+pub spec fn Image.is_blank_slot(self, slot: Int) -> Bool { @is_erased(:slot_marker(slot)) }
+
+pub spec fn Image.is_blank_band(self, band: Size) -> Bool {
+  @marker_in(:band_marker(band)) == :merged(band, 0)
+    and @bytes_in(:band(band)) == repeated_byte(0, @layout.sectors_of(:band(band)) * sector_size)
+}
+
+pub spec fn Image.has_blank_bands(self) -> Bool {
+  @fits() and @is_erased(:spare_marker) and every band in 0..@layout.bands { @is_blank_band(band) }
+}
+
+pub spec fn Image.has_only_zeros(self) -> Bool {
+  every block: Size {
+    if @layout.band_of(block) < @layout.bands {
+      @tile(block) == repeated_byte(0, @layout.block_sectors * sector_size)
+    }
+  }
+}
+
+pub spec fn Image.is_blank(self) -> Bool {
+  @has_blank_bands() and every slot in 0..@layout.slots { @is_blank_slot(slot) }
+}
+
+pub proof fn a_blank_disk_is_sound(image: Image, log: LogMap) {
+  require image.is_blank(), log.is_empty(image.layout.bands)
+  claim image.has_sound_bands() and image.has_sound_log() and image.is_at_rest()
+  claim image.is_mapped_by(log) and image.has_no_update_after(0) and image.has_only_zeros()
+
+  prove every block: Size { image.is_unwritten(block) } by {
+    a_blank_block_is_unwritten(image, block)
+  }
+
+  unfold image.has_sound_bands()
+  unfold image.has_sound_log()
+  unfold image.is_mapped_by(log)
+}
+
+spec fn Image.is_unwritten(self, block: Size) -> Bool {
+  @newest(block) is none
+    and @version(block) == 0
+    and if @layout.band_of(block) < @layout.bands {
+      @tile(block) == repeated_byte(0, @layout.block_sectors * sector_size)
+    }
+}
+
+proof fn a_blank_block_is_unwritten(image: Image, block: Size) {
+  require image.is_blank()
+  claim image.is_unwritten(block)
+
+  if image.newest(block) is some(entry) { prove image.is_blank_slot(entry.slot) }
+  prove image.newest(block) is none
+  band = image.layout.band_of(block)
+  if band < image.layout.bands {
+    prove image.is_blank_band(band)
+    a_home_is_in_its_band(image.layout, block)
+    unfold image.tile(block)
+  } else {
+    unfold image.marker_in(:band_marker(band))
+  }
+}

@@ -60,6 +60,7 @@ spec fn Store.accounts_for_slots(self) -> Bool {
 }
 
 spec fn Store.image(self) -> Image { Image.of(@disk, @layout) }
+spec fn Store.next_image(self) -> Image { Image.next(@disk, @layout) }
 
 // The disk has kept its rules, and what the Store remembers of it is right.
 spec fn Store.is_ready(self) -> Bool {
@@ -232,6 +233,22 @@ fn Store.refusal(self, block: Int, size: Size) -> Refusal? {
 // A free slot may still have an old marker while its contents are replaced. That's harmless, since
 // a slot is only freed once a newer marker outranks it: another update's, or its band's.
 fn Store.log_update(edit self, block: Size, contents: [u8]) {
+  spec was = (old self).image()
+  spec applies = (old self).is_in_step()
+    and block < (old self).blocks()
+    and contents.size == (old self).block_size()
+  claim if @disk.is_faithful { (old @disk).is_faithful }
+  claim if applies and @disk.is_faithful {
+    @image().is_sound()
+      and was.has_same_tiles_but(@image(), block)
+      and (@image().tile(block) == contents or (fails and @image().tile(block) == was.tile(block)))
+      and (fails or @is_in_step())
+  }
+
+  claim if succeeds {
+    every slot: Int { @log.listings(slot) == (old @log).listings(slot) }
+  }
+
   claim before Disk.write_marker(_, sector, _) {
     Drive.write(sector - old @layout.block_sectors, contents) returned _
   }
@@ -258,9 +275,28 @@ fn Store.log_update(edit self, block: Size, contents: [u8]) {
 
   slot = @log.take_slot() else panic("cleaning frees at least one slot")
   @last_sequence += 1
+  spec entry = Entry { slot, sequence: @last_sequence }
+  proof if (old self).is_in_step() {
+    prove (old @log).listings(slot) == @log.listings(slot) + 1
+    prove @log.listings(slot) == 0 and slot < @layout.slots
+    prove @image().is_mapped_by(@log)
+    image.a_home_is_in_its_band(@layout, block)
+    image.an_unlisted_slot_is_free(@image(), @log, slot)
+  }
+
+  proof image.writing(@disk, @layout, :slot(slot), contents)
+  proof image.filling_a_free_slot_is_safe(@image(), @next_image(), slot)
+  proof image.the_map_stays_right(@image(), @next_image(), @log, old @last_sequence)
   @disk.write(@layout.slot_start(slot), contents)
+
+  proof image.marking(@disk, @layout, :slot_marker(slot), :update(block, @last_sequence))
+  proof image.marking_a_slot_is_safe(@image(), @next_image(), block, entry)
+  spec filled = @image()
   @disk.write_marker(@layout.slot_marker_sector(slot), :update(block, @last_sequence))
+
+  spec unrecorded = @log
   @log.record(@layout.band_of(block), block, Entry { slot, sequence: @last_sequence })
+  proof image.the_map_follows_an_update(filled, @image(), unrecorded, @log, block, entry)
 }
 
 // Moves all of a band's pending updates from the log to the band.

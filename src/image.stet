@@ -7,7 +7,7 @@ import ./layout { Area, Layout, an_area_is_on_the_disk, areas_are_apart }
 import ./log_map { Entry, LogMap }
 import ./marker { Marker, Sequence }
 
-part proofs/areas, proofs/format
+part proofs/areas, proofs/changes, proofs/format, proofs/updates
 
 pub spec data Image { layout: Layout, surface: Surface }
 
@@ -173,6 +173,14 @@ spec fn Image.has_sound_slot(self, slot: Size) -> Bool {
 // No rewrite is unfinished.
 pub spec fn Image.is_at_rest(self) -> Bool {
   not (@marker_in(:spare_marker) is some(:saved(band, _)) and @is_unfinished(band))
+}
+
+pub spec fn Image.has_same_tiles(self, now: Image) -> Bool {
+  every block: Size { now.tile(block) == @tile(block) }
+}
+
+pub spec fn Image.has_same_tiles_but(self, now: Image, block: Int) -> Bool {
+  every other: Size { other == block or now.tile(other) == @tile(other) }
 }
 
 // The map has each block's newest copy, filed under its own band, and nothing else.

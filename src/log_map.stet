@@ -18,8 +18,38 @@ pub type LogMap { pub readonly backlogs: List<Backlog>, free: List<Size> }
 
 // How many times a slot is listed, as free or as some block's copy.
 pub spec fn LogMap.listings(self, slot: Int) -> Int {
+  claim result >= 0
+
   @free.count(each => each == slot)
     + @backlogs.sum(backlog => backlog.entries.values().count(entry => entry.slot == slot))
+}
+
+pub spec fn LogMap.entry(self, band: Int, block: Size) -> Entry? {
+  if 0 <= band < @backlogs.size { @backlogs[band].entries.get(block) } else { none }
+}
+
+// Whether `now` has the newer of a block's two copies, and is otherwise the same.
+pub spec fn LogMap.records(self, now: LogMap, band: Int, block: Size, entry: Entry) -> Bool {
+  newer = if @entry(band, block) is some(known) and known.sequence > entry.sequence {
+    known
+  } else {
+    entry
+  }
+
+  now.backlogs.size == @backlogs.size and every other_band: Int {
+    every other: Size {
+      now.entry(other_band, other)
+        == if other_band == band and other == block {
+          some(newer)
+        } else {
+          @entry(other_band, other)
+        }
+    }
+  }
+}
+
+pub proof fn an_entry_is_listed(log: LogMap, band: Size, block: Size) {
+  claim if log.entry(band, block) is some(entry) { log.listings(entry.slot) >= 1 }
 }
 
 // It has this many bands, and no updates.
@@ -41,6 +71,8 @@ pub fn LogMap.free_slots(self) -> Size { @free.size }
 
 // Hands out a slot that holds nothing of value, or returns none if the log is full.
 pub fn LogMap.take_slot(edit self) -> Size? {
+  claim identical(@backlogs, old @backlogs)
+  claim (result is none) == (old @free.size == 0)
   claim every slot: Int {
     @listings(slot) == (old self).listings(slot) - Int(result is some(taken) and taken == slot)
   }
@@ -59,6 +91,7 @@ pub fn LogMap.release(edit self, freed: Size) {
 // Notes a copy of a block. If it now has two, the older one's slot is freed. Recovery finds copies
 // in any order, so that may be this one.
 pub fn LogMap.record(edit self, band: Size, block: Size, entry: Entry) {
+  claim (old self).records(self, band, block, entry)
   claim @find(band, block) == match (old self).find(band, block) {
     some(known) if known.sequence > entry.sequence => known
     else => entry

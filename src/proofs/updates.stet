@@ -1,0 +1,124 @@
+// Why each of an update's two writes is safe, however it's cut.
+
+part of image
+
+// No block is read from this slot.
+pub spec fn Image.is_free(self, slot: Int) -> Bool {
+  every block: Size { @newest(block)?.slot != slot }
+}
+
+pub proof fn an_unlisted_slot_is_free(image: Image, log: LogMap, slot: Int) {
+  require image.is_sound(), image.is_mapped_by(log), log.listings(slot) == 0
+  claim image.is_free(slot)
+
+  unfold image.is_mapped_by(log)
+  unfold image.has_sound_log()
+  prove every block: Size { image.newest(block)?.slot != slot } by {
+    if image.newest(block) is some(entry) {
+      prove image.has_sound_slot(entry.slot)
+      log_map.an_entry_is_listed(log, image.layout.band_of(block), block)
+    }
+  }
+}
+
+pub proof fn filling_a_free_slot_is_safe(was: Image, now: Image, slot: Int) {
+  spec applies = was.is_sound() and was.is_free(slot) and was.differs_only_in(now, :slot(slot))
+  claim if applies { was.is_like(now) and now.is_at_rest() == was.is_at_rest() }
+
+  if not applies { return }
+  the_bands_stay_sound(was, now, :slot(slot))
+  an_unseen_write_changes_nothing(was, now, :slot(slot))
+}
+
+// The slot is now the block's newest copy, and other blocks are as they were.
+pub spec fn Image.logs(self, now: Image, block: Size, entry: Entry) -> Bool {
+  now.layout == @layout
+    and now.is_sound()
+    and now.newest(block) == entry
+    and every other: Size { other == block or @keeps(now, other) }
+}
+
+// The update counts exactly if its marker lands.
+pub proof fn marking_a_slot_is_safe(was: Image, now: Image, block: Size, entry: Entry) {
+  spec area = Area.slot_marker(entry.slot)
+  spec written = Marker.update(block, entry.sequence)
+  spec applies = was.is_sound()
+    and was.is_free(entry.slot)
+    and entry.slot < was.layout.slots
+    and was.layout.band_of(block) < was.layout.bands
+    and entry.sequence > was.version(block)
+    and was.may_be_marked(now, area, written)
+  claim if applies { now.is_at_rest() == was.is_at_rest() }
+  claim if applies {
+    if now.marker_in(area) == written {
+      was.logs(now, block, entry) and now.tile(block) == was.bytes_in(:slot(entry.slot))
+    } else {
+      was.is_like(now)
+    }
+  }
+
+  if not applies { return }
+  landed = now.marker_in(area) == written
+  the_bands_stay_sound(was, now, area)
+  prove was.has_sound_slot(entry.slot) by { unfold was.has_sound_log() }
+  prove every other: Size { (landed and other == block) or was.keeps(now, other) } by {
+    if not (landed and other == block) {
+      prove was.newest(other)?.slot != entry.slot
+      prove was.is_stale(other, now.sequence_in(entry.slot, other))
+      the_newest_copy_stays(was, now, other)
+      unfold was.tile(other)
+      unfold now.tile(other)
+    }
+  }
+
+  prove if landed {
+    now.newest(block) == entry and now.tile(block) == was.bytes_in(:slot(entry.slot))
+  } by {
+    prove now.sequence_in(entry.slot, block) == entry.sequence
+    if now.newest(block) is some(newest) {
+      prove was.sequence_in(newest.slot, block) < entry.sequence
+    }
+
+    unfold now.tile(block)
+  }
+
+  prove every other: Size { was.leads_to(now, other) } by {
+    prove (landed and other == block) or was.keeps(now, other)
+  }
+
+  the_log_stays_sound(was, now)
+}
+
+pub proof fn the_map_follows_an_update(
+  was: Image,
+  now: Image,
+  old_log: LogMap,
+  log: LogMap,
+  block: Size,
+  entry: Entry,
+) {
+  spec band = was.layout.band_of(block)
+  spec applies = was.is_mapped_by(old_log)
+    and entry.sequence > 0
+    and was.has_no_update_after(entry.sequence - 1)
+    and was.logs(now, block, entry)
+    and band < was.layout.bands
+    and old_log.records(log, band, block, entry)
+  claim if applies {
+    now.is_mapped_by(log) and now.has_no_update_after(entry.sequence)
+  }
+
+  if not applies { return }
+  unfold was.is_mapped_by(old_log)
+  unfold now.is_mapped_by(log)
+  prove was.version(block) < entry.sequence
+  prove log.entry(band, block) == entry
+  prove every other: Size { other == block or now.newest(other) == was.newest(other) } by {
+    prove other == block or was.keeps(now, other)
+  }
+
+  prove every other: Size { now.version(other) <= entry.sequence } by {
+    prove other == block or was.keeps(now, other)
+    prove was.version(other) < entry.sequence
+  }
+}

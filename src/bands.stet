@@ -45,6 +45,17 @@ pub fn format(edit disk: Disk, layout: Layout) {
 pub fn rewrite(edit disk: Disk, layout: Layout, band: Size, through: Sequence, contents: [u8]) {
   require contents.size == layout.band_size()
 
+  // No tile changes, wherever the power is cut.
+  spec was = Image.of(old disk, layout)
+  claim if disk.is_faithful and was.may_rewrite(band, through, contents) {
+    now = Image.of(disk, layout)
+    now.is_sound()
+      and was.has_same_tiles(now)
+      and (fails or (was.merges(now, band, through) and now.is_at_rest()))
+  }
+
+  claim if disk.is_faithful { (old disk).is_faithful }
+
   // The four steps come in order, and none follows one that failed.
   claim before Drive.write(first, bytes) {
     not (Drive.write failed _) and match Drive.write.calls.size {
@@ -62,7 +73,12 @@ pub fn rewrite(edit disk: Disk, layout: Layout, band: Size, through: Sequence, c
 
   claim if succeeds { Drive.write.calls.size == 4 and not (Drive.write failed _) }
 
+  proof image.writing(disk, layout, :spare, contents)
+  proof image.filling_the_spare_is_safe(disk, layout, band, through, contents)
   disk.write(layout.spare_start, contents)
+
+  proof image.marking(disk, layout, :spare_marker, :saved(band, through))
+  proof image.marking_the_spare_is_safe(disk, layout, band, through)
   disk.write_marker(spare_marker_sector, :saved(band, through))
   overwrite(edit disk, layout, band, through, contents)
 }
@@ -132,8 +148,21 @@ pub fn merged_through(edit disk: Disk, band: Size) -> Sequence {
 }
 
 fn overwrite(edit disk: Disk, layout: Layout, band: Size, through: Sequence, contents: [u8]) {
+  spec was = Image.of(old disk, layout)
+  claim if disk.is_faithful { (old disk).is_faithful }
+  claim if disk.is_faithful
+      and was.is_rewriting(band, through)
+      and was.bytes_in(:spare) == contents
+      and contents.size == layout.sectors_of(:spare) * sector_size {
+    now = Image.of(disk, layout)
+    was.is_like(now) and (fails or now.is_at_rest())
+  }
+
   proof image.writing(disk, layout, :band(band), contents)
+  proof image.filling_the_band_is_safe(disk, layout, band, through)
   disk.write(layout.band_start(band), contents)
+
   proof image.marking(disk, layout, :band_marker(band), :merged(band, through))
+  proof image.marking_the_band_is_safe(disk, layout, band, through)
   disk.write_marker(band_marker_sector(band), :merged(band, through))
 }

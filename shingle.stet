@@ -5,7 +5,7 @@
 
 pub module
 
-import ./drive { Drive, PowerLost }
+import ./drive { Drive, PowerLost, sector_size }
 import ./src/bands
 import ./src/disk { Disk }
 import ./src/image { Image }
@@ -213,9 +213,22 @@ pub fn Store.write(edit self, block: Int, contents: [u8]) fails Refusal | PowerL
   claim if Drive.write failed _ { fails PowerLost and @was_interrupted }
   claim if succeeds { not @was_interrupted }
 
+  // The block is new, unless the write fails and it's wholly old. No other block changes.
+  claim if (old self).is_ready() and @disk.is_faithful and not (fails Refusal) {
+    was = (old self).image()
+    @image().is_sound()
+      and was.has_same_tiles_but(@image(), block)
+      and (@image().tile(block) == contents or (fails and @image().tile(block) == was.tile(block)))
+      and (fails or @is_ready())
+  }
+
+  // An update costs one rewrite at most, and none while a slot is free.
+  claim bands.rewrite.calls.size <= Int((old @log).free_slots() == 0)
+
   if @refusal(block, contents.size) is some(reason) { fail reason }
 
   @was_interrupted = true
+  proof log_map.a_full_log_has_updates(@log)
   if @log.free_slots() == 0 { @clean(policy.band_to_clean(@log.backlogs, @last_sequence)) }
   @log_update(block, contents)
   @was_interrupted = false
@@ -301,20 +314,60 @@ fn Store.log_update(edit self, block: Size, contents: [u8]) {
 
 // Moves all of a band's pending updates from the log to the band.
 fn Store.clean(edit self, band: Size) {
+  spec was = (old self).image()
+  claim if @disk.is_faithful { (old @disk).is_faithful }
+  claim if @disk.is_faithful and (old self).is_in_step() and (old @log).has_backlog(band) {
+    @image().is_sound() and was.has_same_tiles(@image()) and (fails or @is_in_step())
+  }
+
+  claim every slot: Int { @log.listings(slot) == (old @log).listings(slot) }
+  claim if succeeds { (old @log).clears(@log, band) }
+
   // Its slots can't be used again until the rewrite has finished.
   claim before LogMap.clear_band(_, cleared) { bands.rewrite(band: cleared) returned _ }
   claim if fails { identical(@log, old @log) }
 
-  @band_buffer.grow_to(@layout.band_size(), 0)
-  @disk.read(@layout.band_start(band), edit @band_buffer)
-  block_size = @block_size()
-  for block, entry in @log.backlogs[band].entries {
-    edit home = @band_buffer.chunk(@layout.place_in_band(block), block_size)
-    @disk.read(@layout.slot_start(entry.slot), edit home)
-  }
-
+  @merge(band)
+  proof image.a_backlog_is_ahead_of_its_band(was, @log, band, @last_sequence)
   bands.rewrite(edit @disk, @layout, band, @last_sequence, @band_buffer)
   @log.clear_band(band)
   @rewrites += 1
   if @rewrites % @layout.bands == 0 { @log.fade_history() }
+  proof image.the_map_follows_a_rewrite(was, @image(), old @log, @log, band, @last_sequence)
+}
+
+// Reads a band into the buffer, and its pending updates over it.
+fn Store.merge(edit self, band: Size) {
+  spec was = (old self).image()
+  spec size = (old @layout).sectors_of(:spare) * sector_size
+  spec applies = was.fits() and was.is_at_rest() and was.is_mapped_by(old @log)
+  claim identical(@disk.now, (old @disk).now)
+  claim if @disk.is_faithful { (old @disk).is_faithful }
+  claim if succeeds and applies and @disk.is_faithful and @band_buffer.size == size {
+    was.is_merged_in(@band_buffer, band)
+  }
+
+  @band_buffer.grow_to(@layout.band_size(), 0)
+  @disk.read(@layout.band_start(band), edit @band_buffer)
+  proof image.a_band_lacks_only_its_backlog(was, @log, band, @band_buffer)
+
+  block_size = @block_size()
+  updates = @log.backlogs[band].entries
+  for block, entry in updates {
+    invariant identical(@disk.now, (old @disk).now)
+    invariant if @disk.is_faithful { (old @disk).is_faithful }
+    invariant if applies and @disk.is_faithful and @band_buffer.size == size {
+      every done: Size { _rest.has(done) or was.has_merged(@band_buffer, band, done) }
+    }
+
+    spec before = @band_buffer
+    edit home = @band_buffer.chunk(@layout.place_in_band(block), block_size)
+    @disk.read(@layout.slot_start(entry.slot), edit home)
+    proof if applies and @disk.is_faithful and @band_buffer.size == size {
+      image.a_home_is_in_its_band(@layout, block)
+      prove was.fills_home(before, @band_buffer, block, @layout.start_of(:slot(entry.slot)))
+      image.an_entry_is_the_newest_copy(was, @log, band, block)
+      image.an_update_goes_to_its_home(was, before, @band_buffer, block, entry)
+    }
+  }
 }

@@ -48,6 +48,27 @@ pub spec fn LogMap.records(self, now: LogMap, band: Int, block: Size, entry: Ent
   }
 }
 
+// Whether `now` has none of this band's updates, and is otherwise the same.
+pub spec fn LogMap.clears(self, now: LogMap, band: Int) -> Bool {
+  now.backlogs.size == @backlogs.size and every other, backlog in now.backlogs {
+    if other == band {
+      backlog.entries.is_empty()
+    } else {
+      identical(backlog.entries, @backlogs[other].entries)
+    }
+  }
+}
+
+pub spec fn LogMap.has_backlog(self, band: Size) -> Bool {
+  band < @backlogs.size and @backlogs[band].entries.size > 0
+}
+
+pub proof fn a_full_log_has_updates(log: LogMap) {
+  claim if log.free_slots() == 0 and log.listings(0) > 0 {
+    log.backlogs.sum(backlog => backlog.entries.size) > 0
+  }
+}
+
 pub proof fn an_entry_is_listed(log: LogMap, band: Size, block: Size) {
   claim if log.entry(band, block) is some(entry) { log.listings(entry.slot) >= 1 }
 }
@@ -140,5 +161,11 @@ pub fn LogMap.clear_band(edit self, band: Size) {
 
 // Halves what each band has had cleared so far, so that a spot that has cooled is forgotten.
 pub fn LogMap.fade_history(edit self) {
+  claim every band, backlog in @backlogs {
+    identical(backlog.entries, (old @backlogs)[band].entries)
+  }
+
+  claim every slot: Int { @listings(slot) == (old self).listings(slot) }
+
   for edit backlog in @backlogs { backlog.cleared_lately /= 2 }
 }

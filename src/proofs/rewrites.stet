@@ -5,9 +5,11 @@ part of image
 
 // These bytes are the band's tiles, with all of their updates.
 pub spec fn Image.is_merged_in(self, contents: [u8], band: Int) -> Bool {
-  every block: Size {
-    @layout.band_of(block) != band or @home_in(contents, block) == @tile(block)
-  }
+  every block: Size { @has_merged(contents, band, block) }
+}
+
+pub spec fn Image.has_merged(self, contents: [u8], band: Int, block: Size) -> Bool {
+  @layout.band_of(block) != band or @home_in(contents, block) == @tile(block)
 }
 
 // If the band's marker already had this number, recovery would take the rewrite for finished.

@@ -85,6 +85,15 @@ pub fn rewrite(edit disk: Disk, layout: Layout, band: Size, through: Sequence, c
 
 // Finishes the rewrite that a power cut interrupted, if there is one.
 pub fn recover(edit disk: Disk, layout: Layout) {
+  // No tile changes, wherever the power is cut again.
+  spec was = Image.of(old disk, layout)
+  claim if disk.is_faithful and was.is_sound() {
+    now = Image.of(disk, layout)
+    was.is_like(now) and not (fails Corrupt) and (fails or now.is_at_rest())
+  }
+
+  claim if disk.is_faithful { (old disk).is_faithful }
+
   // The spare is only copied to the band that its marker names, and that band's marker comes last.
   claim never uses Drive.write except [copy_spare_to, Disk.write_marker]
   claim before copy_spare_to(_, _, band) {
@@ -99,18 +108,34 @@ pub fn recover(edit disk: Disk, layout: Layout) {
       and copy_spare_to(_, layout, band) returned _
   }
 
+  proof image.a_marker_is_in_its_area(was, :spare_marker)
+  proof image.the_spare_names_a_band(was)
   found = disk.read_marker(spare_marker_sector) else return
   :saved(band, through) = found else fail Corrupt { sector: spare_marker_sector }
   if band >= layout.bands { fail Corrupt { sector: spare_marker_sector } }
+
+  proof image.a_marker_is_in_its_area(was, :band_marker(band))
 
   // If that rewrite finished, the spare may already hold part of the next.
   if disk.read_marker(band_marker_sector(band)) == :merged(band, through) { return }
 
   copy_spare_to(edit disk, layout, band)
+  proof image.marking(disk, layout, :band_marker(band), :merged(band, through))
+  proof image.marking_the_band_is_safe(disk, layout, band, through)
   disk.write_marker(band_marker_sector(band), :merged(band, through))
 }
 
 fn copy_spare_to(edit disk: Disk, layout: Layout, band: Size) {
+  spec was = Image.of(old disk, layout)
+  spec through = was.merged_through(band)
+  claim if disk.is_faithful { (old disk).is_faithful }
+  claim if disk.is_faithful and was.is_rewriting(band, through) {
+    now = Image.of(disk, layout)
+    was.is_like(now)
+      and now.is_rewriting(band, through)
+      and (fails or now.bytes_in(:band(band)) == now.bytes_in(:spare))
+  }
+
   // Each write is the next piece of the band, and is what was just read from that piece of the
   // spare. None follows one that failed, and none is left out.
   claim before Drive.write(first, bytes) {
@@ -130,11 +155,22 @@ fn copy_spare_to(edit disk: Disk, layout: Layout, band: Size) {
   var buffer = List.filled(min(piece_size, layout.band_size()), u8(0))
   for done in 0..layout.band_size() by piece_size {
     invariant Drive.write.calls.size * piece_size == done
+    invariant if disk.is_faithful { (old disk).is_faithful }
+    invariant if disk.is_faithful and was.is_rewriting(band, through) {
+      now = Image.of(disk, layout)
+      was.is_like(now)
+        and now.is_rewriting(band, through)
+        and now.has_copied(band, min(done, layout.band_size()) / sector_size)
+    }
 
     edit piece = buffer[..min(piece_size, layout.band_size() - done)]
     disk.read(layout.spare_start + done / sector_size, edit piece)
+    proof image.copying_a_piece(disk, layout, band, done / sector_size, piece)
+    proof image.filling_the_band_is_safe(disk, layout, band, through)
     disk.write(layout.band_start(band) + done / sector_size, piece)
   }
+
+  proof image.a_whole_copy_is_the_spare(Image.of(disk, layout), band)
 }
 
 // Returns a sequence number, up to which the band holds all of its updates. Call `recover` first,

@@ -7,7 +7,8 @@ import ./layout { Area, Layout, an_area_is_on_the_disk, areas_are_apart }
 import ./log_map { Entry, LogMap }
 import ./marker { Marker, Sequence }
 
-part proofs/areas, proofs/changes, proofs/cleaning, proofs/format, proofs/rewrites, proofs/updates
+part proofs/areas, proofs/changes, proofs/cleaning, proofs/format
+part proofs/recovery, proofs/rewrites, proofs/updates
 
 pub spec data Image { layout: Layout, surface: Surface }
 

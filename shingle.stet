@@ -136,7 +136,15 @@ pub fn Store.open() -> Store fails NotFormatted | Corrupt | PowerLost uses Drive
 }
 
 fn Store.recover(edit self) {
-  proved require every slot: Int { @log.listings(slot) == 0 }
+  proved require @log.is_empty(@layout.bands), every slot: Int { @log.listings(slot) == 0 }
+
+  // Whatever power cuts have left can be opened, and no tile changes, even if this is cut too.
+  spec was = (old self).image()
+  claim if was.is_sound() and @disk.is_faithful {
+    @image().is_sound()
+      and was.has_same_tiles(@image())
+      and (fails PowerLost or (succeeds and @is_in_step()))
+  }
 
   bands.recover(edit @disk, @layout)
   @scan_log()
@@ -146,14 +154,35 @@ fn Store.without_slots(layout: Layout) -> Store { Store { layout, log: LogMap(la
 
 // Rebuilds the map and the last sequence number from the markers.
 fn Store.scan_log(edit self) {
-  proved require every slot: Int { @log.listings(slot) == 0 }
+  proved require @log.is_empty(@layout.bands), every slot: Int { @log.listings(slot) == 0 }
 
-  merged_through = List.filled_by(@layout.bands, band => bands.merged_through(edit @disk, band))
+  spec was = (old self).image()
+  spec applies = was.is_sound() and was.is_at_rest()
+  claim if applies and @disk.is_faithful { fails PowerLost or (succeeds and @is_in_step()) }
+  claim identical(@disk.now, (old @disk).now)
+  claim if @disk.is_faithful { (old @disk).is_faithful }
+  claim if succeeds {
+    every slot: Int { @log.listings(slot) == Int(0 <= slot < @layout.slots) }
+  }
+
+  merged_through = bands.each_merged_through(edit @disk, @layout)
   for through in merged_through { @last_sequence = max(@last_sequence, through) }
 
+  proof image.a_scan_starts_empty(was, @log, @last_sequence)
   for slot in reverse 0..@layout.slots {
     invariant every done: Int { @log.listings(done) == Int(slot <= done < @layout.slots) }
+    invariant every through in merged_through { through <= @last_sequence }
+    invariant identical(@disk.now, (old @disk).now)
+    invariant if @disk.is_faithful { (old @disk).is_faithful }
+    invariant if applies and @disk.is_faithful {
+      was.is_scanned_from(slot, @log, @last_sequence)
+        and every band, through in merged_through { through == was.merged_through(band) }
+    }
 
+    spec old_log = @log
+    spec old_last = @last_sequence
+    proof image.a_marker_is_in_its_area(was, :slot_marker(slot))
+    proof image.a_slot_names_a_block(was, slot)
     sector = @layout.slot_marker_sector(slot)
     match @disk.read_marker(sector) {
       none => @log.release(slot)
@@ -168,7 +197,12 @@ fn Store.scan_log(edit self) {
       }
       some(_) => fail Corrupt { sector }
     }
+
+    prove if applies and @disk.is_faithful { was.scans(slot, old_log, @log, @last_sequence) }
+    proof image.scanning_a_slot(was, slot, old_log, old_last, @log, @last_sequence)
   }
+
+  proof image.a_whole_scan_gives_the_map(was, @log, @last_sequence)
 }
 
 // Blocks are numbered from 0.

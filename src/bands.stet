@@ -173,9 +173,39 @@ fn copy_spare_to(edit disk: Disk, layout: Layout, band: Size) {
   proof image.a_whole_copy_is_the_spare(Image.of(disk, layout), band)
 }
 
-// Returns a sequence number, up to which the band holds all of its updates. Call `recover` first,
-// which mends the one band marker that a power cut may have torn.
-pub fn merged_through(edit disk: Disk, band: Size) -> Sequence {
+// Returns a sequence number for each band, up to which it holds all of its updates. Call `recover`
+// first, which mends the one band marker that a power cut may have torn.
+pub fn each_merged_through(edit disk: Disk, layout: Layout) -> List<Sequence> {
+  spec was = Image.of(old disk, layout)
+  spec applies = was.is_sound() and was.is_at_rest()
+  claim if succeeds { result.size == layout.bands }
+  claim if applies and disk.is_faithful {
+    not (fails Corrupt)
+      and if succeeds {
+        every band, through in result { through == was.merged_through(band) }
+      }
+  }
+
+  claim identical(disk.now, (old disk).now)
+  claim if disk.is_faithful { (old disk).is_faithful }
+
+  var found = List<Sequence>()
+  for band in 0..layout.bands {
+    invariant found.size == band and identical(disk.now, (old disk).now)
+    invariant if disk.is_faithful { (old disk).is_faithful }
+    invariant if applies and disk.is_faithful {
+      every done, through in found { through == was.merged_through(done) }
+    }
+
+    proof image.a_marker_is_in_its_area(was, :band_marker(band))
+    proof image.a_band_at_rest_has_its_marker(was, band)
+    found.push(merged_through(edit disk, band))
+  }
+
+  found
+}
+
+fn merged_through(edit disk: Disk, band: Size) -> Sequence {
   sector = band_marker_sector(band)
   match disk.read_marker(sector) {
     some(:merged(named, through)) if named == band => through

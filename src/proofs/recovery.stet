@@ -62,3 +62,105 @@ pub proof fn the_spare_names_a_band(image: Image) {
 
   unfold image.has_sound_bands()
 }
+
+pub proof fn a_band_at_rest_has_its_marker(image: Image, band: Size) {
+  claim if image.has_sound_bands() and image.is_at_rest() and band < image.layout.bands {
+    image.marker_in(:band_marker(band)) == :merged(band, image.merged_through(band))
+  }
+
+  unfold image.has_sound_bands()
+}
+
+// The map and the last sequence number take in every slot from `first` on.
+pub spec fn Image.is_scanned_from(self, first: Size, log: LogMap, last: Sequence) -> Bool {
+  opaque
+  log.backlogs.size == @layout.bands
+    and every band in 0..@layout.bands {
+      every block: Size {
+        log.entry(band, block)
+          == if @layout.band_of(block) == band { @newest_from(first, block) } else { none }
+      }
+    }
+    and every block: Size { (@newest_from(first, block)?.sequence else 0) <= last }
+}
+
+pub proof fn a_scan_starts_empty(image: Image, log: LogMap, last: Sequence) {
+  claim if log.is_empty(image.layout.bands) { image.is_scanned_from(image.layout.slots, log, last) }
+
+  unfold image.is_scanned_from(image.layout.slots, log, last)
+}
+
+pub proof fn a_slot_names_a_block(image: Image, slot: Size) {
+  claim if image.has_sound_log()
+      and slot < image.layout.slots
+      and image.marker_in(:slot_marker(slot)) is some(found) {
+    found is :update(block, _) and block < image.layout.bands * image.layout.blocks_per_band
+  }
+
+  unfold image.has_sound_log()
+  if image.marker_in(:slot_marker(slot)) is some(:update(block, _)) {
+    a_home_is_in_its_band(image.layout, block)
+  }
+}
+
+// A slot's update is recorded exactly if its band doesn't hold it already.
+pub spec fn Image.scans(self, slot: Size, old_log: LogMap, log: LogMap, last: Sequence) -> Bool {
+  match @marker_in(:slot_marker(slot)) {
+    some(:update(block, sequence)) if sequence > @merged_through(@layout.band_of(block)) => sequence
+        <= last
+      and old_log.records(log, @layout.band_of(block), block, Entry { slot, sequence })
+    else => identical(log.backlogs, old_log.backlogs)
+  }
+}
+
+pub proof fn scanning_a_slot(
+  image: Image,
+  slot: Size,
+  old_log: LogMap,
+  old_last: Sequence,
+  log: LogMap,
+  last: Sequence,
+) {
+  spec applies = slot < image.layout.slots
+    and image.is_scanned_from(slot + 1, old_log, old_last)
+    and old_last <= last
+    and image.scans(slot, old_log, log, last)
+  claim if applies { image.is_scanned_from(slot, log, last) }
+
+  if not applies { return }
+  unfold image.is_scanned_from(slot + 1, old_log, old_last)
+  unfold image.is_scanned_from(slot, log, last)
+  prove every block: Size { (image.newest_from(slot, block)?.sequence else 0) <= last } by {
+    unfold image.newest_from(slot, block)
+  }
+
+  prove every band in 0..image.layout.bands {
+    every block: Size {
+      log.entry(band, block)
+        == if image.layout.band_of(block) == band { image.newest_from(slot, block) } else { none }
+    }
+  } by {
+    unfold image.newest_from(slot, block)
+    prove old_log.entry(band, block)
+      == if image.layout.band_of(block) == band { image.newest_from(slot + 1, block) } else { none }
+  }
+}
+
+pub proof fn a_whole_scan_gives_the_map(image: Image, log: LogMap, last: Sequence) {
+  spec applies = image.has_sound_bands()
+    and image.is_scanned_from(0, log, last)
+    and every band in 0..image.layout.bands { image.merged_through(band) <= last }
+  claim if applies { image.is_mapped_by(log) and image.has_no_update_after(last) }
+
+  if not applies { return }
+  unfold image.is_scanned_from(0, log, last)
+  unfold image.is_mapped_by(log)
+  the_spare_names_a_band(image)
+  prove every block: Size {
+    image.newest(block) == image.newest_from(0, block) and image.version(block) <= last
+  } by {
+    unfold image.newest(block)
+    unfold image.marker_in(:band_marker(image.layout.band_of(block)))
+    prove image.merged_through(image.layout.band_of(block)) <= last
+  }
+}

@@ -53,6 +53,12 @@ pub unique type Store {
   claim every pub method {
     if (old self).accounts_for_slots() { @accounts_for_slots() }
   }
+  // Each call leaves what the next call needs, or else what recovery does.
+  claim every pub method {
+    if (old self).is_ready() and @disk.is_faithful {
+      @layout == old @layout and @image().is_sound() and (@was_interrupted or @is_ready())
+    }
+  }
 
 // Each slot is either free or one block's, so an update can't land on a copy that's still needed.
 spec fn Store.accounts_for_slots(self) -> Bool {
@@ -84,6 +90,15 @@ spec fn Store.reads_were_faithful(self) -> Bool {
 pub fn Store.format(block_size: Int = 4096) -> Store fails Misfit | PowerLost uses Drive {
   claim if succeeds { not result.was_interrupted and result.accounts_for_slots() }
 
+  // The Store has this disk's layout, and has erased it.
+  claim if succeeds {
+    Store.erase returned _
+      and any Drive.geometry() returned shape { result.layout == Layout(shape, block_size) }
+  }
+
+  claim never uses Drive.write except [Store.erase]
+  claim if fails Misfit { Drive.write never called }
+
   var store = Store.without_slots(Layout(Drive.geometry(), block_size))
   store.erase()
   store
@@ -99,6 +114,8 @@ fn Store.erase(edit self) {
   claim if succeeds and @disk.is_faithful and (old self).image().fits() {
     @is_in_step() and @image().has_only_zeros()
   }
+
+  claim never uses Drive.write except [Disk.write]
 
   proof image.marking(@disk, @layout, :label, none)
   @disk.write_marker(label_sector, none)
@@ -126,6 +143,17 @@ fn Store.erase(edit self) {
 pub fn Store.open() -> Store fails NotFormatted | Corrupt | PowerLost uses Drive {
   claim if succeeds { not result.was_interrupted and result.accounts_for_slots() }
 
+  // The Store has the layout that the disk was formatted with, and has recovered it.
+  claim if succeeds {
+    Store.recover returned _
+      and Disk.read_marker(_, label_sector) returned some(:label(result.block_size()))
+      and any Drive.geometry() returned shape {
+        result.layout == Layout(shape, result.block_size())
+      }
+  }
+
+  claim never uses Drive.write except [Store.recover]
+
   var disk = Disk()
   some(:label(block_size)) = disk.read_marker(label_sector) else fail NotFormatted {}
   found = Layout(Drive.geometry(), block_size) catch _ { fail Corrupt { sector: label_sector } }
@@ -145,6 +173,8 @@ fn Store.recover(edit self) {
       and was.has_same_tiles(@image())
       and (fails PowerLost or (succeeds and @is_in_step()))
   }
+
+  claim never uses Drive.write except [Disk.write]
 
   bands.recover(edit @disk, @layout)
   @scan_log()
@@ -246,6 +276,7 @@ pub fn Store.write(edit self, block: Int, contents: [u8]) fails Refusal | PowerL
   claim if fails Refusal { Drive.write never called }
   claim if Drive.write failed _ { fails PowerLost and @was_interrupted }
   claim if succeeds { not @was_interrupted }
+  claim never uses Drive.write except [Disk.write]
 
   // The block is new, unless the write fails and it's wholly old. No other block changes.
   claim if (old self).is_ready() and @disk.is_faithful and not (fails Refusal) {

@@ -94,6 +94,11 @@ pub fn recover(edit disk: Disk, layout: Layout) {
 
   claim if disk.is_faithful { (old disk).is_faithful }
 
+  // Nothing is written unless a rewrite was unfinished.
+  claim if succeeds and disk.is_faithful and was.is_sound() and was.is_at_rest() {
+    Drive.write never called
+  }
+
   // The spare is only copied to the band that its marker names, and that band's marker comes last.
   claim never uses Drive.write except [copy_spare_to, Disk.write_marker]
   claim before copy_spare_to(_, _, band) {

@@ -294,7 +294,16 @@ pub fn Store.write(edit self, block: Int, contents: [u8]) fails Refusal | PowerL
 
   @was_interrupted = true
   proof log_map.a_full_log_has_updates(@log)
-  if @log.free_slots() == 0 { @clean(policy.band_to_clean(@log.backlogs, @last_sequence)) }
+  if @log.free_slots() == 0 {
+    band = policy.band_to_clean(@log.backlogs, @last_sequence)
+    prove if (old self).is_ready() { @is_in_step() and @log.has_backlog(band) }
+    @clean(band)
+  }
+
+  prove if (old self).is_ready() and @disk.is_faithful {
+    @is_in_step() and (old self).image().has_same_tiles(@image())
+  }
+
   @log_update(block, contents)
   @was_interrupted = false
 }

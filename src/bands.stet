@@ -31,13 +31,11 @@ pub fn format(edit disk: Disk, layout: Layout) {
     spec now = Image.of(disk, layout)
 
     invariant if disk.is_faithful { (old disk).is_faithful }
-    invariant if disk.is_faithful and Image.of(old disk, layout).fits() {
-      now.fits()
-        and now.is_erased(:spare_marker)
-        and every done in 0..band { now.is_blank_band(done) }
-    }
+    invariant if disk.is_faithful and Image.of(old disk, layout).fits() { now.is_blank_up_to(band) }
 
+    spec before = Image.of(disk, layout)
     overwrite(edit disk, layout, band, 0, zeros)
+    proof image.blanking_a_band(before, Image.of(disk, layout), band, zeros)
   }
 }
 
@@ -227,6 +225,14 @@ fn overwrite(edit disk: Disk, layout: Layout, band: Size, through: Sequence, con
       and contents.size == layout.sectors_of(:spare) * sector_size {
     now = Image.of(disk, layout)
     was.is_like(now) and (fails or now.is_at_rest())
+  }
+
+  claim if succeeds
+      and disk.is_faithful
+      and was.fits()
+      and band < layout.bands
+      and contents.size == layout.sectors_of(:spare) * sector_size {
+    was.overwrites(Image.of(disk, layout), band, through, contents)
   }
 
   proof image.writing(disk, layout, :band(band), contents)

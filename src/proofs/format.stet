@@ -13,8 +13,33 @@ pub spec fn Image.is_blank_band(self, band: Size) -> Bool {
     and @bytes_in(:band(band)) == repeated_byte(0, @layout.sectors_of(:band(band)) * sector_size)
 }
 
-pub spec fn Image.has_blank_bands(self) -> Bool {
-  @fits() and @is_erased(:spare_marker) and every band in 0..@layout.bands { @is_blank_band(band) }
+pub spec fn Image.is_blank_up_to(self, end: Size) -> Bool {
+  @fits() and @is_erased(:spare_marker) and every band in 0..end { @is_blank_band(band) }
+}
+
+pub spec fn Image.has_blank_bands(self) -> Bool { @is_blank_up_to(@layout.bands) }
+
+// The band and its marker are new, and the other bands and the spare's marker are as they were.
+pub spec fn Image.overwrites(self, now: Image, band: Size, through: Sequence, bytes: [u8]) -> Bool {
+  now.layout == @layout
+    and now.fits()
+    and now.bytes_in(:band(band)) == bytes
+    and now.marker_in(:band_marker(band)) == :merged(band, through)
+    and now.is_erased(:spare_marker) == @is_erased(:spare_marker)
+    and every other: Size {
+      other == band
+        or (now.bytes_in(:band(other)) == @bytes_in(:band(other))
+          and now.marker_in(:band_marker(other)) == @marker_in(:band_marker(other)))
+    }
+}
+
+pub proof fn blanking_a_band(was: Image, now: Image, band: Size, zeros: [u8]) {
+  claim if was.is_blank_up_to(band)
+      and band < was.layout.bands
+      and zeros == repeated_byte(0, was.layout.sectors_of(:spare) * sector_size)
+      and was.overwrites(now, band, 0, zeros) {
+    now.is_blank_up_to(band + 1)
+  }
 }
 
 pub spec fn Image.has_only_zeros(self) -> Bool {

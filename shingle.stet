@@ -98,6 +98,8 @@ pub fn Store.format(block_size: Int = 4096) -> Store fails Misfit | PowerLost us
 
   claim never uses Drive.write except [Store.erase]
   claim if fails Misfit { Drive.write never called }
+  claim (fails Misfit) == (Layout.new failed _)
+  claim (fails PowerLost) == (Drive.write failed _)
 
   var store = Store.without_slots(Layout(Drive.geometry(), block_size))
   store.erase()
@@ -153,6 +155,16 @@ pub fn Store.open() -> Store fails NotFormatted | Corrupt | PowerLost uses Drive
   }
 
   claim never uses Drive.write except [Store.recover]
+
+  // It fails only if the disk does, or the label is missing or doesn't suit it, or recovery does.
+  claim (fails PowerLost) == (Drive.read failed _ or Drive.write failed _)
+  claim if (fails NotFormatted) {
+    any Disk.read_marker(_, sector) returned label {
+      sector == label_sector and label is not some(:label(_))
+    }
+  }
+
+  claim if (fails Corrupt) { Layout.new failed _ or Store.recover failed _ }
 
   var disk = Disk()
   some(:label(block_size)) = disk.read_marker(label_sector) else fail NotFormatted {}
@@ -242,6 +254,8 @@ pub fn Store.block_size(self) -> Size { @layout.block_size() }
 
 // Returns what was last written to a block.
 pub fn Store.read(self, block: Int) -> List<u8> fails Refusal | PowerLost uses Drive {
+  claim (fails Refusal) == (@was_interrupted or not 0 <= block < @blocks())
+  claim (fails PowerLost) == (Drive.read failed _)
   claim if succeeds and @is_ready() and @reads_were_faithful() { result == @image().tile(block) }
 
   var contents = List.filled(@block_size(), u8(0))
@@ -274,7 +288,8 @@ pub fn Store.write(edit self, block: Int, contents: [u8]) fails Refusal | PowerL
   claim (fails Refusal)
     == (old @was_interrupted or not 0 <= block < @blocks() or contents.size != @block_size())
   claim if fails Refusal { Drive.write never called }
-  claim if Drive.write failed _ { fails PowerLost and @was_interrupted }
+  claim (fails PowerLost) == (Drive.read failed _ or Drive.write failed _)
+  claim if fails PowerLost { @was_interrupted }
   claim if succeeds { not @was_interrupted }
   claim never uses Drive.write except [Disk.write]
 

@@ -49,6 +49,13 @@ pub fn Layout.new(shape: Geometry, block_size: Int) -> Layout fails Misfit {
     result.is_for(shape) and result.block_sectors * sector_size == block_size
   }
 
+  // It takes a spare and one other band, and room for the markers and one slot.
+  claim succeeds
+    == (block_size % sector_size == 0
+      and 1 <= block_size / sector_size <= shape.tracks_per_band * shape.sectors_per_track
+      and shape.bands >= 2
+      and shape.unshingled_sectors >= 2 + (shape.bands - 1) + block_size / sector_size + 1)
+
   block_sectors = block_size / sector_size
   band_sectors = shape.band_sectors()
   if block_size % sector_size != 0 or not 1 <= block_sectors <= band_sectors {

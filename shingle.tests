@@ -126,3 +126,47 @@ test "a stale marker that two tears bring back doesn't count" {
   last = Store.open()
   expect last.read(0) == tile(2) and last.read(5) == tile(0)
 }
+
+test "a read that finds the power off fails, and works once it's back" {
+  var store = Store.format(tiny_block_size)
+  store.write(5, tile(1))
+
+  // This write changes nothing, and leaves the power off.
+  Drive.cut_power_after(0, :prefix(0))
+  expect Drive.write(0, tile(1)) fails PowerLost {}
+  expect store.read(each(0, 5)) fails PowerLost {}
+  expect Store.open() fails PowerLost {}
+
+  Drive.restore_power()
+  expect store.read(5) == tile(1)
+}
+
+test "a cleaning that can't read its band loses nothing" {
+  var first = Store.format(tiny_block_size)
+  for block in 0..4 { first.write(block, tile(block + 1)) }
+
+  // This write changes nothing, and leaves the power off.
+  Drive.cut_power_after(0, :prefix(0))
+  expect Drive.write(0, tile(1)) fails PowerLost {}
+  expect first.write(4, tile(5)) fails PowerLost {}
+
+  Drive.restore_power()
+  expect first.read(0) fails :needs_recovery
+  second = Store.open()
+  for block, version in [1, 2, 3, 4, 0] { expect second.read(block) == tile(version) }
+}
+
+test "a rewrite that recovery finishes frees its slots, and isn't counted" {
+  var first = Store.format(tiny_block_size)
+  for block in 0..4 { first.write(block, tile(block + 1)) }
+
+  // The spare takes 8 sectors, and its marker takes 1.
+  Drive.cut_power_after(10)
+  expect first.write(4, tile(5)) fails PowerLost {}
+  Drive.restore_power()
+
+  var second = Store.open()
+  for block in 4..8 { second.write(block, tile(block + 1)) }
+  expect second.rewrites == 0
+  for block in 0..8 { expect second.read(block) == tile(block + 1) }
+}

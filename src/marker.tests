@@ -4,6 +4,13 @@ test "a marker reads back as it was written" (marker: Marker) {
 
 test "a blank sector isn't a marker" { expect decode([u8(each(0, 255)); sector_size]) is none }
 
+test "a sector of an unknown kind isn't a marker, even with the right checksum" {
+  var sector = encode(:update(7, 9))
+  sector.store_le64(0, each(0, 5, 258))
+  sector.store_le64(checksum_at, checksum(sector))
+  expect decode(sector) is none
+}
+
 test "a change to any byte is noticed" {
   for at in 0..sector_size {
     var sector = encode(:update(7, 9))

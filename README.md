@@ -73,25 +73,59 @@ These times are for `stet build`. A development build, as from `stet run`, is se
 
 ## What's proved
 
-- In the layout, no two blocks, bands or log slots overlap, and the log is all unshingled.
+src/image.stet says which blocks a disk holds, going by its bytes alone, and which disks are
+*sound*. These hold for a disk of any shape, wherever the power is cut:
+
+- A format that finishes leaves a sound disk, whose blocks are all zeros.
+- A read returns what the disk holds for that block.
+- A write that returns leaves its block new, and one that's cut leaves it wholly old or wholly new.
+  Either way the disk stays sound and no other block changes, even if a band was being rewritten.
+- Recovery accepts any sound disk, and changes no block, even if it's cut too. Once it finishes, the
+  map has each block's newest copy.
+- A Store that has erased or recovered its disk is ready for reads and writes, and stays so until a
+  write is interrupted.
+- A read or a write is refused exactly when its block or size is wrong or the Store was interrupted,
+  and then it writes nothing. Otherwise it fails exactly when the disk does.
+- A format fails only if the disk fails or can't hold such a store, and a misfit erases nothing.
+
+These are proved of the parts:
+
+- Every area of the layout is on the disk, and writing one can't ruin another.
+- An update writes a slot, then that slot's marker, and only then records that slot in the map.
 - A rewrite writes the spare, the spare's marker, the band and the band's marker, in that order,
-  and stops at the first that fails. Finishing it during recovery is only tested.
-- An update's marker is written only after its contents, and a marker decodes to what was encoded.
-- The map lists each slot once, as free or as one block's. It keeps the newer of a block's two
-  copies, and leaves other blocks' alone. Clearing a band frees all of its slots.
-- The band that's chosen for cleaning has at least an average share of the pending updates.
-- A write is refused exactly when its block or size is wrong or the Store was interrupted, and then
-  it writes nothing. If the disk fails, the write isn't acknowledged.
-- The simulator's ways of copying bytes (src/transfer.stet) give exactly what a plain copy does.
+  and stops at the first that fails. All of the band's slots are freed, but only after that.
+- Recovery copies all of the spare, in order, to the band that it names, and marks the band last.
+- A write costs at most one rewrite, and none while a slot is free. The band that's chosen has at
+  least an average share of the pending updates.
+- A marker decodes to what was encoded. Its checksum, which skips the zeros, equals the plain XXH64
+  in src/xxh64.stet for every sector.
+- The simulator stores what's written, and reads what's stored. A write, cut or not, harms at most
+  its own sectors and the rest of their band.
+
+### Where the proofs stop
+
+- **They assume that the disk keeps the rules in src/disk.stet.** Reads give what's there, and a
+  write harms no more than the simulator's does. A torn marker is the new one, none, or the last one
+  that landed there, so it never passes its 64-bit checksum by chance. Nothing checks these as the
+  store runs.
+- **Each is about one call.** They cover `Store.erase` and `Store.recover` on any disk, and `format`
+  and `open` are proved to call those with the layout that the block size or the label gives. No
+  claim joins a Store to the one that's opened after it. That takes the same disk, untouched in
+  between, and is only tested.
+- **Most say nothing of a call that panics or never ends.** That none does is only tested.
 
 ## What's only tested
 
-That those parts add up to the promises at the top is tested, against a plain list of blocks. On a
-small disk, the tests cut the power at every sector of a workload and again at every sector of its
+Whole histories of writes, cuts and openings are compared with a plain list of blocks. On a small
+disk, the tests cut the power at every sector of a workload and again at every sector of its
 recovery, with four kinds of tear, and check every block. They also try disks of random shapes, and
-the full-size one. The simulator is tested against a version that writes a sector at a time, and a
-marker's checksum, which skips its zeros, against the standard XXH64.
+the full-size one. These are only tested too:
+
+- What an interrupted format leaves, and that a damaged disk is reported as `Corrupt`.
+- That the plain XXH64 agrees with the xxh library's, whose inner steps a proof can't name.
+- What the simulator ruins and how it tears, against a version that writes a sector at a time, and
+  that a torn marker keeps the rule above.
+- The updates for each rewrite in the table above, to within a tenth. The times are only measured.
 
 Checked at run time, by a panic: a `Geometry` has no zero counts and at most 2^56 bytes, and a
-direct call of the simulator's `Drive` is for whole sectors that are on the disk. We assume that
-a torn marker never passes its 64-bit checksum by chance.
+direct call of the simulator's `Drive` is for whole sectors that are on the disk.

@@ -5,7 +5,7 @@ import ./xxh64 { checksum_at, plain_checksum, seed }
 
 part proofs/checksum
 
-pub const padding = [u8(0); checksum_at - 24]
+const padding = [u8(0); checksum_at - 24]
 
 const prime1: u64 = 0x9e37_79b1_85eb_ca87
 const prime2: u64 = 0xc2b2_ae3d_27d4_eb4f

@@ -137,10 +137,4 @@ proof fn shown_bytes_are_decoded(surface: Surface, sector: Int, bytes: [u8; sect
   claim if surface.has_room(sector, sector_size) and surface.shows(sector, bytes) {
     surface.marker_at(sector) == decode(bytes)
   }
-
-  unfold surface.marker_at(sector)
-  start = sector * sector_size
-  prove if appears_at(surface.bytes, bytes, start) {
-    surface.bytes[start..start + sector_size] == bytes
-  }
 }

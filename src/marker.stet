@@ -5,7 +5,7 @@
 // Zeros follow, and the last 8 bytes are the XXH64 of the rest.
 
 import ../drive { sector_size }
-import ./checksum { checksum, checksum_of_words, padding }
+import ./checksum { checksum, checksum_of_words }
 import ./xxh64 { checksum_at }
 
 // Updates are numbered from 1, in the order that they were made.
@@ -39,10 +39,6 @@ pub fn encode(marker: Marker) -> [u8; sector_size] {
   sector.store_le64(8, u64(subject))
   sector.store_le64(16, u64(sequence))
   sector.store_le64(checksum_at, checksum_of_words(u64(kind), u64(subject), u64(sequence)))
-  prove sector[24..checksum_at] == padding
-  prove sector.load_le64(0) == u64(kind)
-  prove sector.load_le64(8) == u64(subject)
-  prove sector.load_le64(16) == u64(sequence)
   sector
 }
 

@@ -30,8 +30,6 @@ pub proof fn shown_bytes_are_in_their_area(image: Image, area: Area, skip: Int, 
   }
 
   if not image.has_part(area, skip, bytes.size) { return }
-  unfold image.fits()
-  unfold image.bytes_in(area)
   an_area_is_on_the_disk(image.layout, image.surface.shape, area)
 }
 
@@ -42,10 +40,6 @@ pub proof fn a_marker_is_in_its_area(image: Image, area: Area) {
       and image.marker_in(area) == image.surface.marker_at(sector)
       and image.last_marker_in(area) == image.surface.last_markers.get(sector)
   }
-
-  if not (image.fits() and image.layout.has(area)) { return }
-  unfold image.fits()
-  an_area_is_on_the_disk(image.layout, image.surface.shape, area)
 }
 
 pub proof fn a_write_stays_in_its_area(was: Image, now: Image, area: Area, skip: Int, size: Int) {
@@ -59,8 +53,6 @@ pub proof fn a_write_stays_in_its_area(was: Image, now: Image, area: Area, skip:
   }
 
   if not applies { return }
-  unfold was.fits()
-  unfold now.fits()
   unfold was.surface.may_become(now.surface, first, size)
   an_area_is_on_the_disk(was.layout, was.surface.shape, area)
   prove was.surface.shape.spares_the_rest(was.surface.bytes, now.surface.bytes, first, size)
@@ -73,38 +65,8 @@ pub proof fn a_write_stays_in_its_area(was: Image, now: Image, area: Area, skip:
     if other != area and was.layout.has(other) {
       an_area_is_on_the_disk(was.layout, was.surface.shape, other)
       areas_are_apart(was.layout, was.surface.shape, area, first + size / sector_size, other)
-      spared_sectors_are_the_same(
-        was.surface,
-        now.surface,
-        first,
-        size,
-        was.layout.start_of(other),
-        was.layout.sectors_of(other),
-      )
     }
   }
-
-  unfold was.bytes_in(area)
-  unfold now.bytes_in(area)
-}
-
-proof fn spared_sectors_are_the_same(
-  was: Surface,
-  now: Surface,
-  first: Int,
-  size: Int,
-  other: Int,
-  sectors: Int,
-) {
-  require was.shape.spares_the_rest(was.bytes, now.bytes, first, size), other >= 0, sectors >= 1
-  require other + sectors <= first or was.shape.end_of_harm(first + size / sector_size) <= other
-  claim part_of(now.bytes, other, sectors) == part_of(was.bytes, other, sectors)
-  claim now.marker_at(other) == was.marker_at(other)
-
-  prove part_of(now.bytes, other, 1) == part_of(was.bytes, other, 1)
-
-  unfold now.marker_at(other)
-  unfold was.marker_at(other)
 }
 
 pub proof fn a_home_is_in_its_band(layout: Layout, block: Size) {
@@ -139,13 +101,8 @@ pub proof fn a_tile_is_where_the_map_says(
     }
   }
 
-  a_home_is_in_its_band(layout, block)
   unfold image.is_mapped_by(log)
   unfold image.tile(block)
-  shown_bytes_are_in_their_area(image, :band(band), skip, contents)
-  if image.newest(block) is some(entry) {
-    shown_bytes_are_in_their_area(image, :slot(entry.slot), 0, contents)
-  }
 }
 
 // The two lemmas that follow are cited just before a write, and say what it will do.
@@ -163,10 +120,8 @@ pub proof fn writing(disk: Disk, layout: Layout, area: Area, bytes: [u8]) {
   }
 
   if not (was.fits() and layout.has(area)) { return }
-  unfold was.fits()
   an_area_is_on_the_disk(layout, was.surface.shape, area)
   a_write_stays_in_its_area(was, now, area, 0, bytes.size)
-  shown_bytes_are_in_their_area(now, area, 0, bytes)
 }
 
 pub proof fn marking(disk: Disk, layout: Layout, area: Area, written: Marker?) {
@@ -183,11 +138,8 @@ pub proof fn marking(disk: Disk, layout: Layout, area: Area, written: Marker?) {
   }
 
   if not (was.fits() and layout.has(area)) { return }
-  unfold was.fits()
   an_area_is_on_the_disk(layout, was.surface.shape, area)
   a_write_stays_in_its_area(was, now, area, 0, sector_size)
-  a_marker_is_in_its_area(was, area)
-  a_marker_is_in_its_area(now, area)
 }
 
 pub spec fn Image.may_be_marked(self, now: Image, area: Area, written: Marker?) -> Bool {

@@ -24,12 +24,7 @@ proof fn an_unseen_write_changes_nothing(was: Image, now: Image, area: Area) {
 
   prove every block: Size { was.keeps(now, block) } by {
     prove was.keeps_band(now, was.layout.band_of(block))
-    the_newest_copy_stays(was, now, block)
-    unfold was.tile(block)
-    unfold now.tile(block)
   }
-
-  prove every block: Size { was.leads_to(now, block) } by { prove was.keeps(now, block) }
 
   the_log_stays_sound(was, now)
 }
@@ -50,12 +45,7 @@ proof fn the_newest_copy_stays(was: Image, now: Image, block: Size) {
 
   claim now.newest(block) == was.newest(block)
 
-  unfold was.has_sound_log()
-  if was.newest(block) is some(entry) { prove now.sequence_in(entry.slot, block) == entry.sequence }
-  if now.newest(block) is some(entry) {
-    prove was.has_sound_slot(entry.slot)
-    prove was.sequence_in(entry.slot, block) == entry.sequence
-  }
+  if now.newest(block) is some(entry) { prove was.has_sound_slot(entry.slot) }
 }
 
 // A block's newest copy only gives way to a later one, or to its band.
@@ -81,15 +71,6 @@ proof fn the_log_stays_sound(was: Image, now: Image) {
   }
 
   claim now.has_sound_log()
-
-  unfold was.has_sound_log()
-  unfold now.has_sound_log()
-  prove every slot in 0..was.layout.slots { now.has_sound_slot(slot) } by {
-    prove was.has_sound_slot(slot) and was.keeps_slot_sound(now, slot)
-    if was.last_marker_in(:slot_marker(slot)) is some(:update(block, _)) {
-      prove was.leads_to(now, block)
-    }
-  }
 }
 
 // The bands' markers are as they were.
@@ -97,21 +78,9 @@ proof fn the_bands_stay_sound(was: Image, now: Image, area: Area) {
   require was.has_sound_bands(), was.differs_only_in(now, area)
   require area is not :spare_marker and area is not :band_marker(_)
   claim now.has_sound_bands() and now.is_at_rest() == was.is_at_rest()
-
-  unfold was.has_sound_bands()
-  unfold now.has_sound_bands()
 }
 
 pub proof fn the_map_stays_right(was: Image, now: Image, log: LogMap, sequence: Sequence) {
   spec applies = was.is_like(now) and was.is_mapped_by(log) and was.has_no_update_after(sequence)
   claim if applies { now.is_mapped_by(log) and now.has_no_update_after(sequence) }
-
-  if not applies { return }
-  unfold was.is_mapped_by(log)
-  unfold now.is_mapped_by(log)
-  prove every block: Size {
-    now.newest(block) == was.newest(block) and now.version(block) == was.version(block)
-  } by {
-    prove was.keeps(now, block)
-  }
 }

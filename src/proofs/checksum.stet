@@ -5,8 +5,6 @@ part of checksum
 proof fn padding_is_zeros(sector: [u8; sector_size], at: Int) {
   require sector[24..checksum_at] == padding, 24 <= at <= checksum_at - 8
   claim sector.load_le64(at) == 0
-
-  loads_64(sector, at)
 }
 
 proof fn a_lane_takes_one_word(sector: [u8; sector_size], index: Int, start: u64) {
@@ -27,9 +25,10 @@ proof fn the_last_words_add_nothing(sector: [u8; sector_size], a: u64, b: u64, c
   require sector[24..checksum_at] == padding
   claim xxh64.digest(sector, a, b, c, d) == finish(a, b, c, d)
 
-  padding_is_zeros(sector, checksum_at - 24)
-  padding_is_zeros(sector, checksum_at - 16)
-  padding_is_zeros(sector, checksum_at - 8)
+  // All three words that follow the last stripe are padding.
+  prove every word in 1..=3 { sector.load_le64(checksum_at - word * 8) == 0 } by {
+    padding_is_zeros(sector, checksum_at - word * 8)
+  }
 }
 
 proof fn the_shortcut_is_right(sector: [u8; sector_size]) {

@@ -14,16 +14,6 @@ pub proof fn a_band_lacks_only_its_backlog(image: Image, log: LogMap, band: Size
       log.backlogs[band].entries.has(block) or image.has_merged(contents, band, block)
     }
   }
-
-  if not applies { return }
-  unfold image.is_mapped_by(log)
-  shown_bytes_are_in_their_area(image, :band(band), 0, contents)
-  prove image.band(band) == contents
-  prove every block: Size {
-    log.backlogs[band].entries.has(block) or image.has_merged(contents, band, block)
-  } by {
-    unfold image.tile(block)
-  }
 }
 
 // A block's home has been filled from this sector, and the rest of the buffer is as it was.
@@ -54,25 +44,6 @@ pub proof fn an_update_goes_to_its_home(
         or image.home_in(now, other) == image.home_in(was, other)
     }
   }
-
-  if not applies { return }
-  unfold image.tile(block)
-  shown_bytes_are_in_their_area(image, :slot(entry.slot), 0, image.home_in(now, block))
-  prove every other: Size {
-    other == block
-      or image.layout.band_of(other) != image.layout.band_of(block)
-      or image.home_in(now, other) == image.home_in(was, other)
-  } by {
-    homes_are_apart(image.layout, block, other)
-  }
-}
-
-proof fn homes_are_apart(layout: Layout, block: Size, other: Size) {
-  spec start = block % layout.blocks_per_band * layout.block_sectors
-  spec other_start = other % layout.blocks_per_band * layout.block_sectors
-  claim if other != block and layout.band_of(other) == layout.band_of(block) {
-    start + layout.block_sectors <= other_start or other_start + layout.block_sectors <= start
-  }
 }
 
 pub proof fn an_entry_is_the_newest_copy(image: Image, log: LogMap, band: Size, block: Size) {
@@ -81,8 +52,6 @@ pub proof fn an_entry_is_the_newest_copy(image: Image, log: LogMap, band: Size, 
       and image.layout.band_of(block) == band
       and image.newest(block) == entry
   }
-
-  unfold image.is_mapped_by(log)
 }
 
 pub proof fn a_backlog_is_ahead_of_its_band(image: Image, log: LogMap, band: Size, last: Sequence) {
@@ -95,7 +64,6 @@ pub proof fn a_backlog_is_ahead_of_its_band(image: Image, log: LogMap, band: Siz
   if not applies { return }
   block = log.backlogs[band].entries.entry_list()[0].key
   an_entry_is_the_newest_copy(image, log, band, block)
-  prove image.version(block) <= last
 }
 
 pub proof fn the_map_follows_a_rewrite(
@@ -111,15 +79,4 @@ pub proof fn the_map_follows_a_rewrite(
     and was.merges(now, band, through)
     and old_log.clears(log, band)
   claim if applies { now.is_mapped_by(log) and now.has_no_update_after(through) }
-
-  if not applies { return }
-  unfold was.is_mapped_by(old_log)
-  unfold now.is_mapped_by(log)
-  prove every block: Size {
-    now.version(block) <= through
-      and now.newest(block)
-        == if was.layout.band_of(block) == band { none } else { was.newest(block) }
-  } by {
-    prove was.merges_block(now, band, through, block) and was.version(block) <= through
-  }
 }

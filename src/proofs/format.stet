@@ -62,10 +62,6 @@ pub proof fn a_blank_disk_is_sound(image: Image, log: LogMap) {
   prove every block: Size { image.is_unwritten(block) } by {
     a_blank_block_is_unwritten(image, block)
   }
-
-  unfold image.has_sound_bands()
-  unfold image.has_sound_log()
-  unfold image.is_mapped_by(log)
 }
 
 spec fn Image.is_unwritten(self, block: Size) -> Bool {
@@ -81,13 +77,6 @@ proof fn a_blank_block_is_unwritten(image: Image, block: Size) {
   claim image.is_unwritten(block)
 
   if image.newest(block) is some(entry) { prove image.is_blank_slot(entry.slot) }
-  prove image.newest(block) is none
   band = image.layout.band_of(block)
-  if band < image.layout.bands {
-    prove image.is_blank_band(band)
-    a_home_is_in_its_band(image.layout, block)
-    unfold image.tile(block)
-  } else {
-    unfold image.marker_in(:band_marker(band))
-  }
+  if band < image.layout.bands { prove image.is_blank_band(band) }
 }

@@ -27,16 +27,6 @@ pub proof fn copying_a_piece(disk: Disk, layout: Layout, band: Size, skip: Int, 
   if not now.surface.shows(first, piece) { return }
   shown_bytes_are_in_their_area(was, :spare, skip, piece)
   shown_bytes_are_in_their_area(now, :band(band), skip, piece)
-  unfold was.has_copied(band, skip)
-  unfold now.has_copied(band, skip + piece.size / sector_size)
-  equal_parts_join(now.bytes_in(:band(band)), was.bytes_in(:spare), skip, piece.size / sector_size)
-}
-
-proof fn equal_parts_join(a: [u8], b: [u8], skip: Int, more: Int) {
-  require skip >= 0, more >= 0, a.size == b.size, (skip + more) * sector_size <= a.size
-  require part_of(a, 0, skip) == part_of(b, 0, skip),
-    part_of(a, skip, more) == part_of(b, skip, more)
-  claim part_of(a, 0, skip + more) == part_of(b, 0, skip + more)
 }
 
 pub proof fn a_whole_copy_is_the_spare(image: Image, band: Size) {
@@ -45,30 +35,18 @@ pub proof fn a_whole_copy_is_the_spare(image: Image, band: Size) {
       and image.has_copied(band, image.layout.sectors_of(:spare)) {
     image.bytes_in(:band(band)) == image.bytes_in(:spare)
   }
-
-  if not (image.fits() and band < image.layout.bands) { return }
-  unfold image.fits()
-  unfold image.has_copied(band, image.layout.sectors_of(:spare))
-  unfold image.bytes_in(:spare)
-  unfold image.bytes_in(:band(band))
-  an_area_is_on_the_disk(image.layout, image.surface.shape, :spare)
-  an_area_is_on_the_disk(image.layout, image.surface.shape, :band(band))
 }
 
 pub proof fn the_spare_names_a_band(image: Image) {
   claim if image.has_sound_bands() and image.marker_in(:spare_marker) is some(found) {
     found is :saved(band, _) and band < image.layout.bands
   }
-
-  unfold image.has_sound_bands()
 }
 
 pub proof fn a_band_at_rest_has_its_marker(image: Image, band: Size) {
   claim if image.has_sound_bands() and image.is_at_rest() and band < image.layout.bands {
     image.marker_in(:band_marker(band)) == :merged(band, image.merged_through(band))
   }
-
-  unfold image.has_sound_bands()
 }
 
 // The map and the last sequence number take in every slot from `first` on.
@@ -86,8 +64,6 @@ pub spec fn Image.is_scanned_from(self, first: Size, log: LogMap, last: Sequence
 
 pub proof fn a_scan_starts_empty(image: Image, log: LogMap, last: Sequence) {
   claim if log.is_empty(image.layout.bands) { image.is_scanned_from(image.layout.slots, log, last) }
-
-  unfold image.is_scanned_from(image.layout.slots, log, last)
 }
 
 pub proof fn a_slot_names_a_block(image: Image, slot: Size) {
@@ -95,11 +71,6 @@ pub proof fn a_slot_names_a_block(image: Image, slot: Size) {
       and slot < image.layout.slots
       and image.marker_in(:slot_marker(slot)) is some(found) {
     found is :update(block, _) and block < image.layout.bands * image.layout.blocks_per_band
-  }
-
-  unfold image.has_sound_log()
-  if image.marker_in(:slot_marker(slot)) is some(:update(block, _)) {
-    a_home_is_in_its_band(image.layout, block)
   }
 }
 
@@ -126,24 +97,6 @@ pub proof fn scanning_a_slot(
     and old_last <= last
     and image.scans(slot, old_log, log, last)
   claim if applies { image.is_scanned_from(slot, log, last) }
-
-  if not applies { return }
-  unfold image.is_scanned_from(slot + 1, old_log, old_last)
-  unfold image.is_scanned_from(slot, log, last)
-  prove every block: Size { (image.newest_from(slot, block)?.sequence else 0) <= last } by {
-    unfold image.newest_from(slot, block)
-  }
-
-  prove every band in 0..image.layout.bands {
-    every block: Size {
-      log.entry(band, block)
-        == if image.layout.band_of(block) == band { image.newest_from(slot, block) } else { none }
-    }
-  } by {
-    unfold image.newest_from(slot, block)
-    prove old_log.entry(band, block)
-      == if image.layout.band_of(block) == band { image.newest_from(slot + 1, block) } else { none }
-  }
 }
 
 pub proof fn a_whole_scan_gives_the_map(image: Image, log: LogMap, last: Sequence) {
@@ -151,16 +104,4 @@ pub proof fn a_whole_scan_gives_the_map(image: Image, log: LogMap, last: Sequenc
     and image.is_scanned_from(0, log, last)
     and every band in 0..image.layout.bands { image.merged_through(band) <= last }
   claim if applies { image.is_mapped_by(log) and image.has_no_update_after(last) }
-
-  if not applies { return }
-  unfold image.is_scanned_from(0, log, last)
-  unfold image.is_mapped_by(log)
-  the_spare_names_a_band(image)
-  prove every block: Size {
-    image.newest(block) == image.newest_from(0, block) and image.version(block) <= last
-  } by {
-    unfold image.newest(block)
-    unfold image.marker_in(:band_marker(image.layout.band_of(block)))
-    prove image.merged_through(image.layout.band_of(block)) <= last
-  }
 }

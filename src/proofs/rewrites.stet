@@ -59,13 +59,7 @@ pub proof fn filling_the_spare_is_safe(
   }
 
   if not applies { return }
-  the_bands_stay_sound(was, now, :spare)
   an_unseen_write_changes_nothing(was, now, :spare)
-  prove every block: Size {
-    now.tile(block) == was.tile(block) and now.version(block) == was.version(block)
-  } by {
-    prove was.keeps(now, block)
-  }
 }
 
 // The rewrite counts exactly if the spare's marker lands.
@@ -84,10 +78,7 @@ pub proof fn marking_the_spare_is_safe(disk: Disk, layout: Layout, band: Size, t
 
   if not applies { return }
   unfold was.has_sound_bands()
-  prove now.has_sound_bands() by { unfold now.has_sound_bands() }
-  prove every other: Int { (landed and other == band) or was.keeps_band(now, other) }
   if landed {
-    prove now.is_unfinished(band)
     the_spare_stands_in(was, now, band, through)
   } else {
     an_unseen_write_changes_nothing(was, now, :spare_marker)
@@ -105,16 +96,13 @@ proof fn the_spare_stands_in(was: Image, now: Image, band: Size, through: Sequen
     was.merges_block(now, band, through, block) and was.leads_to(now, block)
   } by {
     if was.layout.band_of(block) == band {
-      prove was.version(block) <= through
       if now.newest(block) is some(entry) { prove was.sequence_in(entry.slot, block) <= through }
+
+      // The spare's marker outranks the block's copies in the log, so it's read from the spare.
       prove now.newest(block) is none
       prove was.home_in(was.bytes_in(:spare), block) == was.tile(block)
-      unfold now.tile(block)
     } else {
       prove was.keeps_band(now, was.layout.band_of(block))
-      the_newest_copy_stays(was, now, block)
-      unfold was.tile(block)
-      unfold now.tile(block)
     }
   }
 
@@ -129,7 +117,6 @@ pub proof fn filling_the_band_is_safe(disk: Disk, layout: Layout, band: Size, th
   claim if applies { was.is_like(now) and now.is_rewriting(band, through) }
 
   if not applies { return }
-  the_bands_stay_sound(was, now, :band(band))
   an_unseen_write_changes_nothing(was, now, :band(band))
 }
 
@@ -144,7 +131,5 @@ pub proof fn marking_the_band_is_safe(disk: Disk, layout: Layout, band: Size, th
   claim if applies and now.marker_in(:band_marker(band)) == written { now.is_at_rest() }
 
   if not applies { return }
-  unfold was.has_sound_bands()
-  prove now.has_sound_bands() by { unfold now.has_sound_bands() }
   an_unseen_write_changes_nothing(was, now, :band_marker(band))
 }

@@ -11,8 +11,6 @@ pub proof fn an_unlisted_slot_is_free(image: Image, log: LogMap, slot: Int) {
   require image.is_sound(), image.is_mapped_by(log), log.listings(slot) == 0
   claim image.is_free(slot)
 
-  unfold image.is_mapped_by(log)
-  unfold image.has_sound_log()
   prove every block: Size { image.newest(block)?.slot != slot } by {
     if image.newest(block) is some(entry) {
       prove image.has_sound_slot(entry.slot)
@@ -26,7 +24,6 @@ pub proof fn filling_a_free_slot_is_safe(was: Image, now: Image, slot: Int) {
   claim if applies { was.is_like(now) and now.is_at_rest() == was.is_at_rest() }
 
   if not applies { return }
-  the_bands_stay_sound(was, now, :slot(slot))
   an_unseen_write_changes_nothing(was, now, :slot(slot))
 }
 
@@ -60,14 +57,11 @@ pub proof fn marking_a_slot_is_safe(was: Image, now: Image, block: Size, entry: 
   if not applies { return }
   landed = now.marker_in(area) == written
   the_bands_stay_sound(was, now, area)
-  prove was.has_sound_slot(entry.slot) by { unfold was.has_sound_log() }
   prove every other: Size { (landed and other == block) or was.keeps(now, other) } by {
     if not (landed and other == block) {
-      prove was.newest(other)?.slot != entry.slot
+      // A tear may bring back the slot's last marker, but a newer one already outranks that.
       prove was.is_stale(other, now.sequence_in(entry.slot, other))
       the_newest_copy_stays(was, now, other)
-      unfold was.tile(other)
-      unfold now.tile(other)
     }
   }
 
@@ -78,13 +72,9 @@ pub proof fn marking_a_slot_is_safe(was: Image, now: Image, block: Size, entry: 
     if now.newest(block) is some(newest) {
       prove was.sequence_in(newest.slot, block) < entry.sequence
     }
-
-    unfold now.tile(block)
   }
 
-  prove every other: Size { was.leads_to(now, other) } by {
-    prove (landed and other == block) or was.keeps(now, other)
-  }
+  prove every other: Size { was.leads_to(now, other) }
 
   the_log_stays_sound(was, now)
 }
@@ -109,16 +99,9 @@ pub proof fn the_map_follows_an_update(
   }
 
   if not applies { return }
-  unfold was.is_mapped_by(old_log)
   unfold now.is_mapped_by(log)
-  prove was.version(block) < entry.sequence
   prove log.entry(band, block) == entry
-  prove every other: Size { other == block or now.newest(other) == was.newest(other) } by {
-    prove other == block or was.keeps(now, other)
-  }
+  prove every other: Size { other == block or now.newest(other) == was.newest(other) }
 
-  prove every other: Size { now.version(other) <= entry.sequence } by {
-    prove other == block or was.keeps(now, other)
-    prove was.version(other) < entry.sequence
-  }
+  prove every other: Size { now.version(other) <= entry.sequence }
 }

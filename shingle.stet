@@ -158,13 +158,13 @@ pub fn Store.open() -> Store fails NotFormatted | Corrupt | PowerLost uses Drive
 
   // It fails only if the disk does, or the label is missing or doesn't suit it, or recovery does.
   claim (fails PowerLost) == (Drive.read failed _ or Drive.write failed _)
-  claim if (fails NotFormatted) {
+  claim if fails NotFormatted(_) {
     any Disk.read_marker(_, sector) returned label {
       sector == label_sector and label is not some(:label(_))
     }
   }
 
-  claim if (fails Corrupt) { Layout.new failed _ or Store.recover failed _ }
+  claim if fails Corrupt(_) { Layout.new failed _ or Store.recover failed _ }
 
   var disk = Disk()
   some(:label(block_size)) = disk.read_marker(label_sector) else fail NotFormatted {}

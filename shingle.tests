@@ -109,6 +109,21 @@ test "a band's lost marker is reported, since stale updates could come back with
   expect Store.open() fails Corrupt { sector: 3 }
 }
 
+test "a band whose marker is lost isn't replaced by a spare that's half written" {
+  var store = Store.format(tiny_block_size)
+  for block in 0..8 { store.write(block, tile(block + 1)) }
+  expect store.rewrites == 1
+
+  // Band 0 was the last to be rewritten, and this cut falls as band 1 is saved to the spare.
+  Drive.cut_power_after(4)
+  expect store.write(8, tile(9)) fails PowerLost {}
+  Drive.restore_power()
+
+  sector = layout.band_marker_sector(0)
+  Disk().write_marker(sector, none)
+  expect Store.open() fails Corrupt { sector }
+}
+
 // The first tear changes only the marker's block, and the second changes it back.
 test "a stale marker that two tears bring back doesn't count" {
   var first = Store.format(tiny_block_size)

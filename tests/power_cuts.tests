@@ -2,9 +2,10 @@
 
 import random
 import ../drive { Drive, Geometry, PowerLost }
-import ../shingle { NotFormatted, Store }
+import ../shingle { Corrupt, NotFormatted, Store }
 import ../simulator { SimulatedDisk, Tear }
 import ../src/fixtures { tears, tile, tiny, tiny_block_size }
+import ../src/layout { band_marker_sector }
 
 // A disk, and what should be on it. Copying one lets a test try several futures.
 type Survey { disk: SimulatedDisk, block_size: Size, versions: List<Int>, last_version: Int = 0 }
@@ -104,6 +105,23 @@ test "the power can fail again at any sector of any recovery" {
   }
 
   expect recoveries_cut > 300
+}
+
+test "after any cut, a band's lost marker is either reported or costs no tile" {
+  tear = each(tears)
+  sector = band_marker_sector(each(0..3))
+  var uncut = Survey(tiny, tiny_block_size)
+  fresh = copy uncut
+  expect uncut.revise(workload) is none
+
+  for cut in 0..uncut.disk.sectors_written - fresh.disk.sectors_written {
+    var survey = copy fresh
+    survey.disk.cut_power_after(cut, tear)
+    interrupted = survey.revise(workload)
+    survey.disk.restore_power()
+    with Drive = edit survey.disk { Drive.write(sector, tile(0, 512)) }
+    survey.expect_recovery(interrupted) catch Corrupt(corrupt) { expect corrupt.sector == sector }
+  }
 }
 
 test "an interrupted format leaves the old store, no store or an empty one" {

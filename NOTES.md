@@ -22,7 +22,8 @@
 - After an interrupted write, that Store refuses reads and writes, even once the power is back.
 - An interrupted format leaves the old store untouched, no store at all, or the new empty one.
 - A format whose block size doesn't suit the disk fails with `Misfit`, and erases nothing.
-- Opening fails with `Corrupt` if a band's marker is lost, or a marker names what can't be there.
-- Opening writes nothing unless a rewrite was unfinished.
+- Opening fails with `Corrupt` if a marker names what can't be there. So it does if a band's marker
+  is lost, unless the spare still holds that band, which is then restored.
+- Opening writes nothing unless it has a rewrite to finish or a band to restore.
 - Bands are rewritten only when the log is full. There's nothing to flush or close.
 - `rewrites` starts at 0 for each Store, and doesn't count one that recovery finished.

@@ -92,8 +92,9 @@ These are proved of the parts:
 
 - Every area of the layout is on the disk, and writing one can't ruin another.
 - An update writes a slot, then that slot's marker, and only then records that slot in the map.
-- A rewrite writes the spare, the spare's marker, the band and the band's marker, in that order,
-  and stops at the first that fails. All of the band's slots are freed, but only after that.
+- A rewrite erases the spare's marker, and then writes the spare, its marker, the band and the
+  band's marker, in that order. It stops at the first that fails. All of the band's slots are freed,
+  but only after that.
 - Recovery copies all of the spare, in order, to the band that it names, and marks the band last.
 - A write costs at most one rewrite, and none while a slot is free. The band that's chosen has at
   least an average share of the pending updates.

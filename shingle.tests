@@ -124,6 +124,15 @@ test "a band whose marker is lost isn't replaced by a spare that's half written"
   expect Store.open() fails Corrupt { sector }
 }
 
+test "a band whose marker is lost is restored, if the spare still holds it" {
+  var first = Store.format(tiny_block_size)
+  for block in 0..8 { first.write(block, tile(block + 1)) }
+  Disk().write_marker(layout.band_marker_sector(0), none)
+
+  second = Store.open()
+  for block in 0..8 { expect second.read(block) == tile(block + 1) }
+}
+
 // The first tear changes only the marker's block, and the second changes it back.
 test "a stale marker that two tears bring back doesn't count" {
   var first = Store.format(tiny_block_size)
@@ -175,8 +184,8 @@ test "a rewrite that recovery finishes frees its slots, and isn't counted" {
   var first = Store.format(tiny_block_size)
   for block in 0..4 { first.write(block, tile(block + 1)) }
 
-  // The spare takes 8 sectors, and its marker takes 1.
-  Drive.cut_power_after(10)
+  // The spare takes 8 sectors, and its marker is written before and after them.
+  Drive.cut_power_after(11)
   expect first.write(4, tile(5)) fails PowerLost {}
   Drive.restore_power()
 

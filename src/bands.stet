@@ -1,12 +1,14 @@
-// Rewrites a band so that the job can be finished after a power cut. There are four steps:
+// Rewrites a band so that the job can be finished after a power cut. There are five steps:
 //
-//  1. Write the merged band to the spare.
-//  2. Write the spare's marker. Until it lands, nothing that matters has changed.
-//  3. Write the band, from its first sector to its last.
-//  4. Write the band's marker, which retires its updates in the log, and frees the spare.
+//  1. Erase the spare's marker, so that it never names a band that the spare no longer holds.
+//  2. Write the merged band to the spare.
+//  3. Write the spare's marker. Until it lands, nothing that matters has changed.
+//  4. Write the band, from its first sector to its last.
+//  5. Write the band's marker, which retires its updates in the log, and frees the spare.
 //
-// A rewrite is unfinished if the spare's marker is ahead of the band's. Steps 3 and 4 change
-// nothing that they depend on, so they can be started again any number of times.
+// A rewrite is unfinished if the spare's marker is ahead of the band's. Steps 4 and 5 change
+// nothing that they depend on, so they can be started again any number of times. That happens to a
+// finished rewrite too, if its band's marker is lost, and step 1 is what makes it safe.
 
 import ../drive { Drive, sector_size }
 import ./disk { Disk }
@@ -54,13 +56,16 @@ pub fn rewrite(edit disk: Disk, layout: Layout, band: Size, through: Sequence, c
 
   claim if disk.is_faithful { (old disk).is_faithful }
 
-  // The four steps come in order, and none follows one that failed.
+  // The five steps come in order, and none follows one that failed.
   claim before Drive.write(first, bytes) {
     not (Drive.write failed _) and match Drive.write.calls.size {
-      0 => first == layout.spare_start and bytes == contents
-      1 => first == spare_marker_sector
-      2 => first == layout.band_start(band) and bytes == contents
-      3 => first == band_marker_sector(band)
+      0 => first == spare_marker_sector
+      1 => first == layout.spare_start
+        and bytes == contents
+        and Disk.write_marker(_, spare_marker_sector, none) returned _
+      2 => first == spare_marker_sector
+      3 => first == layout.band_start(band) and bytes == contents
+      4 => first == band_marker_sector(band)
       else => false
     }
   }
@@ -69,7 +74,11 @@ pub fn rewrite(edit disk: Disk, layout: Layout, band: Size, through: Sequence, c
     Disk.write_marker(_, spare_marker_sector, :saved(band, through)) returned _
   }
 
-  claim if succeeds { Drive.write.calls.size == 4 and not (Drive.write failed _) }
+  claim if succeeds { Drive.write.calls.size == 5 and not (Drive.write failed _) }
+
+  proof image.marking(disk, layout, :spare_marker, none)
+  proof image.erasing_the_spare_marker_is_safe(disk, layout, band, through, contents)
+  disk.write_marker(spare_marker_sector, none)
 
   proof image.writing(disk, layout, :spare, contents)
   proof image.filling_the_spare_is_safe(disk, layout, band, through, contents)
@@ -119,7 +128,6 @@ pub fn recover(edit disk: Disk, layout: Layout) {
 
   proof image.a_marker_is_in_its_area(was, :band_marker(band))
 
-  // If that rewrite finished, the spare may already hold part of the next.
   if disk.read_marker(band_marker_sector(band)) == :merged(band, through) { return }
 
   copy_spare_to(edit disk, layout, band)

@@ -18,7 +18,7 @@ fn holds(band: Size, through: Sequence, byte: u8) -> Bool {
 }
 
 test "a rewrite happens in full if the spare's marker landed, and otherwise not at all" {
-  cut = each(0..=18)
+  cut = each(0..=19)
   tear = each(tears)
   var device = SimulatedDisk(tiny), disk = Disk()
   with Drive = edit device {
@@ -39,7 +39,7 @@ test "a rewrite happens in full if the spare's marker landed, and otherwise not 
     run_recovery(edit device) catch PowerLost(_) {}
   }
 
-  was_saved = cut > 8 or (cut == 8 and tear == :prefix(512))
+  was_saved = cut > 9 or (cut == 9 and tear == :prefix(512))
   with Drive = edit device {
     expect if was_saved { holds(1, 7, 'c') } else { holds(1, 5, 'a') }
     expect holds(0, 0, 0) and holds(2, 6, 'b')
@@ -82,7 +82,8 @@ test "recovery copies a band of several pieces, which needn't end where its trac
   }
 }
 
-// The first tear changes only the marker's band, and the second changes it back.
+// A disk may have been written by a version that didn't erase the spare's marker first. The first
+// tear changes only the marker's band, and the second changes it back.
 test "a finished rewrite's marker that two tears bring back doesn't start it again" {
   var device = SimulatedDisk(tiny), disk = Disk()
   with Drive = edit device {
@@ -93,7 +94,8 @@ test "a finished rewrite's marker that two tears bring back doesn't start it aga
   for (band, left) in [(2, none), (1, some(marker.Marker.saved(1, 5)))] {
     device.cut_power_after(8, :prefix(16))
     with Drive = edit device {
-      expect rewrite(edit disk, tiny_layout, band, 7, band_of('b')) fails PowerLost {}
+      disk.write(tiny_layout.spare_start, band_of('b'))
+      expect disk.write_marker(spare_marker_sector, :saved(band, 7)) fails PowerLost {}
     }
 
     device.restore_power()

@@ -183,8 +183,8 @@ test "updates still count after a cut that tears the log's only marker" {
   var survey = Survey(Geometry { ..tiny, unshingled_sectors: 8 }, tiny_block_size)
   expect survey.revise([0]) is none
 
-  // A rewrite takes 18 sectors, and the next update's contents take 2.
-  survey.disk.cut_power_after(20)
+  // A rewrite takes 19 sectors, and the next update's contents take 2.
+  survey.disk.cut_power_after(21)
   expect survey.revise([4]) == 4
   survey.expect_recovery(4)
   expect survey.revise([0]) is none

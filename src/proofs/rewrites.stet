@@ -1,4 +1,4 @@
-// Why each of a rewrite's four writes is safe, however it's cut. Each public lemma is cited just
+// Why each of a rewrite's five writes is safe, however it's cut. Each public lemma is cited just
 // before its write.
 
 part of image
@@ -42,6 +42,26 @@ spec fn Image.merges_block(self, now: Image, band: Size, through: Sequence, bloc
   now.tile(block) == @tile(block)
     and now.newest(block) is none
     and now.merged_through(band) == through
+}
+
+pub proof fn erasing_the_spare_marker_is_safe(
+  disk: Disk,
+  layout: Layout,
+  band: Size,
+  through: Sequence,
+  contents: [u8],
+) {
+  spec was = Image.of(disk, layout)
+  spec now = Image.next(disk, layout)
+  spec applies =
+    was.may_rewrite(band, through, contents) and was.may_be_marked(now, :spare_marker, none)
+  claim if applies {
+    was.is_like(now) and now.may_rewrite(band, through, contents)
+  }
+
+  if not applies { return }
+  unfold was.has_sound_bands()
+  an_unseen_write_changes_nothing(was, now, :spare_marker)
 }
 
 pub proof fn filling_the_spare_is_safe(

@@ -96,7 +96,7 @@ These are proved of the parts:
   band's marker, in that order. It stops at the first that fails. All of the band's slots are freed,
   but only after that.
 - Recovery copies all of the spare, in order, to the band that it names, and marks the band last.
-- A write costs at most one rewrite, and none while a slot is free. The band that's chosen has at
+- A write costs at most one rewrite, and none while a slot is free. The band that's rewritten has at
   least an average share of the pending updates.
 - A marker decodes to what was encoded. Its checksum, which skips the zeros, equals the plain XXH64
   in src/xxh64.stet for every sector.
@@ -110,9 +110,9 @@ These are proved of the parts:
   that landed there, so it never passes its 64-bit checksum by chance. Nothing checks these as the
   store runs.
 - **Each is about one call.** They cover `Store.erase` and `Store.recover` on any disk, and `format`
-  and `open` are proved to call those with the layout that the block size or the label gives. No
-  claim joins a Store to the one that's opened after it. That takes the same disk, untouched in
-  between, and is only tested.
+  and `open` are proved to return just what those leave, with the layout that the block size or the
+  label gives. No claim joins a Store to the one that's opened after it. That takes the same disk,
+  untouched in between, and is only tested.
 - **Most say nothing of a call that panics or never ends.** That none does is only tested.
 
 ## What's only tested

@@ -90,9 +90,10 @@ spec fn Store.reads_were_faithful(self) -> Bool {
 pub fn Store.format(block_size: Int = 4096) -> Store fails Misfit | PowerLost uses Drive {
   claim if succeeds { not result.was_interrupted and result.accounts_for_slots() }
 
-  // The Store has this disk's layout, and has erased it.
+  // The Store has this disk's layout, and is just as erasing it left it.
   claim if succeeds {
-    Store.erase returned _
+    last Store.erase(erased) returned _
+      and identical(result, erased)
       and any Drive.geometry() returned shape { result.layout == Layout(shape, block_size) }
   }
 
@@ -145,9 +146,10 @@ fn Store.erase(edit self) {
 pub fn Store.open() -> Store fails NotFormatted | Corrupt | PowerLost uses Drive {
   claim if succeeds { not result.was_interrupted and result.accounts_for_slots() }
 
-  // The Store has the layout that the disk was formatted with, and has recovered it.
+  // The Store has the layout for this disk and its label, and is just as recovery left it.
   claim if succeeds {
-    Store.recover returned _
+    last Store.recover(recovered) returned _
+      and identical(result, recovered)
       and Disk.read_marker(_, label_sector) returned some(:label(result.block_size()))
       and any Drive.geometry() returned shape {
         result.layout == Layout(shape, result.block_size())
@@ -304,6 +306,12 @@ pub fn Store.write(edit self, block: Int, contents: [u8]) fails Refusal | PowerL
 
   // An update costs one rewrite at most, and none while a slot is free.
   claim bands.rewrite.calls.size <= Int((old @log).free_slots() == 0)
+
+  // The band that's rewritten has at least an average share of the pending updates.
+  claim before bands.rewrite(_, _, band, _, _) {
+    backlogs = (old @log).backlogs
+    backlogs[band].entries.size * backlogs.size >= backlogs.sum(backlog => backlog.entries.size)
+  }
 
   if @refusal(block, contents.size) is some(reason) { fail reason }
 

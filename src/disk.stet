@@ -86,6 +86,8 @@ pub fn Disk.read(edit self, first: Size, edit bytes: [u8]) {
 }
 
 pub fn Disk.write(edit self, first: Size, bytes: [u8]) {
+  require bytes.size % sector_size == 0
+
   claim Drive.write.calls.size == 1 and Drive.write(first, bytes) called
   claim fails == (Drive.write failed _)
   claim identical(@now, (old self).next())

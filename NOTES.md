@@ -4,7 +4,17 @@
 - **What does a power cut do to the sector being written?** SPEC.md doesn't say. We assume the
   worst: it may be left old, new, partly new or as noise. Sectors written before it are safe.
 - **Can the disk decay by itself?** SPEC.md names only shingling and power cuts, so we assume not.
-  A block's contents have no checksum, and a log record that decays is taken for a torn one.
+  A block's contents have no checksum, and a marker that decays is taken for a torn one. Without
+  any error, a slot's then undoes its update, and the spare's leaves ruined tiles if its band was
+  half rewritten. A decayed label gives `NotFormatted`. Noticing these would take a new disk format,
+  with checksums of blocks and a second copy of each marker.
+- **Should a Store notice that it's out of date, or on another disk?** We leave that to the caller.
+  If two Stores write to one disk, acknowledged updates are lost and a read can give another tile's
+  contents, without any error. To refuse that, each opening would have to write a new number to the
+  disk, and each call would have to read it.
+- **Can a disk's geometry change after it's formatted?** We assume not, and the label doesn't record
+  it. If a caller's own `Drive` reports another one, opening may succeed and give the wrong tiles.
+  The label has room for a checksum of the geometry, though existing disks wouldn't have it.
 - **Is a tile one block?** We assume so, and let the caller choose the block size. A tile that is
   spread over several blocks is old or new block by block.
 

@@ -42,8 +42,11 @@ demo/main.stet is a longer example, which `stet run demo/main.stet` builds and r
 | `blocks()`, `block_size()`, `rewrites` | The store's size, and how many bands it has rewritten. |
 | `disk.cut_power_after(sectors, tear)` | Plans a cut, and what it leaves in the sector that it hits. |
 
-Use a disk through one Store at a time, and open a new one after `PowerLost`. For another shape of
-disk, give `SimulatedDisk` your own `Geometry`, or provide the `Drive` port in drive.stet yourself.
+Open a new Store after `PowerLost`. **Use only the Store that last opened or formatted a disk, and
+only with that disk.** Nothing checks this, and any other can read or overwrite the wrong tile.
+
+For another shape of disk, give `SimulatedDisk` your own `Geometry`, or provide the `Drive` port in
+drive.stet yourself. It has to report the same geometry every time that it's opened.
 
 ## How it works
 
@@ -122,7 +125,10 @@ disk, the tests cut the power at every sector of a workload and again at every s
 recovery, with four kinds of tear, and check every block. They also try disks of random shapes, and
 the full-size one. These are only tested too:
 
-- What an interrupted format leaves, and that a damaged disk is reported as `Corrupt`.
+- How many blocks and slots a disk has room for.
+- What an interrupted format leaves.
+- That a band's lost marker is reported as `Corrupt` or costs no tile, and that a marker which names
+  what can't be there is reported. Other damage can go unnoticed, as NOTES.md says.
 - That the plain XXH64 agrees with the xxh library's, whose inner steps a proof can't name.
 - What the simulator ruins and how it tears, against a version that writes a sector at a time, and
   that a torn marker keeps the rule above.

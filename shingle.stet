@@ -36,7 +36,8 @@ Refusal is Shown {
   }
 }
 
-// A Store remembers what's on its disk, so a disk must be used through one Store at a time.
+// A Store remembers what's on its disk, so it mustn't be used with another disk, or once another
+// Store has opened or formatted that one.
 pub unique type Store {
   layout: Layout,
   log: LogMap,

@@ -46,7 +46,9 @@ pub spec fn Surface.may_become(self, next: Surface, first: Int, size: Int) -> Bo
 }
 
 // A marker's write leaves that marker, no marker, or the last one that landed there. That needn't
-// be what the sector held just before, since a second tear can undo the first.
+// be what the sector held just before, since a second tear can undo the first. A torn erasure
+// counts as having landed, which is only right because the store always erases that sector again
+// before it writes a marker there.
 pub spec fn Surface.may_be_marked(self, next: Surface, sector: Int, written: Marker?) -> Bool {
   found = next.marker_at(sector)
   last = if found == written { written } else { @last_markers.get(sector) }

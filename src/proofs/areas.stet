@@ -53,7 +53,6 @@ pub proof fn a_write_stays_in_its_area(was: Image, now: Image, area: Area, skip:
   }
 
   if not applies { return }
-  unfold was.surface.may_become(now.surface, first, size)
   an_area_is_on_the_disk(was.layout, was.surface.shape, area)
   prove was.surface.shape.spares_the_rest(was.surface.bytes, now.surface.bytes, first, size)
   prove every other: Area {
@@ -100,9 +99,6 @@ pub proof fn a_tile_is_where_the_map_says(
       none => if sector == layout.start_of(:band(band)) + skip { contents == image.tile(block) }
     }
   }
-
-  unfold image.is_mapped_by(log)
-  unfold image.tile(block)
 }
 
 // The two lemmas that follow are cited just before a write, and say what it will do.

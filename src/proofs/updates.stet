@@ -74,8 +74,6 @@ pub proof fn marking_a_slot_is_safe(was: Image, now: Image, block: Size, entry: 
     }
   }
 
-  prove every other: Size { was.leads_to(now, other) }
-
   the_log_stays_sound(was, now)
 }
 
@@ -100,8 +98,6 @@ pub proof fn the_map_follows_an_update(
 
   if not applies { return }
   unfold now.is_mapped_by(log)
-  prove log.entry(band, block) == entry
-  prove every other: Size { other == block or now.newest(other) == was.newest(other) }
 
   prove every other: Size { now.version(other) <= entry.sequence }
 }

@@ -1,5 +1,6 @@
 import random
-import ../drive { Geometry }
+import xxh
+import ../drive { Drive, Geometry }
 import ../simulator { Tear }
 
 // With blocks of two sectors, this has three bands of four blocks, and a log of four slots. Some
@@ -23,4 +24,32 @@ pub fn tile(version: Int, size: Size = tiny_block_size) -> List<u8> {
   if version == 0 { return List.filled(size, u8(0)) }
   var rng = random.new(version)
   rng.bytes(size)
+}
+
+// Formats a disk as the program's first version did, sharing no code with the store.
+pub fn format_the_old_way(block_size: Size) {
+  shape = Drive.geometry()
+  (bands, block_sectors) = (shape.bands - 1, block_size / 512)
+  zeros = tile(0, shape.band_sectors() / block_sectors * block_size)
+  Drive.write(0, tile(0, shape.unshingled_sectors * 512))
+  for band in 0..bands {
+    Drive.write(shape.unshingled_sectors + (band + 1) * shape.band_sectors(), zeros)
+    Drive.write(2 + band, old_marker(4, band))
+  }
+
+  Drive.write(0, old_marker(1, block_size))
+}
+
+fn old_marker(kind: u64, subject: Size) -> List<u8> {
+  var sector = tile(0, 512)
+  sector.store_le64(0, kind)
+  sector.store_le64(8, u64(subject))
+  sector.store_le64(504, xxh.xxh64(sector[..504], 0x7368_696e_676c_6531))
+  sector
+}
+
+pub fn every_sector() -> List<u8> {
+  var bytes = tile(0, Drive.geometry().sectors() * 512)
+  Drive.read(0, edit bytes)
+  bytes
 }

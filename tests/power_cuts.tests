@@ -1,10 +1,11 @@
 // The store is compared with a plain list of each block's version, using only what a user sees.
 
 import random
+import xxh
 import ../drive { Drive, Geometry, PowerLost }
 import ../shingle { Corrupt, NotFormatted, Store }
 import ../simulator { SimulatedDisk, Tear }
-import ../src/fixtures { tears, tile, tiny, tiny_block_size }
+import ../src/fixtures { every_sector, format_the_old_way, tears, tile, tiny, tiny_block_size }
 import ../src/layout { band_marker_sector }
 
 // A disk, and what should be on it. Copying one lets a test try several futures.
@@ -13,6 +14,13 @@ type Survey { disk: SimulatedDisk, block_size: Size, versions: List<Int>, last_v
 fn Survey.new(shape: Geometry, block_size: Size) -> Survey {
   var disk = SimulatedDisk(shape)
   blocks = with Drive = edit disk { Store.format(block_size).blocks() }
+  Survey { disk, block_size, versions: List.filled(blocks, 0) }
+}
+
+fn Survey.on_an_old_disk(shape: Geometry, block_size: Size) -> Survey {
+  var disk = SimulatedDisk(shape)
+  with Drive = edit disk { format_the_old_way(block_size) }
+  blocks = (shape.bands - 1) * (shape.band_sectors() / (block_size / 512))
   Survey { disk, block_size, versions: List.filled(blocks, 0) }
 }
 
@@ -147,7 +155,7 @@ test "an interrupted format leaves the old store, no store or an empty one" {
 }
 
 // Includes logs of one slot, blocks as large as a band, and overlaps that are longer than one.
-fn random_survey(edit rng: random.Rng) -> Survey {
+fn random_survey(edit rng: random.Rng, is_old: Bool) -> Survey {
   bands = rng.between(2, 5)
   tracks_per_band = rng.between(1, 4)
   sectors_per_track = rng.between(1, 3)
@@ -155,16 +163,17 @@ fn random_survey(edit rng: random.Rng) -> Survey {
   unshingled_sectors = 2 + bands + block_sectors + rng.below(20)
   overlap = rng.between(1, 4)
   shape = Geometry { unshingled_sectors, bands, tracks_per_band, sectors_per_track, overlap }
-  Survey(shape, block_sectors * 512)
+  block_size = block_sectors * 512
+  if is_old { Survey.on_an_old_disk(shape, block_size) } else { Survey(shape, block_size) }
 }
 
 fn random_tear(edit rng: random.Rng) -> Tear {
   if rng.chance(0.3) { :prefix(rng.between(0, 512)) } else { tears[rng.below(tears.size)] }
 }
 
-test "a disk of any shape survives one power cut after another" (seed: u64) {
+test "a disk of any shape survives one power cut after another" (seed: u64, is_old: Bool) {
   var rng = random.new(seed)
-  var survey = random_survey(edit rng)
+  var survey = random_survey(edit rng, is_old)
   for _ in 0..12 {
     spread = rng.between(1, survey.versions.size)
     blocks = List.filled_by(rng.below(20), _ => rng.below(spread))
@@ -188,5 +197,23 @@ test "updates still count after a cut that tears the log's only marker" {
   expect survey.revise([4]) == 4
   survey.expect_recovery(4)
   expect survey.revise([0]) is none
+  survey.expect_recovery(none)
+}
+
+// The hash is of the disk that the program's first version left after the same format, writes and
+// cut. Its log ends at the last unshingled sector.
+test "an old disk that was cut halfway through a rewrite opens, and takes more writes" {
+  var survey = Survey.on_an_old_disk(Geometry { ..tiny, unshingled_sectors: 17 }, tiny_block_size)
+  survey.disk.cut_power_after(60)
+  interrupted = survey.revise(workload)
+  survey.disk.restore_power()
+  bytes = with Drive = edit survey.disk { every_sector() }
+  expect xxh.xxh64(bytes, 0) == 3_366_650_750_241_870_321
+
+  // Recovery copies the band's 8 sectors and writes its marker.
+  written = survey.disk.sectors_written
+  survey.expect_recovery(interrupted)
+  expect survey.disk.sectors_written == written + 9
+  expect survey.revise(workload) is none
   survey.expect_recovery(none)
 }

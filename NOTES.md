@@ -12,9 +12,6 @@
   If two Stores write to one disk, acknowledged updates are lost and a read can give another tile's
   contents, without any error. To refuse that, each opening would have to write a new number to the
   disk, and each call would have to read it.
-- **Can a disk's geometry change after it's formatted?** We assume not, and the label doesn't record
-  it. If a caller's own `Drive` reports another one, opening may succeed and give the wrong tiles.
-  The label has room for a checksum of the geometry, though existing disks wouldn't have it.
 - **Is a tile one block?** We assume so, and let the caller choose the block size. A tile that is
   spread over several blocks is old or new block by block.
 
@@ -25,6 +22,7 @@
 4. A tile whose write was interrupted is wholly old or wholly new, and then stays that way.
 5. A band is never rewritten until its merged copy is safe in the spare area.
 6. One rewrite clears all of a band's pending changes, so I pay for few rewrites per update.
+7. A disk never opens in a shape other than the one it was formatted in.
 
 ## Other rules
 - A block that was never written reads as zeros.
@@ -32,6 +30,8 @@
 - After an interrupted write, that Store refuses reads and writes, even once the power is back.
 - An interrupted format leaves the old store untouched, no store at all, or the new empty one.
 - A format whose block size doesn't suit the disk fails with `Misfit`, and erases nothing.
+- Opening fails with `WrongGeometry`, and writes nothing, if any of the geometry's five numbers
+  differs from what it was at the format. Such a disk can be formatted as usual.
 - Opening fails with `Corrupt` if a marker names what can't be there. So it does if a band's marker
   is lost, unless the spare still holds that band, which is then restored.
 - Opening writes nothing unless it has a rewrite to finish or a band to restore.

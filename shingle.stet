@@ -11,7 +11,7 @@ import ./src/disk { Disk }
 import ./src/image { Image }
 import ./src/layout { Layout, label_sector }
 import ./src/log_map { Entry, LogMap }
-import ./src/marker { Sequence }
+import ./src/marker { Dimensions, Sequence, dimensions_of }
 import ./src/policy
 
 pub type Misfit = layout.Misfit
@@ -21,6 +21,14 @@ pub data NotFormatted {}
 
 NotFormatted is Shown {
   fn text(self) -> Text { "the disk isn't formatted" }
+}
+
+pub data WrongGeometry {}
+
+WrongGeometry is Shown {
+  fn text(self) -> Text {
+    "the disk's geometry isn't the one that it was formatted with"
+  }
 }
 
 // A call that's refused changes nothing.
@@ -98,25 +106,33 @@ pub fn Store.format(block_size: Int = 4096) -> Store fails Misfit | PowerLost us
       and any Drive.geometry() returned shape { result.layout == Layout(shape, block_size) }
   }
 
+  // The label is given this disk's geometry.
+  claim before Store.erase(_, recorded) {
+    any Drive.geometry() returned shape { recorded == dimensions_of(shape) }
+  }
+
   claim never uses Drive.write except [Store.erase]
   claim if fails Misfit { Drive.write never called }
   claim (fails Misfit) == (Layout.new failed _)
   claim (fails PowerLost) == (Drive.write failed _)
 
-  var store = Store.without_slots(Layout(Drive.geometry(), block_size))
-  store.erase()
+  geometry = Drive.geometry()
+  var store = Store.without_slots(Layout(geometry, block_size))
+  store.erase(dimensions_of(geometry))
   store
 }
 
 // The label goes first and comes back last, so a disk that's half erased can't be opened.
-fn Store.erase(edit self) {
+fn Store.erase(edit self, shape: Dimensions) {
   proved require @log.is_empty(@layout.bands), every slot: Int { @log.listings(slot) == 0 }
   claim if succeeds {
     every slot: Int { @log.listings(slot) == Int(0 <= slot < @layout.slots) }
   }
 
   claim if succeeds and @disk.is_faithful and (old self).image().fits() {
-    @is_in_step() and @image().has_only_zeros()
+    @is_in_step()
+      and @image().has_only_zeros()
+      and @image().marker_in(:label) == :label(@block_size(), shape)
   }
 
   claim never uses Drive.write except [Disk.write]
@@ -137,21 +153,21 @@ fn Store.erase(edit self) {
     @log.release(slot)
   }
 
-  proof image.marking(@disk, @layout, :label, :label(@block_size()))
-  @disk.write_marker(label_sector, :label(@block_size()))
+  proof image.marking(@disk, @layout, :label, :label(@block_size(), shape))
+  @disk.write_marker(label_sector, :label(@block_size(), shape))
   proof if @image().is_blank() { image.a_blank_disk_is_sound(@image(), @log) }
 }
 
 // Opens a formatted disk, and recovers from the power cut, if there was one. If the power is lost
 // again meanwhile, just call this again.
-pub fn Store.open() -> Store fails NotFormatted | Corrupt | PowerLost uses Drive {
+pub fn Store.open() -> Store fails NotFormatted | WrongGeometry | Corrupt | PowerLost uses Drive {
   claim if succeeds { not result.was_interrupted and result.accounts_for_slots() }
 
   // The Store has the layout for this disk and its label, and is just as recovery left it.
   claim if succeeds {
     last Store.recover(recovered) returned _
       and identical(result, recovered)
-      and Disk.read_marker(_, label_sector) returned some(:label(result.block_size()))
+      and Disk.read_marker(_, label_sector) returned some(:label(result.block_size(), _))
       and any Drive.geometry() returned shape {
         result.layout == Layout(shape, result.block_size())
       }
@@ -159,23 +175,42 @@ pub fn Store.open() -> Store fails NotFormatted | Corrupt | PowerLost uses Drive
 
   claim never uses Drive.write except [Store.recover]
 
+  // A disk that has another shape than its label's is refused, and nothing is written to it.
+  claim (fails WrongGeometry) == has_changed_shape()
+  claim before Store.recover(_) {
+    Disk.read_marker(_, label_sector) returned _
+      and Drive.geometry called
+      and not has_changed_shape()
+  }
+
   // It fails only if the disk does, or the label is missing or doesn't suit it, or recovery does.
   claim (fails PowerLost) == (Drive.read failed _ or Drive.write failed _)
   claim if fails NotFormatted(_) {
     any Disk.read_marker(_, sector) returned label {
-      sector == label_sector and label is not some(:label(_))
+      sector == label_sector and label is not some(:label(_, _))
     }
   }
 
   claim if fails Corrupt(_) { Layout.new failed _ or Store.recover failed _ }
 
   var disk = Disk()
-  some(:label(block_size)) = disk.read_marker(label_sector) else fail NotFormatted {}
-  found = Layout(Drive.geometry(), block_size) catch _ { fail Corrupt { sector: label_sector } }
+  some(:label(block_size, formatted)) = disk.read_marker(label_sector) else fail NotFormatted {}
+  geometry = Drive.geometry()
+  if formatted is not none and formatted != dimensions_of(geometry) { fail WrongGeometry {} }
+  found = Layout(geometry, block_size) catch _ { fail Corrupt { sector: label_sector } }
 
   var store = Store.without_slots(found)
   store.recover()
   store
+}
+
+// The label was read, and it has a geometry that isn't the disk's.
+spec fn has_changed_shape() -> Bool {
+  any Disk.read_marker(_, sector) returned label {
+    sector == label_sector
+      and label is some(:label(_, some(formatted)))
+      and any Drive.geometry() returned shape { formatted != dimensions_of(shape) }
+  }
 }
 
 fn Store.recover(edit self) {

@@ -83,7 +83,7 @@ test "formatting erases what the disk held" {
 
 test "a marker that no power cut could have left is reported" {
   (sector, wrong) = each(
-    (0, marker.Marker.label(100)),
+    (0, marker.Marker.label(100, dimensions_of(tiny))),
     (1, marker.Marker.saved(3, 1)),
     (1, marker.Marker.merged(0, 1)),
     (2, marker.Marker.merged(1, 0)),

@@ -131,7 +131,7 @@ pub spec fn Image.is_stale(self, block: Size, sequence: Sequence) -> Bool {
 // What's true of a formatted disk at every moment, even in the middle of a write.
 pub spec fn Image.is_sound(self) -> Bool {
   @fits()
-    and @marker_in(:label) is some(:label(size))
+    and @marker_in(:label) is some(:label(size, _))
     and size == @layout.block_sectors * sector_size
     and @has_sound_bands()
     and @has_sound_log()

@@ -2,20 +2,37 @@
 // and has a checksum, so a step that was cut short has no marker at all.
 //
 // It begins with three little-endian 64-bit numbers: its kind, its subject and a sequence number.
-// Zeros follow, and the last 8 bytes are the XXH64 of the rest.
+// A label goes on with the geometry's five, unless it's on an old disk, which is one that the
+// program's first version formatted. Zeros follow, and the last 8 bytes are the XXH64 of the rest.
 
-import ../drive { sector_size }
+import ../drive { Geometry, sector_size }
 import ./checksum { checksum, checksum_of_words }
 import ./xxh64 { checksum_at }
 
 // Updates are numbered from 1, in the order that they were made.
 pub type Sequence = Size
 
+pub type Dimensions = [Size; 5]
+
+pub fn dimensions_of(shape: Geometry) -> Dimensions {
+  [
+    shape.unshingled_sectors,
+    shape.bands,
+    shape.tracks_per_band,
+    shape.sectors_per_track,
+    shape.overlap,
+  ]
+}
+
+pub proof fn dimensions_tell_shapes_apart(one: Geometry, other: Geometry) {
+  claim (dimensions_of(one) == dimensions_of(other)) == (one == other)
+}
+
 pub type Marker =
-  | label(block_size: Size)                  // The disk is formatted.
+  | label(block_size: Size, shape: Dimensions?)  // The disk is formatted.
   | update(block: Size, sequence: Sequence)  // This slot holds a copy of the block.
-  | saved(band: Size, through: Sequence)     // The spare holds the band, with its updates so far.
-  | merged(band: Size, through: Sequence)    // The band itself holds them.
+  | saved(band: Size, through: Sequence)  // The spare holds the band, with its updates so far.
+  | merged(band: Size, through: Sequence)  // The band itself holds them.
 
 // A sector holds something that no power cut could have left there.
 pub data Corrupt { sector: Size }
@@ -28,7 +45,8 @@ pub fn encode(marker: Marker) -> [u8; sector_size] {
   claim result.load_le64(checksum_at) == checksum(result)
 
   (kind, subject, sequence) = match marker {
-    :label(block_size) => (1, block_size, Sequence(0))
+    :label(block_size, none) => (1, block_size, Sequence(0))
+    :label(block_size, some(shape)) => return encode_label(block_size, shape)
     :update(block, number) => (2, block, number)
     :saved(band, through) => (3, band, through)
     :merged(band, through) => (4, band, through)
@@ -42,6 +60,15 @@ pub fn encode(marker: Marker) -> [u8; sector_size] {
   sector
 }
 
+fn encode_label(block_size: Size, shape: Dimensions) -> [u8; sector_size] {
+  var sector = [u8(0); sector_size]
+  sector.store_le64(0, 5)
+  sector.store_le64(8, u64(block_size))
+  for at, number in shape { sector.store_le64(24 + at * 8, u64(number)) }
+  sector.store_le64(checksum_at, checksum(sector))
+  sector
+}
+
 // Returns none if the sector is blank or torn.
 pub fn decode(sector: [u8; sector_size]) -> Marker? {
   if sector.load_le64(checksum_at) != checksum(sector) { return none }
@@ -49,12 +76,19 @@ pub fn decode(sector: [u8; sector_size]) -> Marker? {
   subject = try Size.of(sector.load_le64(8))
   sequence = try Sequence.of(sector.load_le64(16))
   match sector.load_le64(0) {
-    1 => :label(subject)
+    1 => :label(subject, none)
     2 => :update(subject, sequence)
     3 => :saved(subject, sequence)
     4 => :merged(subject, sequence)
+    5 => :label(subject, try decode_dimensions(sector))
     else => none
   }
+}
+
+fn decode_dimensions(sector: [u8; sector_size]) -> Dimensions? {
+  var shape: Dimensions = [0; 5]
+  for at in 0..shape.size { shape[at] = try Size.of(sector.load_le64(24 + at * 8)) }
+  shape
 }
 
 pub proof fn reads_back(marker: Marker) { claim decode(encode(marker)) == marker }

@@ -2,7 +2,7 @@
 
 import random
 import ../drive { Drive, Geometry, PowerLost, quarter_gigabyte }
-import ../shingle { Misfit, Store }
+import ../shingle { Misfit, Store, WrongGeometry }
 import ../simulator { SimulatedDisk }
 import ../src/fixtures { every_sector, tile, tiny }
 
@@ -29,7 +29,7 @@ test "a copy of the standard disk opens only in the standard shape" {
   ] {
     var disk = disk_with(bytes, shape)
     written = disk.sectors_written
-    with Drive = edit disk { expect Store.open() fails _ }
+    with Drive = edit disk { expect Store.open() fails WrongGeometry {} }
     expect disk.sectors_written == written
   }
 
@@ -74,7 +74,7 @@ test "a disk opens in the shape that it was formatted in, and in no other" (seed
     if shape == formatted {
       with Drive = edit disk { expect Store.open() succeeds }
     } else {
-      with Drive = edit disk { expect Store.open() fails _ }
+      with Drive = edit disk { expect Store.open() fails WrongGeometry {} }
       expect disk.sectors_written == written
     }
 

@@ -18,6 +18,10 @@ pub const tiny_block_size = 1024
 // A prefix of 24 bytes gives a marker its new numbers and its old checksum.
 pub const tears: List<Tear> = [:prefix(0), :prefix(24), :prefix(512), :noise]
 
+pub fn random_tear(edit rng: random.Rng) -> Tear {
+  if rng.chance(0.3) { :prefix(rng.between(0, 512)) } else { tears[rng.below(tears.size)] }
+}
+
 // Version 0 is a block that was never written. The others differ from each other throughout, so a
 // mixture of two is neither.
 pub fn tile(version: Int, size: Size = tiny_block_size) -> List<u8> {

@@ -5,7 +5,7 @@ import xxh
 import ../drive { Drive, Geometry, PowerLost }
 import ../shingle { Corrupt, NotFormatted, Store }
 import ../simulator { SimulatedDisk, Tear }
-import ../src/fixtures { every_sector, format_the_old_way, tears, tile, tiny, tiny_block_size }
+import ../src/fixtures { every_sector, format_the_old_way, random_tear, tears, tile, tiny, tiny_block_size }
 import ../src/layout { band_marker_sector }
 
 // A disk, and what should be on it. Copying one lets a test try several futures.
@@ -165,10 +165,6 @@ fn random_survey(edit rng: random.Rng, is_old: Bool) -> Survey {
   shape = Geometry { unshingled_sectors, bands, tracks_per_band, sectors_per_track, overlap }
   block_size = block_sectors * 512
   if is_old { Survey.on_an_old_disk(shape, block_size) } else { Survey(shape, block_size) }
-}
-
-fn random_tear(edit rng: random.Rng) -> Tear {
-  if rng.chance(0.3) { :prefix(rng.between(0, 512)) } else { tears[rng.below(tears.size)] }
 }
 
 test "a disk of any shape survives one power cut after another" (seed: u64, is_old: Bool) {

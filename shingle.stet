@@ -8,6 +8,7 @@ pub module
 import ./drive { Drive, PowerLost, sector_size }
 import ./src/bands
 import ./src/disk { Disk }
+import ./src/header
 import ./src/image { Image }
 import ./src/layout { Layout, label_sector }
 import ./src/log_map { Entry, LogMap }
@@ -32,7 +33,7 @@ WrongGeometry is Shown {
 }
 
 // A call that's refused changes nothing.
-pub type Refusal = no_such_block(Int) | wrong_size(Size) | needs_recovery
+pub type Refusal = no_such_block(Int) | wrong_size(Size) | needs_recovery | out_of_date
 
 Refusal is Shown {
   fn text(self) -> Text {
@@ -40,16 +41,18 @@ Refusal is Shown {
       :no_such_block(block) => "there is no block {block}"
       :wrong_size(size) => "{size} bytes isn't the size of a block"
       :needs_recovery => "a write was interrupted, so the store has to be opened again"
+      :out_of_date => "this store is out of date, since another has opened or formatted its disk"
     }
   }
 }
 
-// A Store remembers what's on its disk, so it mustn't be used with another disk, or once another
-// Store has opened or formatted that one.
+// A Store remembers what's on its disk, so it mustn't be used with another disk. It refuses reads
+// and writes once another Store has opened or formatted its own.
 pub unique type Store {
   layout: Layout,
   log: LogMap,
   disk: Disk = Disk(),
+  header: List<u8> = [],  // The disk's header, as this Store left it.
   last_sequence: Sequence = 0,
   band_buffer: List<u8> = [],  // It's empty until the first rewrite.
 
@@ -139,6 +142,7 @@ fn Store.erase(edit self, shape: Dimensions) {
 
   proof image.marking(@disk, @layout, :label, none)
   @disk.write_marker(label_sector, none)
+  header.take_over(edit @disk)
   bands.format(edit @disk, @layout)
   for slot in reverse 0..@layout.slots {
     invariant every done: Int { @log.listings(done) == Int(slot <= done < @layout.slots) }
@@ -155,6 +159,7 @@ fn Store.erase(edit self, shape: Dimensions) {
 
   proof image.marking(@disk, @layout, :label, :label(@block_size(), shape))
   @disk.write_marker(label_sector, :label(@block_size(), shape))
+  @header = header.read(edit @disk, @layout)
   proof if @image().is_blank() { image.a_blank_disk_is_sound(@image(), @log) }
 }
 
@@ -197,7 +202,9 @@ pub fn Store.open() -> Store fails NotFormatted | WrongGeometry | Corrupt | Powe
   some(:label(block_size, formatted)) = disk.read_marker(label_sector) else fail NotFormatted {}
   geometry = Drive.geometry()
   if formatted is not none and formatted != dimensions_of(geometry) { fail WrongGeometry {} }
-  found = Layout(geometry, block_size) catch _ { fail Corrupt { sector: label_sector } }
+  found = Layout(geometry, block_size, is_old: formatted is none) catch _ {
+    fail Corrupt { sector: label_sector }
+  }
 
   var store = Store.without_slots(found)
   store.recover()
@@ -226,6 +233,9 @@ fn Store.recover(edit self) {
 
   claim never uses Drive.write except [Disk.write]
 
+  // This comes first, so that no earlier Store can go on with a disk that recovery has changed.
+  if not @layout.is_old() { header.take_over(edit @disk) }
+  @header = header.read(edit @disk, @layout)
   bands.recover(edit @disk, @layout)
   @scan_log()
 }
@@ -310,6 +320,7 @@ pub fn Store.read_into(self, block: Int, edit contents: [u8]) fails Refusal | Po
   claim never uses Drive.write
 
   if @refusal(block, contents.size) is some(reason) { fail reason }
+  if header.has_changed(@header) { fail :out_of_date }
 
   sector = match @log.find(@layout.band_of(block), block) {
     some(entry) => @layout.slot_start(entry.slot)
@@ -352,6 +363,11 @@ pub fn Store.write(edit self, block: Int, contents: [u8]) fails Refusal | PowerL
   if @refusal(block, contents.size) is some(reason) { fail reason }
 
   @was_interrupted = true
+  if header.has_changed(@header) {
+    @was_interrupted = false
+    fail :out_of_date
+  }
+
   proof log_map.a_full_log_has_updates(@log)
   if @log.free_slots() == 0 {
     band = policy.band_to_clean(@log.backlogs, @last_sequence)

@@ -68,7 +68,7 @@ test "opening finds the block size, and the updates in both the log and the band
 
   second = Store.open()
   for block in 0..12 { expect second.read(block) == tile(block + 1) }
-  expect Drive.sectors_written == written
+  expect Drive.sectors_written == written + 1  // That's its owner marker.
 }
 
 test "formatting erases what the disk held" {
@@ -84,11 +84,11 @@ test "formatting erases what the disk held" {
 test "a marker that no power cut could have left is reported" {
   (sector, wrong) = each(
     (0, marker.Marker.label(100, dimensions_of(tiny))),
-    (1, marker.Marker.saved(3, 1)),
-    (1, marker.Marker.merged(0, 1)),
-    (2, marker.Marker.merged(1, 0)),
-    (7, marker.Marker.update(12, 1)),
-    (7, marker.Marker.saved(0, 1)),
+    (3, marker.Marker.saved(3, 1)),
+    (3, marker.Marker.merged(0, 1)),
+    (4, marker.Marker.merged(1, 0)),
+    (9, marker.Marker.update(12, 1)),
+    (9, marker.Marker.saved(0, 1)),
   )
 
   _ = Store.format(tiny_block_size)
@@ -105,8 +105,8 @@ test "a marker that no power cut could have left is reported" {
 
 test "a band's lost marker is reported, since stale updates could come back without it" {
   _ = Store.format(tiny_block_size)
-  Disk().write_marker(3, none)
-  expect Store.open() fails Corrupt { sector: 3 }
+  Disk().write_marker(5, none)
+  expect Store.open() fails Corrupt { sector: 5 }
 }
 
 test "a band whose marker is lost isn't replaced by a spare that's half written" {
@@ -119,7 +119,7 @@ test "a band whose marker is lost isn't replaced by a spare that's half written"
   expect store.write(8, tile(9)) fails PowerLost {}
   Drive.restore_power()
 
-  sector = layout.band_marker_sector(0)
+  sector = store.layout.band_marker_sector(0)
   Disk().write_marker(sector, none)
   expect Store.open() fails Corrupt { sector }
 }
@@ -127,7 +127,7 @@ test "a band whose marker is lost isn't replaced by a spare that's half written"
 test "a band whose marker is lost is restored, if the spare still holds it" {
   var first = Store.format(tiny_block_size)
   for block in 0..8 { first.write(block, tile(block + 1)) }
-  Disk().write_marker(layout.band_marker_sector(0), none)
+  Disk().write_marker(first.layout.band_marker_sector(0), none)
 
   second = Store.open()
   for block in 0..8 { expect second.read(block) == tile(block + 1) }
@@ -165,7 +165,34 @@ test "a read that finds the power off fails, and works once it's back" {
   expect store.read(5) == tile(1)
 }
 
+// The power fails just after a call has read the header.
+type OnlyHeader {}
+
+OnlyHeader is Drive {
+  fn geometry(self) -> drive.Geometry { Drive.geometry() }
+
+  fn read(self, first: Size, edit bytes: [u8]) {
+    if first != label_sector { fail PowerLost {} }
+    Drive.read(first, edit bytes)
+  }
+
+  fn write(self, first: Size, bytes: [u8]) { Drive.write(first, bytes) }
+}
+
 test "a cleaning that can't read its band loses nothing" {
+  var first = Store.format(tiny_block_size)
+  for block in 0..4 { first.write(block, tile(block + 1)) }
+  with Drive = OnlyHeader {} {
+    expect first.read(each(0, 5)) fails PowerLost {}
+    expect first.write(4, tile(5)) fails PowerLost {}
+  }
+
+  expect first.read(0) fails :needs_recovery
+  second = Store.open()
+  for block, version in [1, 2, 3, 4, 0] { expect second.read(block) == tile(version) }
+}
+
+test "a write that can't read the header is interrupted, and loses nothing" {
   var first = Store.format(tiny_block_size)
   for block in 0..4 { first.write(block, tile(block + 1)) }
 

@@ -13,7 +13,7 @@
 import ../drive { Drive, sector_size }
 import ./disk { Disk }
 import ./image { Image }
-import ./layout { Layout, band_marker_sector, spare_marker_sector }
+import ./layout { Layout }
 import ./marker { Corrupt, Sequence }
 
 // Recovery copies this much at a time, so that opening a disk takes no room for a whole band.
@@ -26,7 +26,7 @@ pub fn format(edit disk: Disk, layout: Layout) {
   claim if succeeds and disk.is_faithful and was.fits() { Image.of(disk, layout).has_blank_bands() }
 
   proof image.marking(disk, layout, :spare_marker, none)
-  disk.write_marker(spare_marker_sector, none)
+  disk.write_marker(layout.spare_marker_sector(), none)
   zeros = List.filled(layout.band_size(), u8(0))
   prove zeros == repeated_byte(0, layout.sectors_of(:spare) * sector_size)
   for band in 0..layout.bands {
@@ -59,26 +59,26 @@ pub fn rewrite(edit disk: Disk, layout: Layout, band: Size, through: Sequence, c
   // The five steps come in order, and none follows one that failed.
   claim before Drive.write(first, bytes) {
     not (Drive.write failed _) and match Drive.write.calls.size {
-      0 => first == spare_marker_sector
+      0 => first == layout.spare_marker_sector()
       1 => first == layout.spare_start
         and bytes == contents
-        and Disk.write_marker(_, spare_marker_sector, none) returned _
-      2 => first == spare_marker_sector
+        and Disk.write_marker(_, layout.spare_marker_sector(), none) returned _
+      2 => first == layout.spare_marker_sector()
       3 => first == layout.band_start(band) and bytes == contents
-      4 => first == band_marker_sector(band)
+      4 => first == layout.band_marker_sector(band)
       else => false
     }
   }
 
   claim before overwrite(_, _, _, _, _) {
-    Disk.write_marker(_, spare_marker_sector, :saved(band, through)) returned _
+    Disk.write_marker(_, layout.spare_marker_sector(), :saved(band, through)) returned _
   }
 
   claim if succeeds { Drive.write.calls.size == 5 and not (Drive.write failed _) }
 
   proof image.marking(disk, layout, :spare_marker, none)
   proof image.erasing_the_spare_marker_is_safe(disk, layout, band, through, contents)
-  disk.write_marker(spare_marker_sector, none)
+  disk.write_marker(layout.spare_marker_sector(), none)
 
   proof image.writing(disk, layout, :spare, contents)
   proof image.filling_the_spare_is_safe(disk, layout, band, through, contents)
@@ -86,7 +86,7 @@ pub fn rewrite(edit disk: Disk, layout: Layout, band: Size, through: Sequence, c
 
   proof image.marking(disk, layout, :spare_marker, :saved(band, through))
   proof image.marking_the_spare_is_safe(disk, layout, band, through)
-  disk.write_marker(spare_marker_sector, :saved(band, through))
+  disk.write_marker(layout.spare_marker_sector(), :saved(band, through))
   overwrite(edit disk, layout, band, through, contents)
 }
 
@@ -110,30 +110,30 @@ pub fn recover(edit disk: Disk, layout: Layout) {
   claim never uses Drive.write except [copy_spare_to, Disk.write_marker]
   claim before copy_spare_to(_, _, band) {
     Disk.write_marker never called
-      and Disk.read_marker(_, spare_marker_sector) returned some(:saved(band, _))
+      and Disk.read_marker(_, layout.spare_marker_sector()) returned some(:saved(band, _))
   }
 
   claim before Disk.write_marker(_, sector, written) {
     written is some(:merged(band, through))
-      and sector == band_marker_sector(band)
-      and Disk.read_marker(_, spare_marker_sector) returned some(:saved(band, through))
+      and sector == layout.band_marker_sector(band)
+      and Disk.read_marker(_, layout.spare_marker_sector()) returned some(:saved(band, through))
       and copy_spare_to(_, layout, band) returned _
   }
 
   proof image.a_marker_is_in_its_area(was, :spare_marker)
   proof image.the_spare_names_a_band(was)
-  found = disk.read_marker(spare_marker_sector) else return
-  :saved(band, through) = found else fail Corrupt { sector: spare_marker_sector }
-  if band >= layout.bands { fail Corrupt { sector: spare_marker_sector } }
+  found = disk.read_marker(layout.spare_marker_sector()) else return
+  :saved(band, through) = found else fail Corrupt { sector: layout.spare_marker_sector() }
+  if band >= layout.bands { fail Corrupt { sector: layout.spare_marker_sector() } }
 
   proof image.a_marker_is_in_its_area(was, :band_marker(band))
 
-  if disk.read_marker(band_marker_sector(band)) == :merged(band, through) { return }
+  if disk.read_marker(layout.band_marker_sector(band)) == :merged(band, through) { return }
 
   copy_spare_to(edit disk, layout, band)
   proof image.marking(disk, layout, :band_marker(band), :merged(band, through))
   proof image.marking_the_band_is_safe(disk, layout, band, through)
-  disk.write_marker(band_marker_sector(band), :merged(band, through))
+  disk.write_marker(layout.band_marker_sector(band), :merged(band, through))
 }
 
 fn copy_spare_to(edit disk: Disk, layout: Layout, band: Size) {
@@ -210,14 +210,14 @@ pub fn each_merged_through(edit disk: Disk, layout: Layout) -> List<Sequence> {
 
     proof image.a_marker_is_in_its_area(was, :band_marker(band))
     proof image.a_band_at_rest_has_its_marker(was, band)
-    found.push(merged_through(edit disk, band))
+    found.push(merged_through(edit disk, layout, band))
   }
 
   found
 }
 
-fn merged_through(edit disk: Disk, band: Size) -> Sequence {
-  sector = band_marker_sector(band)
+fn merged_through(edit disk: Disk, layout: Layout, band: Size) -> Sequence {
+  sector = layout.band_marker_sector(band)
   match disk.read_marker(sector) {
     some(:merged(named, through)) if named == band => through
     else => fail Corrupt { sector }
@@ -249,5 +249,5 @@ fn overwrite(edit disk: Disk, layout: Layout, band: Size, through: Sequence, con
 
   proof image.marking(disk, layout, :band_marker(band), :merged(band, through))
   proof image.marking_the_band_is_safe(disk, layout, band, through)
-  disk.write_marker(band_marker_sector(band), :merged(band, through))
+  disk.write_marker(layout.band_marker_sector(band), :merged(band, through))
 }

@@ -14,7 +14,7 @@ fn run_recovery(edit device: SimulatedDisk) {
 fn holds(band: Size, through: Sequence, byte: u8) -> Bool {
   var contents = band_of(0), disk = Disk()
   Drive.read(tiny_layout.band_start(band), edit contents)
-  contents == band_of(byte) and merged_through(edit disk, band) == through
+  contents == band_of(byte) and merged_through(edit disk, tiny_layout, band) == through
 }
 
 test "a rewrite happens in full if the spare's marker landed, and otherwise not at all" {
@@ -78,7 +78,7 @@ test "recovery copies a band of several pieces, which needn't end where its trac
   with Drive = edit device {
     recover(edit disk, layout)
     Drive.read(layout.band_start(0), edit found)
-    expect found == contents and merged_through(edit disk, 0) == 1
+    expect found == contents and merged_through(edit disk, layout, 0) == 1
   }
 }
 
@@ -95,12 +95,17 @@ test "a finished rewrite's marker that two tears bring back doesn't start it aga
     device.cut_power_after(8, :prefix(16))
     with Drive = edit device {
       disk.write(tiny_layout.spare_start, band_of('b'))
-      expect disk.write_marker(spare_marker_sector, :saved(band, 7)) fails PowerLost {}
+      expect disk.write_marker(
+        tiny_layout.spare_marker_sector(),
+        :saved(band, 7),
+      ) fails PowerLost {}
     }
 
     device.restore_power()
     run_recovery(edit device)
-    with Drive = edit device { expect disk.read_marker(spare_marker_sector) == left }
+    with Drive = edit device {
+      expect disk.read_marker(tiny_layout.spare_marker_sector()) == left
+    }
   }
 
   with Drive = edit device { expect holds(1, 5, 'a') and holds(2, 0, 0) }

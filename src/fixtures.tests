@@ -6,7 +6,7 @@ import ../simulator { Tear }
 // With blocks of two sectors, this has three bands of four blocks, and a log of four slots. Some
 // blocks cross tracks, and each band has a sector left over.
 pub const tiny: Geometry = Geometry {
-  unshingled_sectors: 17,
+  unshingled_sectors: 19,
   bands: 4,
   tracks_per_band: 3,
   sectors_per_track: 3,

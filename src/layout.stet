@@ -1,16 +1,17 @@
 // Where everything goes on the disk.
 //
-//     unshingled:  label | spare's marker | a marker for each band | the log's slots
+//     unshingled:  label | two owner markers | spare's marker | each band's marker | the log's slots
 //     shingled:    spare band | the bands that hold blocks
 //
 // The label and each marker have a sector to themselves, so tearing one harms no other. A slot is a
 // block's contents, followed by a marker that says which block it is.
+//
+// The label and the owner markers are the header. An old disk has no owner markers.
 
 import ../drive { Count, Geometry, max_sectors, sector_size }
 
 pub const label_sector = 0
-pub const spare_marker_sector = 1
-const first_band_marker = 2
+pub const full_header_sectors = 3
 
 pub type Misfit = bad_block_size | too_few_bands | no_room_for_log
 
@@ -25,6 +26,7 @@ Misfit is Shown {
 }
 
 pub type Layout {
+  pub readonly header_sectors: Count,
   pub readonly block_sectors: Count,
   pub readonly blocks_per_band: Count,
   pub readonly bands: Count,  // The spare isn't counted.
@@ -33,7 +35,8 @@ pub type Layout {
   band_sectors: Count,
 }
   claim @blocks_per_band * @block_sectors <= @band_sectors
-  claim first_band_marker + @bands + @slots * (@block_sectors + 1) <= @spare_start
+  claim @header_sectors == 1 or @header_sectors == full_header_sectors
+  claim @header_sectors + 1 + @bands + @slots * (@block_sectors + 1) <= @spare_start
   claim @spare_start + (@bands + 1) * @band_sectors <= max_sectors
 
 // The spare and the other bands are exactly the disk's own.
@@ -43,10 +46,12 @@ pub spec fn Layout.is_for(self, shape: Geometry) -> Bool {
     and @bands + 1 == shape.bands
 }
 
-pub fn Layout.new(shape: Geometry, block_size: Int) -> Layout fails Misfit {
+pub fn Layout.new(shape: Geometry, block_size: Int, is_old: Bool = false) -> Layout fails Misfit {
   claim never panics
   claim if succeeds {
-    result.is_for(shape) and result.block_sectors * sector_size == block_size
+    result.is_for(shape)
+      and result.block_sectors * sector_size == block_size
+      and result.is_old() == is_old
   }
 
   // It takes a spare and one other band, and room for the markers and one slot.
@@ -54,7 +59,8 @@ pub fn Layout.new(shape: Geometry, block_size: Int) -> Layout fails Misfit {
     == (block_size % sector_size == 0
       and 1 <= block_size / sector_size <= shape.tracks_per_band * shape.sectors_per_track
       and shape.bands >= 2
-      and shape.unshingled_sectors >= 2 + (shape.bands - 1) + block_size / sector_size + 1)
+      and shape.unshingled_sectors
+        >= (if is_old { 2 } else { 4 }) + (shape.bands - 1) + block_size / sector_size + 1)
 
   block_sectors = block_size / sector_size
   band_sectors = shape.band_sectors()
@@ -65,10 +71,12 @@ pub fn Layout.new(shape: Geometry, block_size: Int) -> Layout fails Misfit {
   bands = shape.bands - 1
   if bands < 1 { fail :too_few_bands }
 
-  slots = (shape.unshingled_sectors - first_band_marker - bands) / (block_sectors + 1)
+  header_sectors = if is_old { 1 } else { full_header_sectors }
+  slots = (shape.unshingled_sectors - header_sectors - 1 - bands) / (block_sectors + 1)
   if slots < 1 { fail :no_room_for_log }
 
   Layout {
+    header_sectors,
     block_sectors,
     blocks_per_band: band_sectors / block_sectors,
     bands,
@@ -78,6 +86,7 @@ pub fn Layout.new(shape: Geometry, block_size: Int) -> Layout fails Misfit {
   }
 }
 
+pub fn Layout.is_old(self) -> Bool { @header_sectors == 1 }
 pub fn Layout.blocks(self) -> Size { @bands * @blocks_per_band }
 pub fn Layout.block_size(self) -> Size { @block_sectors * sector_size }
 
@@ -89,10 +98,14 @@ pub fn Layout.place_in_band(self, block: Size) -> Size { block % @blocks_per_ban
 
 // The rest return sector numbers.
 
-pub fn band_marker_sector(band: Size) -> Size { first_band_marker + band }
+pub fn owner_sector(place: Size) -> Size { 1 + place }
+
+pub fn Layout.spare_marker_sector(self) -> Size { @header_sectors }
+
+pub fn Layout.band_marker_sector(self, band: Size) -> Size { @header_sectors + 1 + band }
 
 pub fn Layout.slot_start(self, slot: Size) -> Size {
-  first_band_marker + @bands + slot * (@block_sectors + 1)
+  @header_sectors + 1 + @bands + slot * (@block_sectors + 1)
 }
 
 pub fn Layout.slot_marker_sector(self, slot: Size) -> Size { @slot_start(slot) + @block_sectors }
@@ -129,7 +142,7 @@ pub proof fn blocks_are_apart(layout: Layout, block: Size, later: Size) {
 pub proof fn slots_are_apart_and_unshingled(layout: Layout, slot: Size, other: Size, band: Size) {
   require slot < layout.slots, band < layout.bands
 
-  claim spare_marker_sector < band_marker_sector(band) < layout.slot_start(slot)
+  claim layout.spare_marker_sector() < layout.band_marker_sector(band) < layout.slot_start(slot)
   claim layout.slot_start(slot) + layout.block_sectors <= layout.slot_marker_sector(slot)
   claim layout.slot_marker_sector(slot) < layout.spare_start
   claim if slot < other { layout.slot_marker_sector(slot) < layout.slot_start(other) }
@@ -138,6 +151,7 @@ pub proof fn slots_are_apart_and_unshingled(layout: Layout, slot: Size, other: S
 // The parts of the disk, as the proofs name them. Each write is meant for one of these.
 pub spec type Area =
   | label
+  | owner(Int)
   | spare_marker
   | band_marker(Int)
   | slot(Int)
@@ -148,6 +162,7 @@ pub spec type Area =
 pub spec fn Layout.has(self, area: Area) -> Bool {
   match area {
     :label | :spare_marker | :spare => true
+    :owner(place) => 0 <= place < @header_sectors - 1
     :band_marker(band) | :band(band) => 0 <= band < @bands
     :slot(slot) | :slot_marker(slot) => 0 <= slot < @slots
   }
@@ -157,10 +172,12 @@ pub spec fn Layout.has(self, area: Area) -> Bool {
 pub spec fn Layout.start_of(self, area: Area) -> Int {
   match area {
     :label => 0
-    :spare_marker => 1
-    :band_marker(band) => 2 + band
-    :slot(slot) => 2 + @bands + slot * (@block_sectors + 1)
-    :slot_marker(slot) => 2 + @bands + slot * (@block_sectors + 1) + @block_sectors
+    :owner(place) => 1 + place
+    :spare_marker => @header_sectors
+    :band_marker(band) => @header_sectors + 1 + band
+    :slot(slot) => @header_sectors + 1 + @bands + slot * (@block_sectors + 1)
+    :slot_marker(slot) =>
+      @header_sectors + 1 + @bands + slot * (@block_sectors + 1) + @block_sectors
     :spare => @spare_start
     :band(band) => @spare_start + (band + 1) * @band_sectors
   }
@@ -168,7 +185,7 @@ pub spec fn Layout.start_of(self, area: Area) -> Int {
 
 pub spec fn Layout.sectors_of(self, area: Area) -> Int {
   match area {
-    :label | :spare_marker | :band_marker(_) | :slot_marker(_) => 1
+    :label | :owner(_) | :spare_marker | :band_marker(_) | :slot_marker(_) => 1
     :slot(_) => @block_sectors
     :spare | :band(_) => @blocks_per_band * @block_sectors
   }

@@ -12,6 +12,9 @@ import ./xxh64 { checksum_at }
 // Updates are numbered from 1, in the order that they were made.
 pub type Sequence = Size
 
+// A disk's openings and formats are numbered from 1.
+pub type Generation = Size
+
 pub type Dimensions = [Size; 5]
 
 pub fn dimensions_of(shape: Geometry) -> Dimensions {
@@ -33,6 +36,7 @@ pub type Marker =
   | update(block: Size, sequence: Sequence)  // This slot holds a copy of the block.
   | saved(band: Size, through: Sequence)  // The spare holds the band, with its updates so far.
   | merged(band: Size, through: Sequence)  // The band itself holds them.
+  | owner(generation: Generation)  // The disk was opened or formatted.
 
 // A sector holds something that no power cut could have left there.
 pub data Corrupt { sector: Size }
@@ -50,6 +54,7 @@ pub fn encode(marker: Marker) -> [u8; sector_size] {
     :update(block, number) => (2, block, number)
     :saved(band, through) => (3, band, through)
     :merged(band, through) => (4, band, through)
+    :owner(generation) => (6, generation, Sequence(0))
   }
 
   var sector = [u8(0); sector_size]
@@ -81,6 +86,7 @@ pub fn decode(sector: [u8; sector_size]) -> Marker? {
     3 => :saved(subject, sequence)
     4 => :merged(subject, sequence)
     5 => :label(subject, try decode_dimensions(sector))
+    6 => :owner(subject)
     else => none
   }
 }

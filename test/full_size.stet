@@ -43,7 +43,7 @@ fn interrupt_a_rewrite(edit disk: SimulatedDisk) {
       }
     }
 
-    // Recovery only writes, and so only meets this cut, if a rewrite was unfinished.
+    // Recovery only writes enough to meet this cut if a rewrite was unfinished.
     disk.restore_power()
     disk.cut_power_after(700)
     with Drive = edit disk {

@@ -113,7 +113,8 @@ fn History.expect_served(self, user: Size) {
 
 fn History.expect_refused(self, user: Size, reason: Refusal) {
   expect @users[user].standing is not :owner
-  expect (reason is :needs_recovery) == (@users[user].standing is :interrupted)
+  expect reason
+    == if @users[user].standing is :interrupted { Refusal.needs_recovery } else { :out_of_date }
 }
 
 fn History.step(edit self) {

@@ -5,8 +5,10 @@ import xxh
 import ../drive { Drive, Geometry, PowerLost }
 import ../shingle { Corrupt, NotFormatted, Store }
 import ../simulator { SimulatedDisk, Tear }
-import ../src/fixtures { every_sector, format_the_old_way, random_tear, tears, tile, tiny, tiny_block_size }
-import ../src/layout { band_marker_sector }
+import ../src/fixtures {
+  every_sector, format_the_old_way, random_tear, tears, tile, tiny, tiny_block_size,
+}
+import ../src/layout { Layout }
 
 // A disk, and what should be on it. Copying one lets a test try several futures.
 type Survey { disk: SimulatedDisk, block_size: Size, versions: List<Int>, last_version: Int = 0 }
@@ -24,9 +26,9 @@ fn Survey.on_an_old_disk(shape: Geometry, block_size: Size) -> Survey {
   Survey { disk, block_size, versions: List.filled(blocks, 0) }
 }
 
-// Opens the store and writes these blocks. If the power fails, returns the one it was writing.
+// Opens the store and writes these blocks. If the power fails in a write, returns its block.
 fn Survey.revise(edit self, blocks: [Int]) -> Int? {
-  var store = with Drive = edit @disk { Store.open() }
+  var store = with Drive = edit @disk { Store.open() } catch PowerLost(_) { return none }
   for block in blocks {
     @last_version += 1
     contents = tile(@last_version, @block_size)
@@ -84,7 +86,8 @@ test "the power can fail at any sector of any write" {
     var survey = copy fresh
     survey.disk.cut_power_after(cut, tear)
     interrupted = survey.revise(workload)
-    expect interrupted is not none
+    expect not survey.disk.has_power()
+    expect (interrupted is none) == (cut == 0)  // Opening writes the first sector.
     survey.expect_recovery(interrupted)
 
     // Damage that recovery hid would come to light as slots and the spare are reused.
@@ -117,7 +120,7 @@ test "the power can fail again at any sector of any recovery" {
 
 test "after any cut, a band's lost marker is either reported or costs no tile" {
   tear = each(tears)
-  sector = band_marker_sector(each(0..3))
+  sector = Layout(tiny, tiny_block_size).band_marker_sector(each(0..3))
   var uncut = Survey(tiny, tiny_block_size)
   fresh = copy uncut
   expect uncut.revise(workload) is none
@@ -160,7 +163,7 @@ fn random_survey(edit rng: random.Rng, is_old: Bool) -> Survey {
   tracks_per_band = rng.between(1, 4)
   sectors_per_track = rng.between(1, 3)
   block_sectors = rng.between(1, min(3, tracks_per_band * sectors_per_track))
-  unshingled_sectors = 2 + bands + block_sectors + rng.below(20)
+  unshingled_sectors = (if is_old { 2 } else { 4 }) + bands + block_sectors + rng.below(20)
   overlap = rng.between(1, 4)
   shape = Geometry { unshingled_sectors, bands, tracks_per_band, sectors_per_track, overlap }
   block_size = block_sectors * 512
@@ -185,11 +188,11 @@ test "a disk of any shape survives one power cut after another" (seed: u64, is_o
 
 // Only the band's marker then knows how far the sequence numbers had got.
 test "updates still count after a cut that tears the log's only marker" {
-  var survey = Survey(Geometry { ..tiny, unshingled_sectors: 8 }, tiny_block_size)
+  var survey = Survey(Geometry { ..tiny, unshingled_sectors: 10 }, tiny_block_size)
   expect survey.revise([0]) is none
 
-  // A rewrite takes 19 sectors, and the next update's contents take 2.
-  survey.disk.cut_power_after(21)
+  // Opening takes a sector, a rewrite takes 19, and the next update's contents take 2.
+  survey.disk.cut_power_after(22)
   expect survey.revise([4]) == 4
   survey.expect_recovery(4)
   expect survey.revise([0]) is none

@@ -87,15 +87,31 @@ spec fn Store.is_ready(self) -> Bool {
 
 spec fn Store.is_in_step(self) -> Bool {
   @image().is_sound()
+    and @is_owner()
     and @image().is_at_rest()
     and @image().is_mapped_by(@log)
     and @image().has_no_update_after(@last_sequence)
     and every slot: Int { @log.listings(slot) == Int(0 <= slot < @layout.slots) }
 }
 
+// The disk's header is as this Store left it.
+spec fn Store.is_owner(self) -> Bool { @header == @image().header() }
+
 // Each read so far gave what's on the disk.
 spec fn Store.reads_were_faithful(self) -> Bool {
   every Drive.read(first, found) returned _ { @disk.now.shows(first, found) }
+}
+
+// A call is refused if the Store was interrupted, or its block or size is wrong. Otherwise it's
+// refused exactly if the disk's header is read and isn't this Store's.
+spec fn Store.is_refused_rightly(self, block: Int, size: Size, is_refused: Bool) -> Bool {
+  if @was_interrupted or not 0 <= block < @blocks() or size != @block_size() {
+    is_refused
+  } else if not (header.has_changed returned _) {
+    not is_refused and Drive.read failed _
+  } else {
+    if @image().fits() and header.was_read_faithfully(@disk) { is_refused == not @is_owner() }
+  }
 }
 
 // Erases the disk, and returns a store whose blocks are all zeros.
@@ -117,7 +133,7 @@ pub fn Store.format(block_size: Int = 4096) -> Store fails Misfit | PowerLost us
   claim never uses Drive.write except [Store.erase]
   claim if fails Misfit { Drive.write never called }
   claim (fails Misfit) == (Layout.new failed _)
-  claim (fails PowerLost) == (Drive.write failed _)
+  claim (fails PowerLost) == (Drive.read failed _ or Drive.write failed _)
 
   geometry = Drive.geometry()
   var store = Store.without_slots(Layout(geometry, block_size))
@@ -127,28 +143,40 @@ pub fn Store.format(block_size: Int = 4096) -> Store fails Misfit | PowerLost us
 
 // The label goes first and comes back last, so a disk that's half erased can't be opened.
 fn Store.erase(edit self, shape: Dimensions) {
+  proved require not @layout.is_old()
   proved require @log.is_empty(@layout.bands), every slot: Int { @log.listings(slot) == 0 }
   claim if succeeds {
     every slot: Int { @log.listings(slot) == Int(0 <= slot < @layout.slots) }
   }
 
-  claim if succeeds and @disk.is_faithful and (old self).image().fits() {
+  spec was = (old self).image()
+  claim if succeeds and @disk.is_faithful and was.fits() {
     @is_in_step()
       and @image().has_only_zeros()
       and @image().marker_in(:label) == :label(@block_size(), shape)
+      and @image().generation() > was.generation()
+  }
+
+  // Wherever it's cut, earlier Stores are out of date before anything but the label has changed.
+  claim if @disk.is_faithful and was.fits() {
+    @image().generation() >= was.generation()
+      and (was.differs_only_in(@image(), :label)
+        or @image().marker_in(:label) is none
+        or @image().generation() > was.generation())
   }
 
   claim never uses Drive.write except [Disk.write]
 
   proof image.marking(@disk, @layout, :label, none)
   @disk.write_marker(label_sector, none)
-  header.take_over(edit @disk)
+  header.take_over(edit @disk, @layout)
   bands.format(edit @disk, @layout)
   for slot in reverse 0..@layout.slots {
     invariant every done: Int { @log.listings(done) == Int(slot <= done < @layout.slots) }
     invariant @log.is_empty(@layout.bands)
-    invariant if @disk.is_faithful and (old self).image().fits() {
+    invariant if @disk.is_faithful and was.fits() {
       @image().has_blank_bands()
+        and @image().generation() > was.generation()
         and every done in slot..@layout.slots { @image().is_blank_slot(done) }
     }
 
@@ -172,9 +200,13 @@ pub fn Store.open() -> Store fails NotFormatted | WrongGeometry | Corrupt | Powe
   claim if succeeds {
     last Store.recover(recovered) returned _
       and identical(result, recovered)
-      and Disk.read_marker(_, label_sector) returned some(:label(result.block_size(), _))
       and any Drive.geometry() returned shape {
-        result.layout == Layout(shape, result.block_size())
+        is_old = result.layout.is_old()
+        formatted = if is_old { none } else { some(dimensions_of(shape)) }
+        result.layout == Layout(shape, result.block_size(), is_old)
+          and Disk.read_marker(_, label_sector) returned some(
+            :label(result.block_size(), formatted)
+          )
       }
   }
 
@@ -231,10 +263,18 @@ fn Store.recover(edit self) {
       and (fails PowerLost or (succeeds and @is_in_step()))
   }
 
+  // Earlier Stores are out of date once this returns. Until then, their maps stay right.
+  claim if was.is_sound() and @disk.is_faithful {
+    @image().generation() >= was.generation()
+      and (fails or @layout.is_old() or @image().generation() > was.generation())
+      and was.is_like(@image())
+      and if was.is_at_rest() { @image().is_at_rest() }
+  }
+
   claim never uses Drive.write except [Disk.write]
 
   // This comes first, so that no earlier Store can go on with a disk that recovery has changed.
-  if not @layout.is_old() { header.take_over(edit @disk) }
+  header.take_over(edit @disk, @layout)
   @header = header.read(edit @disk, @layout)
   bands.recover(edit @disk, @layout)
   @scan_log()
@@ -247,7 +287,7 @@ fn Store.scan_log(edit self) {
   proved require @log.is_empty(@layout.bands), every slot: Int { @log.listings(slot) == 0 }
 
   spec was = (old self).image()
-  spec applies = was.is_sound() and was.is_at_rest()
+  spec applies = was.is_sound() and was.is_at_rest() and (old self).is_owner()
   claim if applies and @disk.is_faithful { fails PowerLost or (succeeds and @is_in_step()) }
   claim identical(@disk.now, (old @disk).now)
   claim if @disk.is_faithful { (old @disk).is_faithful }
@@ -302,7 +342,7 @@ pub fn Store.block_size(self) -> Size { @layout.block_size() }
 
 // Returns what was last written to a block.
 pub fn Store.read(self, block: Int) -> List<u8> fails Refusal | PowerLost uses Drive {
-  claim (fails Refusal) == (@was_interrupted or not 0 <= block < @blocks())
+  claim @is_refused_rightly(block, @block_size(), fails Refusal)
   claim (fails PowerLost) == (Drive.read failed _)
   claim if succeeds and @is_ready() and @reads_were_faithful() { result == @image().tile(block) }
 
@@ -313,14 +353,13 @@ pub fn Store.read(self, block: Int) -> List<u8> fails Refusal | PowerLost uses D
 
 // The same as `read`, into a buffer that's the size of a block.
 pub fn Store.read_into(self, block: Int, edit contents: [u8]) fails Refusal | PowerLost uses Drive {
-  claim (fails Refusal)
-    == (@was_interrupted or not 0 <= block < @blocks() or contents.size != @block_size())
+  claim @is_refused_rightly(block, contents.size, fails Refusal)
   claim (fails PowerLost) == (Drive.read failed _)
   claim if succeeds and @is_ready() and @reads_were_faithful() { contents == @image().tile(block) }
   claim never uses Drive.write
 
   if @refusal(block, contents.size) is some(reason) { fail reason }
-  if header.has_changed(@header) { fail :out_of_date }
+  if header.has_changed(@disk, @layout, @header) { fail :out_of_date }
 
   sector = match @log.find(@layout.band_of(block), block) {
     some(entry) => @layout.slot_start(entry.slot)
@@ -334,9 +373,9 @@ pub fn Store.read_into(self, block: Int, edit contents: [u8]) fails Refusal | Po
 // Replaces a block. Once this returns, the update survives any power cut. If the power is lost
 // first, the block is wholly old or wholly new, and this Store refuses every later call.
 pub fn Store.write(edit self, block: Int, contents: [u8]) fails Refusal | PowerLost uses Drive {
-  claim (fails Refusal)
-    == (old @was_interrupted or not 0 <= block < @blocks() or contents.size != @block_size())
-  claim if fails Refusal { Drive.write never called }
+  claim (old self).is_refused_rightly(block, contents.size, fails Refusal)
+  claim if fails Refusal { Drive.write never called and identical(self, old self) }
+  claim before Drive.write(_, _) { header.has_changed(_, _, old @header) returned false }
   claim (fails PowerLost) == (Drive.read failed _ or Drive.write failed _)
   claim if fails PowerLost { @was_interrupted }
   claim if succeeds { not @was_interrupted }
@@ -346,6 +385,7 @@ pub fn Store.write(edit self, block: Int, contents: [u8]) fails Refusal | PowerL
   claim if (old self).is_ready() and @disk.is_faithful and not (fails Refusal) {
     was = (old self).image()
     @image().is_sound()
+      and was.has_same_owner(@image())
       and was.has_same_tiles_but(@image(), block)
       and (@image().tile(block) == contents or (fails and @image().tile(block) == was.tile(block)))
       and (fails or @is_ready())
@@ -363,7 +403,7 @@ pub fn Store.write(edit self, block: Int, contents: [u8]) fails Refusal | PowerL
   if @refusal(block, contents.size) is some(reason) { fail reason }
 
   @was_interrupted = true
-  if header.has_changed(@header) {
+  if header.has_changed(@disk, @layout, @header) {
     @was_interrupted = false
     fail :out_of_date
   }
@@ -376,7 +416,9 @@ pub fn Store.write(edit self, block: Int, contents: [u8]) fails Refusal | PowerL
   }
 
   prove if (old self).is_ready() and @disk.is_faithful {
-    @is_in_step() and (old self).image().has_same_tiles(@image())
+    @is_in_step()
+      and (old self).image().has_same_owner(@image())
+      and (old self).image().has_same_tiles(@image())
   }
 
   @log_update(block, contents)
@@ -402,6 +444,7 @@ fn Store.log_update(edit self, block: Size, contents: [u8]) {
   claim if @disk.is_faithful { (old @disk).is_faithful }
   claim if applies and @disk.is_faithful {
     @image().is_sound()
+      and was.has_same_owner(@image())
       and was.has_same_tiles_but(@image(), block)
       and (@image().tile(block) == contents or (fails and @image().tile(block) == was.tile(block)))
       and (fails or @is_in_step())
@@ -466,7 +509,10 @@ fn Store.clean(edit self, band: Size) {
   spec was = (old self).image()
   claim if @disk.is_faithful { (old @disk).is_faithful }
   claim if @disk.is_faithful and (old self).is_in_step() and (old @log).has_backlog(band) {
-    @image().is_sound() and was.has_same_tiles(@image()) and (fails or @is_in_step())
+    @image().is_sound()
+      and was.has_same_owner(@image())
+      and was.has_same_tiles(@image())
+      and (fails or @is_in_step())
   }
 
   claim every slot: Int { @log.listings(slot) == (old @log).listings(slot) }

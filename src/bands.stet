@@ -24,6 +24,7 @@ pub fn format(edit disk: Disk, layout: Layout) {
   spec was = Image.of(old disk, layout)
   claim if disk.is_faithful { (old disk).is_faithful }
   claim if succeeds and disk.is_faithful and was.fits() { Image.of(disk, layout).has_blank_bands() }
+  claim if disk.is_faithful and was.fits() { was.has_same_owner(Image.of(disk, layout)) }
 
   proof image.marking(disk, layout, :spare_marker, none)
   disk.write_marker(layout.spare_marker_sector(), none)
@@ -33,7 +34,9 @@ pub fn format(edit disk: Disk, layout: Layout) {
     spec now = Image.of(disk, layout)
 
     invariant if disk.is_faithful { (old disk).is_faithful }
-    invariant if disk.is_faithful and Image.of(old disk, layout).fits() { now.is_blank_up_to(band) }
+    invariant if disk.is_faithful and was.fits() {
+      now.is_blank_up_to(band) and was.has_same_owner(now)
+    }
 
     spec before = Image.of(disk, layout)
     overwrite(edit disk, layout, band, 0, zeros)
@@ -51,6 +54,7 @@ pub fn rewrite(edit disk: Disk, layout: Layout, band: Size, through: Sequence, c
     now = Image.of(disk, layout)
     now.is_sound()
       and was.has_same_tiles(now)
+      and was.has_same_owner(now)
       and (fails or (was.merges(now, band, through) and now.is_at_rest()))
   }
 
@@ -96,7 +100,10 @@ pub fn recover(edit disk: Disk, layout: Layout) {
   spec was = Image.of(old disk, layout)
   claim if disk.is_faithful and was.is_sound() {
     now = Image.of(disk, layout)
-    was.is_like(now) and not (fails Corrupt) and (fails or now.is_at_rest())
+    was.is_like(now)
+      and was.has_same_owner(now)
+      and not (fails Corrupt)
+      and ((fails and not was.is_at_rest()) or now.is_at_rest())
   }
 
   claim if disk.is_faithful { (old disk).is_faithful }
@@ -143,6 +150,7 @@ fn copy_spare_to(edit disk: Disk, layout: Layout, band: Size) {
   claim if disk.is_faithful and was.is_rewriting(band, through) {
     now = Image.of(disk, layout)
     was.is_like(now)
+      and was.has_same_owner(now)
       and now.is_rewriting(band, through)
       and (fails or now.bytes_in(:band(band)) == now.bytes_in(:spare))
   }
@@ -170,6 +178,7 @@ fn copy_spare_to(edit disk: Disk, layout: Layout, band: Size) {
     invariant if disk.is_faithful and was.is_rewriting(band, through) {
       now = Image.of(disk, layout)
       was.is_like(now)
+        and was.has_same_owner(now)
         and now.is_rewriting(band, through)
         and now.has_copied(band, min(done, layout.band_size()) / sector_size)
     }
@@ -235,12 +244,12 @@ fn overwrite(edit disk: Disk, layout: Layout, band: Size, through: Sequence, con
     was.is_like(now) and (fails or now.is_at_rest())
   }
 
-  claim if succeeds
-      and disk.is_faithful
+  claim if disk.is_faithful
       and was.fits()
       and band < layout.bands
       and contents.size == layout.sectors_of(:spare) * sector_size {
-    was.overwrites(Image.of(disk, layout), band, through, contents)
+    now = Image.of(disk, layout)
+    was.has_same_owner(now) and (fails or was.overwrites(now, band, through, contents))
   }
 
   proof image.writing(disk, layout, :band(band), contents)

@@ -5,10 +5,10 @@ import ../drive { sector_size }
 import ./disk { Disk, Surface }
 import ./layout { Area, Layout, an_area_is_on_the_disk, areas_are_apart }
 import ./log_map { Entry, LogMap }
-import ./marker { Marker, Sequence }
+import ./marker { Generation, Marker, Sequence }
 
 part proofs/areas, proofs/changes, proofs/cleaning, proofs/format
-part proofs/recovery, proofs/rewrites, proofs/updates
+part proofs/owners, proofs/recovery, proofs/rewrites, proofs/updates
 
 pub spec data Image { layout: Layout, surface: Surface }
 
@@ -44,6 +44,22 @@ pub spec fn Image.marker_in(self, area: Area) -> Marker? {
 pub spec fn Image.last_marker_in(self, area: Area) -> Marker? {
   opaque
   if @layout.has(area) { @surface.last_markers.get(@layout.start_of(area)) } else { none }
+}
+
+pub spec fn Image.header(self) -> [u8] {
+  opaque
+  part_of(@surface.bytes, 0, @layout.header_sectors)
+}
+
+// The number of the latest opening or format, or 0 on an old disk.
+pub spec fn Image.generation(self) -> Generation { max(@generation_in(0), @generation_in(1)) }
+
+pub spec fn Image.generation_in(self, place: Int) -> Generation {
+  if @marker_in(:owner(place)) is some(:owner(generation)) { generation } else { 0 }
+}
+
+pub spec fn Image.has_same_owner(self, now: Image) -> Bool {
+  now.header() == @header() and now.generation() == @generation()
 }
 
 // What a block holds: its newest copy in the log, or else its part of its band.

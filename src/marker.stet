@@ -6,7 +6,7 @@
 // program's first version formatted. Zeros follow, and the last 8 bytes are the XXH64 of the rest.
 
 import ../drive { Geometry, sector_size }
-import ./checksum { checksum, checksum_of_words }
+import ./checksum { checksum, checksum_of_words, the_last_word_is_left_out }
 import ./xxh64 { checksum_at }
 
 // Updates are numbered from 1, in the order that they were made.
@@ -66,11 +66,17 @@ pub fn encode(marker: Marker) -> [u8; sector_size] {
 }
 
 fn encode_label(block_size: Size, shape: Dimensions) -> [u8; sector_size] {
+  claim result.load_le64(checksum_at) == checksum(result)
+  claim result.load_le64(0) == 5 and result.load_le64(8) == block_size and result.load_le64(16) == 0
+  claim every at, number in shape { result.load_le64(24 + at * 8) == number }
+
   var sector = [u8(0); sector_size]
   sector.store_le64(0, 5)
   sector.store_le64(8, u64(block_size))
   for at, number in shape { sector.store_le64(24 + at * 8, u64(number)) }
+  spec unsealed = sector
   sector.store_le64(checksum_at, checksum(sector))
+  proof the_last_word_is_left_out(unsealed, sector)
   sector
 }
 
@@ -97,4 +103,14 @@ fn decode_dimensions(sector: [u8; sector_size]) -> Dimensions? {
   shape
 }
 
-pub proof fn reads_back(marker: Marker) { claim decode(encode(marker)) == marker }
+pub proof fn reads_back(marker: Marker) {
+  claim decode(encode(marker)) == marker
+
+  // A label with a geometry is encoded another way, and the proof is quicker if it's taken apart.
+  if marker is :label(block_size, some(shape)) {
+    prove decode_dimensions(encode_label(block_size, shape)) == shape
+    prove decode(encode_label(block_size, shape)) == marker
+  } else {
+    prove decode(encode(marker)) == marker
+  }
+}

@@ -14,6 +14,7 @@ pub spec fn Image.has_part(self, area: Area, skip: Int, size: Int) -> Bool {
 pub spec fn Image.differs_only_in(self, now: Image, area: Area) -> Bool {
   now.layout == @layout
     and now.fits()
+    and (area is :label | :owner(_) or @has_same_owner(now))
     and every other: Area { other == area or now.bytes_in(other) == @bytes_in(other) }
     and every other: Area { other == area or now.marker_in(other) == @marker_in(other) }
     and every other: Area {

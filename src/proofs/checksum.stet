@@ -50,3 +50,36 @@ proof fn the_shortcut_is_right(sector: [u8; sector_size]) {
     xxh64.lane(sector, 3, d),
   )
 }
+
+// So a sector's checksum can be stored in it.
+pub proof fn the_last_word_is_left_out(one: [u8; sector_size], other: [u8; sector_size]) {
+  require one[..checksum_at] == other[..checksum_at]
+  claim plain_checksum(one) == plain_checksum(other)
+
+  a_lane_leaves_out_the_last_word(one, other, 0, seed +% prime1 +% prime2)
+  a_lane_leaves_out_the_last_word(one, other, 1, seed +% prime2)
+  a_lane_leaves_out_the_last_word(one, other, 2, seed)
+  a_lane_leaves_out_the_last_word(one, other, 3, seed -% prime1)
+  prove every word in 1..=3 {
+    one.load_le64(checksum_at - word * 8) == other.load_le64(checksum_at - word * 8)
+  }
+}
+
+proof fn a_lane_leaves_out_the_last_word(
+  one: [u8; sector_size],
+  other: [u8; sector_size],
+  index: Int,
+  start: u64,
+) {
+  require one[..checksum_at] == other[..checksum_at], 0 <= index < 4
+  claim xxh64.lane(one, index, start) == xxh64.lane(other, index, start)
+
+  prove every stripe in 0..15 {
+    one.load_le64(stripe * 32 + index * 8) == other.load_le64(stripe * 32 + index * 8)
+  }
+
+  prove every stripes in 0..16 {
+    xxh64.lane.given(one, index, start).after(stripes).value
+      == xxh64.lane.given(other, index, start).after(stripes).value
+  }
+}

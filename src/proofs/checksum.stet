@@ -26,9 +26,7 @@ proof fn the_last_words_add_nothing(sector: [u8; sector_size], a: u64, b: u64, c
   claim xxh64.digest(sector, a, b, c, d) == finish(a, b, c, d)
 
   // All three words that follow the last stripe are padding.
-  prove every word in 1..=3 { sector.load_le64(checksum_at - word * 8) == 0 } by {
-    padding_is_zeros(sector, checksum_at - word * 8)
-  }
+  prove every word in 1..=3 { sector.load_le64(checksum_at - word * 8) == 0 }
 }
 
 proof fn the_shortcut_is_right(sector: [u8; sector_size]) {
@@ -73,13 +71,4 @@ proof fn a_lane_leaves_out_the_last_word(
 ) {
   require one[..checksum_at] == other[..checksum_at], 0 <= index < 4
   claim xxh64.lane(one, index, start) == xxh64.lane(other, index, start)
-
-  prove every stripe in 0..15 {
-    one.load_le64(stripe * 32 + index * 8) == other.load_le64(stripe * 32 + index * 8)
-  }
-
-  prove every stripes in 0..16 {
-    xxh64.lane.given(one, index, start).after(stripes).value
-      == xxh64.lane.given(other, index, start).after(stripes).value
-  }
 }

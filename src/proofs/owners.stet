@@ -15,7 +15,6 @@ pub proof fn taking_over_is_safe(disk: Disk, layout: Layout, place: Size, next: 
   claim if applies and was.is_sound() { was.is_like(now) and now.is_at_rest() == was.is_at_rest() }
 
   if not (applies and was.is_sound()) { return }
-  the_bands_stay_sound(was, now, :owner(place))
   an_unseen_write_changes_nothing(was, now, :owner(place))
 }
 

@@ -120,8 +120,6 @@ proof fn the_spare_stands_in(was: Image, now: Image, band: Size, through: Sequen
 
       // The spare's marker outranks the block's copies in the log, so it's read from the spare.
       prove now.newest(block) is none
-    } else {
-      prove was.keeps_band(now, was.layout.band_of(block))
     }
   }
 

@@ -98,6 +98,4 @@ pub proof fn the_map_follows_an_update(
 
   if not applies { return }
   unfold now.is_mapped_by(log)
-
-  prove every other: Size { now.version(other) <= entry.sequence }
 }

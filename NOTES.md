@@ -3,7 +3,8 @@
 ## Open questions
 - **May two calls on one disk overlap?** We assume not. A call checks whose disk it is and then does
   its work, and the `Drive` port can't do both at once. So if tasks share a `Drive` of the caller's
-  own, an opening in the middle of another Store's call can still cost tiles. They have to take turns.
+  own, an opening in the middle of another Store's call can still cost tiles. They have to take
+  turns.
 
 ## Rules that must always hold
 1. Reading a tile gives me what I last wrote to it.

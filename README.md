@@ -42,11 +42,22 @@ demo/main.stet is a longer example, which `stet run demo/main.stet` builds and r
 | `blocks()`, `block_size()`, `rewrites` | The store's size, and how many bands it has rewritten. |
 | `disk.cut_power_after(sectors, tear)` | Plans a cut, and what it leaves in the sector that it hits. |
 
-Open a new Store after `PowerLost`. **Use only the Store that last opened or formatted a disk, and
-only with that disk.** Nothing checks this, and any other can read or overwrite the wrong tile.
+Open a new Store after `PowerLost`. A disk belongs to the Store that last opened or formatted it,
+and every earlier one refuses reads and writes as `:out_of_date`, for good. That goes for a viewer
+too: opening a disk just to read it takes it over.
 
 For another shape of disk, give `SimulatedDisk` your own `Geometry`, or provide the `Drive` port in
-drive.stet yourself. It has to report the same geometry every time that it's opened.
+drive.stet yourself. Opening fails with `WrongGeometry` unless it's the one that was formatted.
+
+### Limits
+
+- **A disk from before these two checks has neither until it's formatted again,** which erases it.
+  Such an *old disk* opens with all of its tiles. Use only its latest Store, and keep its geometry.
+  The earlier program doesn't recognize a disk that this one has formatted.
+- **Use a Store only with its own disk.** Nothing checks that, and on another it can read or
+  overwrite the wrong tile.
+- **Calls on one disk have to take turns.** If tasks share a `Drive` of your own, don't let one open
+  or format it in the middle of another's call.
 
 ## How it works
 
@@ -56,22 +67,28 @@ is free, one band is merged with all of its updates, saved to the spare band, an
 rewritten (src/bands.stet). That's the band whose slots are likely to stay free for longest, among
 those with at least an average number of updates (src/policy.stet).
 
+The disk's first three sectors are its *header*: a label with the block size and the geometry, and
+two markers that count its openings and formats. That count is its *generation*. Before each read or
+write, a Store checks that the header is as it left it (src/header.stet).
+
 ## Speed
 
-The standard disk is 256 MiB: 61,184 blocks of 4 KiB in 239 bands, a spare, and a log of 3,614
+The standard disk is 256 MiB: 61,184 blocks of 4 KiB in 239 bands, a spare, and a log of 3,613
 slots. test/full_size.stet makes 300,000 updates of each kind on it:
 
 | Updates | For each rewrite | Time |
 |-|-:|-:|
 | In bursts of 500, within 400 blocks | 289 | 0.5 s |
 | In bursts of 50, within 100 blocks | 79 | 0.8 s |
-| All within 5,000 blocks | 781 | 0.4 s |
+| All within 5,000 blocks | 787 | 0.4 s |
 | Scattered over the whole disk | 32 | 1.2 s |
 
 bench/season.stet runs five seasons of mixed work, each with 300,000 updates and ten power cuts. On
 a four-core Xeon that takes 260 MiB and 3.5 s, or up to twice as long when its host is busy.
 Nearly all of the time goes on copying bytes from and to the simulated disk, so the simulator shares
 transfers of 256 KiB or more among the cores. With `STET_CORES=1` it takes about 9 s.
+Checking the header adds 0.1 to 0.3 µs to a call, which is a few percent of that benchmark. A read
+alone took 0.6 µs without it, or 0.07 µs from the processor's cache.
 These times are for `stet build`. A development build, as from `stet run`, is several times slower.
 
 ## What's proved
@@ -86,9 +103,15 @@ src/image.stet says which blocks a disk holds, going by its bytes alone, and whi
 - Recovery accepts any sound disk, and changes no block, even if it's cut too. Once it finishes, the
   map has each block's newest copy.
 - A Store that has erased or recovered its disk is ready for reads and writes, and stays so until a
-  write is interrupted.
-- A read or a write is refused exactly when its block or size is wrong or the Store was interrupted,
-  and then it writes nothing. Otherwise it fails exactly when the disk does.
+  write is interrupted or something else writes to the disk. Its own writes never change the header.
+- A read or a write is refused exactly when its block or size is wrong, the Store was interrupted,
+  or the disk's header isn't as the Store left it. Then it writes nothing. Otherwise it fails
+  exactly when the disk does.
+- A format that finishes raises the generation, and so does a recovery, except on an old disk.
+  Neither lowers it, even if it's cut, and different generations have different headers.
+- A format that's cut has changed only the label's sector, left no label, or raised the generation.
+- A format puts the disk's five numbers in the label. Opening fails with `WrongGeometry` exactly
+  when the label has others, and then writes nothing.
 - A format fails only if the disk fails or can't hold such a store, and a misfit erases nothing.
 
 These are proved of the parts:
@@ -114,8 +137,8 @@ These are proved of the parts:
   store runs.
 - **Each is about one call.** They cover `Store.erase` and `Store.recover` on any disk, and `format`
   and `open` are proved to return just what those leave, with the layout that the block size or the
-  label gives. No claim joins a Store to the one that's opened after it. That takes the same disk,
-  untouched in between, and is only tested.
+  label gives. No claim joins a Store to the one that's opened after it. So it's only tested that
+  the next one finds the same tiles and geometry, and that the earlier one is refused from then on.
 - **Most say nothing of a call that panics or never ends.** That none does is only tested.
 
 ## What's only tested
@@ -123,12 +146,17 @@ These are proved of the parts:
 Whole histories of writes, cuts and openings are compared with a plain list of blocks. On a small
 disk, the tests cut the power at every sector of a workload and again at every sector of its
 recovery, with four kinds of tear, and check every block. They also try disks of random shapes, and
-the full-size one. These are only tested too:
+the full-size one, and many Stores that take turns among openings, formats and cuts. These are only
+tested too:
 
 - How many blocks and slots a disk has room for.
-- What an interrupted format leaves.
+- Which tiles an interrupted format leaves, and that an earlier Store which carries on after a cut
+  opening or format is still right.
+- Which refusal is given when several apply.
+- That an old disk's layout is the one that the earlier program wrote.
 - That a band's lost marker is reported as `Corrupt` or costs no tile, and that a marker which names
-  what can't be there is reported. Other damage can go unnoticed, as NOTES.md says.
+  what can't be there is reported, unless it's in an owner marker's place. Other damage can go
+  unnoticed, as NOTES.md says.
 - That the plain XXH64 agrees with the xxh library's, whose inner steps a proof can't name.
 - What the simulator ruins and how it tears, against a version that writes a sector at a time, and
   that a torn marker keeps the rule above.

@@ -191,8 +191,8 @@ fn Store.erase(edit self, shape: Dimensions) {
   proof if @image().is_blank() { image.a_blank_disk_is_sound(@image(), @log) }
 }
 
-// Opens a formatted disk, and recovers from the power cut, if there was one. If the power is lost
-// again meanwhile, just call this again.
+// Takes a formatted disk over from its earlier Stores, and recovers from the power cut, if there
+// was one. If the power is lost again meanwhile, just call this again.
 pub fn Store.open() -> Store fails NotFormatted | WrongGeometry | Corrupt | PowerLost uses Drive {
   claim if succeeds { not result.was_interrupted and result.accounts_for_slots() }
 

@@ -1,6 +1,6 @@
 // Where everything goes on the disk.
 //
-//     unshingled:  label | two owner markers | spare's marker | each band's marker | the log's slots
+//     unshingled:  label | two owner markers | spare's marker | bands' markers | the log's slots
 //     shingled:    spare band | the bands that hold blocks
 //
 // The label and each marker have a sector to themselves, so tearing one harms no other. A slot is a

@@ -14,6 +14,7 @@ import ./src/layout { Layout, label_sector }
 import ./src/log_map { Entry, LogMap }
 import ./src/marker { Dimensions, Sequence, dimensions_of }
 import ./src/policy
+import ./src/revisions
 
 pub type Misfit = layout.Misfit
 pub type Corrupt = marker.Corrupt
@@ -276,6 +277,7 @@ fn Store.recover(edit self) {
   // This comes first, so that no earlier Store can go on with a disk that recovery has changed.
   header.take_over(edit @disk, @layout)
   @header = header.read(edit @disk, @layout)
+  revisions.recover(edit @disk, @layout)
   bands.recover(edit @disk, @layout)
   @scan_log()
 }

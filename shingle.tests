@@ -89,6 +89,7 @@ test "a marker that no power cut could have left is reported" {
     (4, marker.Marker.merged(1, 0)),
     (9, marker.Marker.update(12, 1)),
     (9, marker.Marker.saved(0, 1)),
+    (9, marker.Marker.revising(0)),
   )
 
   _ = Store.format(tiny_block_size)
@@ -220,4 +221,40 @@ test "a rewrite that recovery finishes frees its slots, and isn't counted" {
   for block in 4..8 { second.write(block, tile(block + 1)) }
   expect second.rewrites == 0
   for block in 0..8 { expect second.read(block) == tile(block + 1) }
+}
+
+// Leaves tile 1 in block 0, and two updates of a revision that hasn't landed.
+fn leave_a_revision_unfinished() -> Layout {
+  var store = Store.format(tiny_block_size)
+  for block, version in [1, 2] { store.write(block * 4, tile(version)) }
+  store.write(0, tile(3))
+  Disk().write_marker(store.layout.spare_marker_sector(), :revising(1))
+  store.layout
+}
+
+test "opening undoes an unfinished revision, and erases only its markers" {
+  _ = leave_a_revision_unfinished()
+  for sectors in [4, 1] {  // One is the owner marker.
+    written = Drive.sectors_written
+    store = Store.open()
+    expect Drive.sectors_written == written + sectors
+    expect store.read(0) == tile(1) and store.read(4) == tile(0)
+  }
+}
+
+// The first tear erases only the marker's kind, and the second would write that again.
+test "two tears can't bring back an update of a revision that was undone" {
+  layout = leave_a_revision_unfinished()
+  Drive.cut_power_after(1, :prefix(1))
+  expect Store.open() fails PowerLost {}
+  Drive.restore_power()
+  expect Disk().read_marker(layout.slot_marker_sector(1)) is none
+
+  var store = Store.open()
+  Drive.cut_power_after(2, :prefix(1))
+  expect store.write(9, tile(4)) fails PowerLost {}
+  Drive.restore_power()
+
+  last = Store.open()
+  expect last.read(0) == tile(1) and last.read(4) == tile(0) and last.read(9) == tile(0)
 }

@@ -118,6 +118,13 @@ pub fn Disk.read_marker(edit self, sector: Size) -> Marker? {
   decode(bytes)
 }
 
+// Whether the sector is all zeros, which a torn marker needn't be.
+pub fn Disk.is_blank(edit self, sector: Size) -> Bool {
+  var bytes = [u8(0); sector_size]
+  @read(sector, edit bytes)
+  bytes == [u8(0); sector_size]
+}
+
 // Writing none erases the sector.
 pub fn Disk.write_marker(edit self, sector: Size, written: Marker?) {
   claim identical(@now, (old self).next())

@@ -37,6 +37,7 @@ pub type Marker =
   | saved(band: Size, through: Sequence)  // The spare holds the band, with its updates so far.
   | merged(band: Size, through: Sequence)  // The band itself holds them.
   | owner(generation: Generation)  // The disk was opened or formatted.
+  | revising(after: Sequence)  // Updates with higher numbers don't count yet.
 
 // A sector holds something that no power cut could have left there.
 pub data Corrupt { sector: Size }
@@ -55,6 +56,7 @@ pub fn encode(marker: Marker) -> [u8; sector_size] {
     :saved(band, through) => (3, band, through)
     :merged(band, through) => (4, band, through)
     :owner(generation) => (6, generation, Sequence(0))
+    :revising(after) => (7, 0, after)
   }
 
   var sector = [u8(0); sector_size]
@@ -93,6 +95,7 @@ pub fn decode(sector: [u8; sector_size]) -> Marker? {
     4 => :merged(subject, sequence)
     5 => :label(subject, try decode_dimensions(sector))
     6 => :owner(subject)
+    7 => :revising(sequence)
     else => none
   }
 }

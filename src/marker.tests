@@ -6,7 +6,7 @@ test "a blank sector isn't a marker" { expect decode([u8(each(0, 255)); sector_s
 
 test "a sector of an unknown kind isn't a marker, even with the right checksum" {
   var sector = encode(:update(7, 9))
-  sector.store_le64(0, each(0, 7, 258))
+  sector.store_le64(0, each(0, 8, 258))
   sector.store_le64(checksum_at, checksum(sector))
   expect decode(sector) is none
 }
@@ -33,9 +33,9 @@ test "the format is the one that's on existing disks" {
   sector = encode(:update(7, 9))
   expect sector[..32].load_le64s(word => word) == [2, 7, 9, 0]
   expect sector.load_le64(504) == 4_101_794_694_591_485_004
-  expect [Marker.label(1, none), :saved(1, 1), :merged(1, 1), :owner(1)].map(
+  expect [Marker.label(1, none), :saved(1, 1), :merged(1, 1), :owner(1), :revising(1)].map(
     marker => encode(marker)[0]
-  ) == [1, 3, 4, 6]
+  ) == [1, 3, 4, 6, 7]
 
   label = encode(:label(4096, dimensions_of(drive.quarter_gigabyte)))
   expect label[..72].load_le64s(word => word) == [5, 4096, 0, 32_768, 240, 16, 128, 2, 0]

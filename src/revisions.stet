@@ -1,0 +1,34 @@
+// Makes many updates count at once, or not at all. There are four steps:
+//
+//  1. Erase the spare's marker, so that a tear in step 2 can't bring back an earlier one.
+//  2. Write a `revising` marker there. While it stands, no later update counts.
+//  3. Log each update in a free slot. The copies that they replace keep their slots.
+//  4. Erase the `revising` marker. The revision has landed, and its updates are like any others.
+//
+// A revision makes its room first, so no rewrite needs the spare's marker meanwhile. It takes no
+// sector of its own, since an existing disk may have none to give.
+
+import ./disk { Disk }
+import ./layout { Layout }
+import ./marker { Sequence }
+
+// Undoes the revision that a power cut interrupted, if there is one. Its marker goes last, so this
+// can be started again any number of times.
+pub fn recover(edit disk: Disk, layout: Layout) {
+  some(:revising(after)) = disk.read_marker(layout.spare_marker_sector()) else return
+  for slot in 0..layout.slots {
+    if may_be_staged(edit disk, layout, slot, after) {
+      disk.write_marker(layout.slot_marker_sector(slot), none)
+    }
+  }
+
+  disk.write_marker(layout.spare_marker_sector(), none)
+}
+
+// A torn marker may be one that an earlier recovery had begun to erase. If it were left, a tear in
+// the slot's next update could bring it back.
+fn may_be_staged(edit disk: Disk, layout: Layout, slot: Size, after: Sequence) -> Bool {
+  sector = layout.slot_marker_sector(slot)
+  found = disk.read_marker(sector) else return not disk.is_blank(sector)
+  found is :update(_, sequence) and sequence > after
+}

@@ -1,7 +1,8 @@
 // Ordinary block reads and writes on a shingled disk, which survive power cuts.
 //
 // An update goes into a free slot of a log in the unshingled region. When no slot is free, one band
-// is rewritten with all of its pending updates, which frees theirs.
+// is rewritten with all of its pending updates, which frees theirs. A revision is many updates that
+// count all at once.
 
 pub module
 
@@ -33,8 +34,16 @@ WrongGeometry is Shown {
   }
 }
 
+// One entry of a revision.
+pub data Update { block: Int, contents: List<u8> }
+
 // A call that's refused changes nothing.
-pub type Refusal = no_such_block(Int) | wrong_size(Size) | needs_recovery | out_of_date
+pub type Refusal =
+  | no_such_block(Int)
+  | wrong_size(Size)
+  | needs_recovery
+  | out_of_date
+  | too_many_blocks(limit: Size)
 
 Refusal is Shown {
   fn text(self) -> Text {
@@ -43,12 +52,13 @@ Refusal is Shown {
       :wrong_size(size) => "{size} bytes isn't the size of a block"
       :needs_recovery => "a write was interrupted, so the store has to be opened again"
       :out_of_date => "this store is out of date, since another has opened or formatted its disk"
+      :too_many_blocks(limit) => "the most blocks that a revision can hold is {limit}"
     }
   }
 }
 
-// A Store remembers what's on its disk, so it mustn't be used with another disk. It refuses reads
-// and writes once another Store has opened or formatted its own.
+// A Store remembers what's on its disk, so it mustn't be used with another disk. It refuses reads,
+// writes and revisions once another Store has opened or formatted its own.
 pub unique type Store {
   layout: Layout,
   log: LogMap,
@@ -342,6 +352,9 @@ pub fn Store.blocks(self) -> Size { @layout.blocks() }
 
 pub fn Store.block_size(self) -> Size { @layout.block_size() }
 
+// The most blocks that one revision may hold, however full the log is.
+pub fn Store.revision_limit(self) -> Size { min(@layout.slots, @blocks()) }
+
 // Returns what was last written to a block.
 pub fn Store.read(self, block: Int) -> List<u8> fails Refusal | PowerLost uses Drive {
   claim @is_refused_rightly(block, @block_size(), fails Refusal)
@@ -425,6 +438,60 @@ pub fn Store.write(edit self, block: Int, contents: [u8]) fails Refusal | PowerL
 
   @log_update(block, contents)
   @was_interrupted = false
+}
+
+// Replaces all of these blocks, or none. If one is listed more than once, its last contents win.
+// Once this returns, the revision survives any power cut. If the power is lost first, the blocks
+// are all old or all new, and this Store refuses every later call.
+pub fn Store.revise(edit self, revision: [Update]) fails Refusal | PowerLost uses Drive {
+  if @was_interrupted { fail :needs_recovery }
+  latest = @latest_in(revision)
+  if latest.size > @revision_limit() { fail :too_many_blocks(@revision_limit()) }
+
+  @was_interrupted = true
+  if header.has_changed(@disk, @layout, @header) {
+    @was_interrupted = false
+    fail :out_of_date
+  }
+
+  if not latest.is_empty() {
+    @make_room(latest.size)
+    @log_revision(revision, latest)
+  }
+
+  @was_interrupted = false
+}
+
+// Checks each entry, and returns the position of each block's last one.
+fn Store.latest_in(self, revision: [Update]) -> Map<Size, Size> fails Refusal {
+  var latest = Map<Size, Size>()
+  for at, update in revision {
+    if @refusal(update.block, update.contents.size) is some(reason) { fail reason }
+    latest[update.block] = at
+  }
+
+  latest
+}
+
+fn Store.make_room(edit self, slots: Size) {
+  while @log.free_slots() < slots { @clean(policy.band_to_clean(@log.backlogs, @last_sequence)) }
+}
+
+// The map is only told once the revision has landed, so the blocks' previous copies keep their
+// slots until then.
+fn Store.log_revision(edit self, revision: [Update], latest: Map<Size, Size>) {
+  revisions.begin(edit @disk, @layout, @last_sequence)
+  var staged = Map<Size, Entry>()
+  for block, at in latest {
+    slot = @log.take_slot() else panic("room was made for every block")
+    @last_sequence += 1
+    entry = Entry { slot, sequence: @last_sequence }
+    revisions.stage(edit @disk, @layout, block, entry, revision[at].contents)
+    staged[block] = entry
+  }
+
+  revisions.land(edit @disk, @layout)
+  for block, entry in staged { @log.record(@layout.band_of(block), block, entry) }
 }
 
 fn Store.refusal(self, block: Int, size: Size) -> Refusal? {

@@ -30,6 +30,9 @@ pub fn tile(version: Int, size: Size = tiny_block_size) -> List<u8> {
   rng.bytes(size)
 }
 
+// A block of the standard size.
+pub fn filled(byte: u8) -> List<u8> { List.filled(4096, byte) }
+
 // Formats a disk as the program's first version did, sharing no code with the store.
 pub fn format_the_old_way(block_size: Size) {
   shape = Drive.geometry()

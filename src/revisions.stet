@@ -10,7 +10,24 @@
 
 import ./disk { Disk }
 import ./layout { Layout }
+import ./log_map { Entry }
 import ./marker { Sequence }
+
+// From now on, updates with numbers above `after` don't count until `land`.
+pub fn begin(edit disk: Disk, layout: Layout, after: Sequence) {
+  disk.write_marker(layout.spare_marker_sector(), none)
+  disk.write_marker(layout.spare_marker_sector(), :revising(after))
+}
+
+// Writes one of the revision's updates to a free slot.
+pub fn stage(edit disk: Disk, layout: Layout, block: Size, entry: Entry, contents: [u8]) {
+  disk.write(layout.slot_start(entry.slot), contents)
+  disk.write_marker(layout.slot_marker_sector(entry.slot), :update(block, entry.sequence))
+}
+
+pub fn land(edit disk: Disk, layout: Layout) {
+  disk.write_marker(layout.spare_marker_sector(), none)
+}
 
 // Undoes the revision that a power cut interrupted, if there is one. Its marker goes last, so this
 // can be started again any number of times.

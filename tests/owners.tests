@@ -3,11 +3,11 @@
 import ../drive { Drive, PowerLost, quarter_gigabyte }
 import ../shingle { Refusal, Store }
 import ../simulator { SimulatedDisk }
-import ../src/fixtures { every_sector, format_the_old_way, tears, tile, tiny, tiny_block_size }
+import ../src/fixtures {
+  every_sector, filled, format_the_old_way, tears, tile, tiny, tiny_block_size,
+}
 
 with Drive = SimulatedDisk(quarter_gigabyte)
-
-fn filled(byte: u8) -> List<u8> { List.filled(4096, byte) }
 
 test "a Store can't write once another has opened its disk" {
   var a = Store.format()

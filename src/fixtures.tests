@@ -22,6 +22,19 @@ pub fn random_tear(edit rng: random.Rng) -> Tear {
   if rng.chance(0.3) { :prefix(rng.between(0, 512)) } else { tears[rng.below(tears.size)] }
 }
 
+// Returns a shape and a block size. They include logs of one slot, blocks as large as a band, and
+// overlaps that are longer than one.
+pub fn random_small_disk(edit rng: random.Rng, is_old: Bool) -> (Geometry, Size) {
+  bands = rng.between(2, 5)
+  tracks_per_band = rng.between(1, 4)
+  sectors_per_track = rng.between(1, 3)
+  block_sectors = rng.between(1, min(3, tracks_per_band * sectors_per_track))
+  unshingled_sectors = (if is_old { 2 } else { 4 }) + bands + block_sectors + rng.below(20)
+  overlap = rng.between(1, 4)
+  shape = Geometry { unshingled_sectors, bands, tracks_per_band, sectors_per_track, overlap }
+  (shape, block_sectors * 512)
+}
+
 // Version 0 is a block that was never written. The others differ from each other throughout, so a
 // mixture of two is neither.
 pub fn tile(version: Int, size: Size = tiny_block_size) -> List<u8> {

@@ -3,7 +3,7 @@
 
 import random
 import ../drive { Drive, PowerLost }
-import ../shingle { NotFormatted, Refusal, Store }
+import ../shingle { NotFormatted, Refusal, Store, Update }
 import ../simulator { SimulatedDisk }
 import ../src/fixtures { every_sector, random_tear, tile, tiny }
 
@@ -90,7 +90,15 @@ fn History.write(edit self, user: Size, block: Size) {
   @last_version += 1
   written = @disk.sectors_written
   contents = tile(@last_version, @users[user].store.block_size())
-  with Drive = edit @disk { @users[user].store.write(block, contents) } catch e {
+  is_revision = @rng.chance(0.3)
+  edit store = @users[user].store
+  with Drive = edit @disk {
+    if is_revision {
+      store.revise([Update { block, contents }])
+    } else {
+      store.write(block, contents)
+    }
+  } catch e {
     if e is Refusal(reason) {
       expect @disk.sectors_written == written
       return @expect_refused(user, reason)

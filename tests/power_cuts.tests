@@ -6,7 +6,8 @@ import ../drive { Drive, Geometry, PowerLost }
 import ../shingle { Corrupt, NotFormatted, Store }
 import ../simulator { SimulatedDisk, Tear }
 import ../src/fixtures {
-  every_sector, format_the_old_way, random_tear, tears, tile, tiny, tiny_block_size,
+  every_sector, format_the_old_way, random_small_disk, random_tear, tears, tile, tiny,
+  tiny_block_size,
 }
 import ../src/layout { Layout }
 
@@ -157,16 +158,8 @@ test "an interrupted format leaves the old store, no store or an empty one" {
   }
 }
 
-// Includes logs of one slot, blocks as large as a band, and overlaps that are longer than one.
 fn random_survey(edit rng: random.Rng, is_old: Bool) -> Survey {
-  bands = rng.between(2, 5)
-  tracks_per_band = rng.between(1, 4)
-  sectors_per_track = rng.between(1, 3)
-  block_sectors = rng.between(1, min(3, tracks_per_band * sectors_per_track))
-  unshingled_sectors = (if is_old { 2 } else { 4 }) + bands + block_sectors + rng.below(20)
-  overlap = rng.between(1, 4)
-  shape = Geometry { unshingled_sectors, bands, tracks_per_band, sectors_per_track, overlap }
-  block_size = block_sectors * 512
+  (shape, block_size) = random_small_disk(edit rng, is_old)
   if is_old { Survey.on_an_old_disk(shape, block_size) } else { Survey(shape, block_size) }
 }
 

@@ -3,7 +3,7 @@
 import ../drive { Drive, PowerLost, quarter_gigabyte }
 import ../shingle { Refusal, Store, Update }
 import ../simulator { SimulatedDisk }
-import ../src/fixtures { filled }
+import ../src/fixtures { filled, format_the_old_way, tears }
 
 with Drive = SimulatedDisk(quarter_gigabyte)
 
@@ -106,4 +106,82 @@ test "single writes replace some of a revision's blocks, and the rest stay" {
 
     if block < 21_000 { store.write(block, filled(3)) }
   }
+}
+
+// Cuts a revision of three blocks at each of its sectors, and then two openings. Whatever the next
+// opening finds has to outlast a write, a revision and many rewrites.
+fn expect_a_final_outcome(take disk: SimulatedDisk) {
+  patch: List<Int> = [5, 300, 600]
+  with Drive = edit disk {
+    var store = Store.open()
+    for block in patch { store.write(block, filled(1)) }
+  }
+
+  for cut in 0..30 {
+    with Drive = copy disk {
+      var store = Store.open()
+      Drive.cut_power_after(cut, tears[cut % 4])
+      expect store.revise(revision_of(patch, 2)) fails PowerLost {}
+      Drive.restore_power()
+      expect store.read(5) fails :needs_recovery
+      expect store.write(5, filled(3)) fails :needs_recovery
+      expect store.revise([]) fails :needs_recovery
+      for sectors in [cut % 5, cut % 3] {
+        Drive.cut_power_after(sectors, tears[(cut + sectors) % 4])
+        _ = Store.open() catch PowerLost(_) {}
+        Drive.restore_power()
+      }
+
+      store = Store.open()
+      found = store.read(5)[0]
+      expect found is 1 | 2 and holds(store, patch, found)
+      for step in 0..3 {
+        match step {
+          0 => store.write(9, filled(3))
+          1 => store.revise(revision_of([6, 301], 3))
+          else => for block in 1000..21_000 { store.write(block, filled(3)) }
+        }
+
+        store = Store.open()
+        expect holds(store, patch, found)
+      }
+    }
+  }
+}
+
+test "an interrupted revision is all old or all new, and stays that way" {
+  set_time_limit(300s)
+  var disk = SimulatedDisk(quarter_gigabyte)
+  with Drive = edit disk { _ = Store.format() }
+  expect_a_final_outcome(disk)
+}
+
+// Writes 20,000 blocks, and goes on until the power fails halfway through a band. Single writes
+// leave the very bytes that they did before there were revisions.
+fn left_in_a_rewrite(is_old: Bool) -> SimulatedDisk {
+  var disk = SimulatedDisk(quarter_gigabyte), acknowledged = 0
+  with Drive = edit disk {
+    if is_old { format_the_old_way(4096) } else { _ = Store.format() }
+    var store = Store.open()
+    for block in 0..store.blocks() {
+      if block >= 20_000 { Drive.cut_power_after(3000) }  // Only a rewrite writes that many.
+      store.write(block, filled(4)) catch PowerLost(_) { break }
+      acknowledged += 1
+    }
+
+    Drive.restore_power()
+    expect 20_000 <= acknowledged < 20_256 and holds(Store.open(), first_blocks(acknowledged), 4)
+  }
+
+  disk
+}
+
+test "a disk from before revisions takes them, though it was left in a rewrite" {
+  set_time_limit(300s)
+  expect_a_final_outcome(left_in_a_rewrite(is_old: false))
+}
+
+test "an old disk takes revisions, though it was left in a rewrite" {
+  set_time_limit(300s)
+  expect_a_final_outcome(left_in_a_rewrite(is_old: true))
 }

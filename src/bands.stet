@@ -94,11 +94,12 @@ pub fn rewrite(edit disk: Disk, layout: Layout, band: Size, through: Sequence, c
   overwrite(edit disk, layout, band, through, contents)
 }
 
-// Finishes the rewrite that a power cut interrupted, if there is one.
+// Finishes the rewrite that a power cut interrupted, if there is one. Call `revisions.recover`
+// first, since an unfinished revision has the spare's marker.
 pub fn recover(edit disk: Disk, layout: Layout) {
   // No tile changes, wherever the power is cut again.
   spec was = Image.of(old disk, layout)
-  claim if disk.is_faithful and was.is_sound() {
+  claim if disk.is_faithful and was.is_sound() and was.revising_after() is none {
     now = Image.of(disk, layout)
     was.is_like(now)
       and was.has_same_owner(now)

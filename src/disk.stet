@@ -12,7 +12,8 @@ pub spec data Surface {
   shape: Geometry,
   bytes: List<u8>,
 
-  // The last marker that landed whole in each sector, even if a tear has since spoiled it.
+  // The last marker that landed whole in each sector, even if a tear has since spoiled it. A sector
+  // that's all zeros has none.
   last_markers: SpecMap<Int, Marker>,
 }
 
@@ -46,13 +47,14 @@ pub spec fn Surface.may_become(self, next: Surface, first: Int, size: Int) -> Bo
 }
 
 // A marker's write leaves that marker, no marker, or the last one that landed there. That needn't
-// be what the sector held just before, since a second tear can undo the first. A torn erasure
-// counts as having landed, which is only right because the store always erases that sector again
-// before it writes a marker there.
+// be what the sector held just before, since a second tear can undo the first, even if the first
+// was an erasure. But an erasure itself brings nothing back.
 pub spec fn Surface.may_be_marked(self, next: Surface, sector: Int, written: Marker?) -> Bool {
   found = next.marker_at(sector)
-  last = if found == written { written } else { @last_markers.get(sector) }
-  next.last_markers.get(sector) == last and (found is none or found == last)
+  last = next.last_markers.get(sector)
+  (last is none or last == @last_markers.get(sector) or last == found == written)
+    and (found is none or found == last)
+    and (written is not none or found is none or found == @marker_at(sector))
 }
 
 pub type Disk {
@@ -120,9 +122,15 @@ pub fn Disk.read_marker(edit self, sector: Size) -> Marker? {
 
 // Whether the sector is all zeros, which a torn marker needn't be.
 pub fn Disk.is_blank(edit self, sector: Size) -> Bool {
+  claim identical(@now, old @now)
+  claim if @is_faithful { old @is_faithful }
+  claim if succeeds and @is_faithful and result { @now.last_markers.get(sector) is none }
+
   var bytes = [u8(0); sector_size]
   @read(sector, edit bytes)
-  bytes == [u8(0); sector_size]
+  is_blank = bytes == [u8(0); sector_size]
+  @is_faithful = proof_only(@is_faithful and if is_blank { @now.last_markers.get(sector) is none })
+  is_blank
 }
 
 // Writing none erases the sector.
@@ -133,6 +141,7 @@ pub fn Disk.write_marker(edit self, sector: Size, written: Marker?) {
       and (old @now).may_become(@now, sector, sector_size)
       and (old @now).may_be_marked(@now, sector, written)
       and (fails or not @now.has_room(sector, sector_size) or @now.marker_at(sector) == written)
+      and (fails or @now.last_markers.get(sector) == written)
   }
 
   bytes = if written is some(marker) { encode(marker) } else { [u8(0); sector_size] }
@@ -142,6 +151,7 @@ pub fn Disk.write_marker(edit self, sector: Size, written: Marker?) {
 
   @is_faithful = proof_only(@is_faithful and @now.may_be_marked(@next(), sector, written))
   @write(sector, bytes)
+  @is_faithful = proof_only(@is_faithful and @now.last_markers.get(sector) == written)
 }
 
 proof fn shown_bytes_are_decoded(surface: Surface, sector: Int, bytes: [u8; sector_size]) {

@@ -8,7 +8,7 @@ import ./log_map { Entry, LogMap }
 import ./marker { Generation, Marker, Sequence }
 
 part proofs/areas, proofs/changes, proofs/cleaning, proofs/format
-part proofs/owners, proofs/recovery, proofs/rewrites, proofs/updates
+part proofs/owners, proofs/recovery, proofs/revisions, proofs/rewrites, proofs/updates
 
 pub spec data Image { layout: Layout, surface: Surface }
 
@@ -93,10 +93,25 @@ pub spec fn Image.merged_through(self, band: Int) -> Sequence {
   if @marker_in(:band_marker(band)) is some(:merged(_, through)) { through } else { 0 }
 }
 
-// The number of the update of this block that a slot holds, or 0 if it holds none.
+// While a revision is unfinished, this is the number of the last update before it.
+pub spec fn Image.revising_after(self) -> Sequence? {
+  if @marker_in(:spare_marker) is some(:revising(after)) { after } else { none }
+}
+
+// The update is part of an unfinished revision, so it doesn't count.
+pub spec fn Image.is_staged(self, sequence: Sequence) -> Bool {
+  @revising_after() is some(after) and sequence > after
+}
+
+// The slot has the marker of such an update, or a tear could bring one back.
+pub spec fn Image.has_staged(self, slot: Int) -> Bool {
+  @last_marker_in(:slot_marker(slot)) is some(:update(_, sequence)) and @is_staged(sequence)
+}
+
+// The number of the update of this block that a slot holds, or 0 if it holds none that counts.
 pub spec fn Image.sequence_in(self, slot: Int, block: Size) -> Sequence {
   match @marker_in(:slot_marker(slot)) {
-    some(:update(updated, sequence)) if updated == block => sequence
+    some(:update(updated, sequence)) if updated == block and not @is_staged(sequence) => sequence
     else => 0
   }
 }
@@ -153,7 +168,8 @@ pub spec fn Image.is_sound(self) -> Bool {
     and @has_sound_log()
 }
 
-// A marker that a tear could bring back has to be harmless.
+// A marker that a tear could bring back has to be harmless. A revision's isn't, so the spare's
+// marker has to be erased before another is written there.
 pub spec fn Image.has_sound_bands(self) -> Bool {
   opaque
   spare = @marker_in(:spare_marker)
@@ -162,6 +178,7 @@ pub spec fn Image.has_sound_bands(self) -> Bool {
     some(:saved(band, through)) => band < @layout.bands
       and (spare == :saved(band, through)
         or (spare is none and @marker_in(:band_marker(band)) == :merged(band, through)))
+    some(:revising(after)) => spare is none or spare == :revising(after)
     else => false
   }
 
@@ -182,14 +199,17 @@ spec fn Image.has_sound_slot(self, slot: Size) -> Bool {
     none => found is none
     some(:update(block, sequence)) => (found is none or found == :update(block, sequence))
       and @layout.band_of(block) < @layout.bands
-      and (@is_stale(block, sequence) or @newest(block) == Entry { slot, sequence })
+      and (@is_staged(sequence)
+        or @is_stale(block, sequence)
+        or @newest(block) == Entry { slot, sequence })
     else => false
   }
 }
 
-// No rewrite is unfinished.
+// No rewrite or revision is unfinished.
 pub spec fn Image.is_at_rest(self) -> Bool {
   not (@marker_in(:spare_marker) is some(:saved(band, _)) and @is_unfinished(band))
+    and @revising_after() is none
 }
 
 pub spec fn Image.has_same_tiles(self, now: Image) -> Bool {

@@ -40,3 +40,12 @@ test "the format is the one that's on existing disks" {
   label = encode(:label(4096, dimensions_of(drive.quarter_gigabyte)))
   expect label[..72].load_le64s(word => word) == [5, 4096, 0, 32_768, 240, 16, 128, 2, 0]
 }
+
+test "a torn erasure leaves no marker, whatever the sector held" (before: Marker, after: Marker) {
+  var sector = encode(before)
+  sector[..16].copy_from(encode(after)[..16])
+  for at in 0..sector_size {
+    sector[at] = 0
+    expect decode(sector) is none
+  }
+}

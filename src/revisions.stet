@@ -9,6 +9,7 @@
 // sector of its own, since an existing disk may have none to give.
 
 import ./disk { Disk }
+import ./image { Image }
 import ./layout { Layout }
 import ./log_map { Entry }
 import ./marker { Sequence }
@@ -32,19 +33,57 @@ pub fn land(edit disk: Disk, layout: Layout) {
 // Undoes the revision that a power cut interrupted, if there is one. Its marker goes last, so this
 // can be started again any number of times.
 pub fn recover(edit disk: Disk, layout: Layout) {
+  // No tile changes, wherever the power is cut again.
+  spec was = Image.of(old disk, layout)
+  claim if disk.is_faithful { (old disk).is_faithful }
+  claim if disk.is_faithful and was.is_sound() {
+    now = Image.of(disk, layout)
+    was.is_like(now)
+      and was.has_same_owner(now)
+      and (fails or now.revising_after() is none)
+      and if was.is_at_rest() { now.is_at_rest() }
+  }
+
+  proof image.a_marker_is_in_its_area(was, :spare_marker)
   some(:revising(after)) = disk.read_marker(layout.spare_marker_sector()) else return
   for slot in 0..layout.slots {
+    invariant if disk.is_faithful { (old disk).is_faithful }
+    invariant if disk.is_faithful and was.is_sound() {
+      now = Image.of(disk, layout)
+      was.is_like(now)
+        and was.has_same_owner(now)
+        and now.revising_after() == after
+        and every done in 0..slot { not now.has_staged(done) }
+    }
+
     if may_be_staged(edit disk, layout, slot, after) {
+      proof image.marking(disk, layout, :slot_marker(slot), none)
+      proof image.an_unused_marker_may_change(disk, layout, slot, none)
       disk.write_marker(layout.slot_marker_sector(slot), none)
     }
   }
 
+  proof image.marking(disk, layout, :spare_marker, none)
+  proof image.an_empty_revision_may_end(disk, layout)
   disk.write_marker(layout.spare_marker_sector(), none)
 }
 
 // A torn marker may be one that an earlier recovery had begun to erase. If it were left, a tear in
 // the slot's next update could bring it back.
 fn may_be_staged(edit disk: Disk, layout: Layout, slot: Size, after: Sequence) -> Bool {
+  spec was = Image.of(old disk, layout)
+  claim identical(disk.now, (old disk).now)
+  claim if disk.is_faithful { (old disk).is_faithful }
+  claim if succeeds
+      and disk.is_faithful
+      and was.is_sound()
+      and was.revising_after() == after
+      and slot < layout.slots {
+    if result { was.is_free(slot) } else { not was.has_staged(slot) }
+  }
+
+  proof image.a_marker_is_in_its_area(was, :slot_marker(slot))
+  proof image.a_marker_tells_of_its_slot(was, slot)
   sector = layout.slot_marker_sector(slot)
   found = disk.read_marker(sector) else return not disk.is_blank(sector)
   found is :update(_, sequence) and sequence > after

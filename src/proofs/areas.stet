@@ -132,6 +132,7 @@ pub proof fn marking(disk: Disk, layout: Layout, area: Area, written: Marker?) {
     was.may_be_marked(now, area, written)
       and now.surface.has_room(sector, sector_size)
       and now.marker_in(area) == now.surface.marker_at(sector)
+      and now.last_marker_in(area) == now.surface.last_markers.get(sector)
   }
 
   if not (was.fits() and layout.has(area)) { return }
@@ -141,8 +142,9 @@ pub proof fn marking(disk: Disk, layout: Layout, area: Area, written: Marker?) {
 
 pub spec fn Image.may_be_marked(self, now: Image, area: Area, written: Marker?) -> Bool {
   found = now.marker_in(area)
-  last = if found == written { written } else { @last_marker_in(area) }
+  last = now.last_marker_in(area)
   @differs_only_in(now, area)
-    and now.last_marker_in(area) == last
+    and (last is none or last == @last_marker_in(area) or last == found == written)
     and (found is none or found == last)
+    and (written is not none or found is none or found == @marker_in(area))
 }

@@ -20,6 +20,7 @@ proof fn an_unseen_write_changes_nothing(was: Image, now: Image, area: Area) {
   require area is not :label and area is not :slot_marker(_)
   require if area is :slot(slot) { was.is_free(slot) }
   require every band: Int { was.keeps_band(now, band) }
+  require now.revising_after() == was.revising_after()
   claim was.is_like(now)
 
   prove every block: Size { was.keeps(now, block) } by {
@@ -59,7 +60,9 @@ spec fn Image.leads_to(self, now: Image, block: Size) -> Bool {
 spec fn Image.keeps_slot_sound(self, now: Image, slot: Size) -> Bool {
   last = @last_marker_in(:slot_marker(slot))
   found = now.marker_in(:slot_marker(slot))
-  (now.last_marker_in(:slot_marker(slot)) == last and (found is none or found == last))
+  (now.last_marker_in(:slot_marker(slot)) == last
+      and (found is none or found == last)
+      and (now.has_staged(slot) or not @has_staged(slot)))
     or now.has_sound_slot(slot)
 }
 

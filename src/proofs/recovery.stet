@@ -39,7 +39,7 @@ pub proof fn a_whole_copy_is_the_spare(image: Image, band: Size) {
 
 pub proof fn the_spare_names_a_band(image: Image) {
   claim if image.has_sound_bands() and image.marker_in(:spare_marker) is some(found) {
-    found is :saved(band, _) and band < image.layout.bands
+    found is :revising(_) or (found is :saved(band, _) and band < image.layout.bands)
   }
 }
 
@@ -93,6 +93,7 @@ pub proof fn scanning_a_slot(
   last: Sequence,
 ) {
   spec applies = slot < image.layout.slots
+    and image.is_at_rest()
     and image.is_scanned_from(slot + 1, old_log, old_last)
     and old_last <= last
     and image.scans(slot, old_log, log, last)

@@ -89,6 +89,7 @@ pub proof fn marking_the_spare_is_safe(disk: Disk, layout: Layout, band: Size, t
   spec written = Marker.saved(band, through)
   spec landed = now.marker_in(:spare_marker) == written
   spec applies = was.may_rewrite(band, through, was.bytes_in(:spare))
+    and was.is_erased(:spare_marker)
     and was.may_be_marked(now, :spare_marker, written)
   claim if applies and landed {
     was.merges(now, band, through) and now.is_rewriting(band, through)

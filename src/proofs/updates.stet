@@ -40,6 +40,7 @@ pub proof fn marking_a_slot_is_safe(was: Image, now: Image, block: Size, entry: 
   spec area = Area.slot_marker(entry.slot)
   spec written = Marker.update(block, entry.sequence)
   spec applies = was.is_sound()
+    and was.revising_after() is none
     and was.is_free(entry.slot)
     and entry.slot < was.layout.slots
     and was.layout.band_of(block) < was.layout.bands

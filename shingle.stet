@@ -118,7 +118,13 @@ spec fn Store.reads_were_faithful(self) -> Bool {
 spec fn Store.is_refused_rightly(self, block: Int, size: Size, is_refused: Bool) -> Bool {
   if @was_interrupted or not 0 <= block < @blocks() or size != @block_size() {
     is_refused
-  } else if not (header.has_changed returned _) {
+  } else {
+    @is_refused_by_header(is_refused)
+  }
+}
+
+spec fn Store.is_refused_by_header(self, is_refused: Bool) -> Bool {
+  if not (header.has_changed returned _) {
     not is_refused and Drive.read failed _
   } else {
     if @image().fits() and header.was_read_faithfully(@disk) { is_refused == not @is_owner() }
@@ -353,7 +359,11 @@ pub fn Store.blocks(self) -> Size { @layout.blocks() }
 pub fn Store.block_size(self) -> Size { @layout.block_size() }
 
 // The most blocks that one revision may hold, however full the log is.
-pub fn Store.revision_limit(self) -> Size { min(@layout.slots, @blocks()) }
+pub fn Store.revision_limit(self) -> Size {
+  claim 1 <= result <= @layout.slots
+
+  min(@layout.slots, @blocks())
+}
 
 // Returns what was last written to a block.
 pub fn Store.read(self, block: Int) -> List<u8> fails Refusal | PowerLost uses Drive {
@@ -444,6 +454,31 @@ pub fn Store.write(edit self, block: Int, contents: [u8]) fails Refusal | PowerL
 // Once this returns, the revision survives any power cut. If the power is lost first, the blocks
 // are all old or all new, and this Store refuses every later call.
 pub fn Store.revise(edit self, revision: [Update]) fails Refusal | PowerLost uses Drive {
+  spec is_acceptable = not old @was_interrupted
+    and (old self).suits(revision)
+    and blocks_in(revision) <= (old self).revision_limit()
+  claim if is_acceptable { (old self).is_refused_by_header(fails Refusal) } else { fails Refusal }
+  claim if fails Refusal { Drive.write never called and identical(self, old self) }
+  claim before Drive.write(_, _) { header.has_changed(_, _, old @header) returned false }
+  claim (fails PowerLost) == (Drive.read failed _ or Drive.write failed _)
+  claim if fails PowerLost { @was_interrupted }
+  claim if succeeds { not @was_interrupted }
+  claim if revision.is_empty() { Drive.write never called }
+  claim never uses Drive.write except [Disk.write]
+
+  // Its blocks are all new and no other changes, unless it fails and no block changes at all.
+  claim if (old self).is_ready() and @disk.is_faithful and not (fails Refusal) {
+    was = (old self).image()
+    @image().is_sound()
+      and was.has_same_owner(@image())
+      and (is_revised(was, @image(), revision) or (fails and was.has_same_tiles(@image())))
+      and (fails or @is_ready())
+  }
+
+  // A band is only rewritten while the log lacks room.
+  claim before Store.clean(store, _) { store.log.free_slots() < blocks_in(revision) }
+  claim never uses bands.rewrite except [Store.clean]
+
   if @was_interrupted { fail :needs_recovery }
   latest = @latest_in(revision)
   if latest.size > @revision_limit() { fail :too_many_blocks(@revision_limit()) }
@@ -462,10 +497,60 @@ pub fn Store.revise(edit self, revision: [Update]) fails Refusal | PowerLost use
   @was_interrupted = false
 }
 
+// Where a revision last lists this block.
+spec fn last_place(revision: [Update], block: Int) -> Int? {
+  claim match result {
+    some(at) => 0 <= at < revision.size
+      and revision[at].block == block
+      and every later in at + 1..revision.size { revision[later].block != block }
+    none => every update in revision { update.block != block }
+  }
+
+  last = revision.last() else return none
+  if last.block == block { return revision.size - 1 }
+  last_place(revision[..revision.size - 1], block)
+}
+
+// A repeated block counts once.
+spec fn blocks_in(revision: [Update]) -> Int {
+  last = revision.last() else return 0
+  earlier = revision[..revision.size - 1]
+  blocks_in(earlier) + Int(last_place(earlier, last.block) is none)
+}
+
+// Each block that the revision lists has its last contents there, and the rest are as they were.
+spec fn is_revised(was: Image, now: Image, revision: [Update]) -> Bool {
+  every block: Size {
+    match last_place(revision, block) {
+      some(at) => now.tile(block) == revision[at].contents
+      none => now.tile(block) == was.tile(block)
+    }
+  }
+}
+
+spec fn Store.suits(self, revision: [Update]) -> Bool {
+  every update in revision {
+    0 <= update.block < @layout.bands * @layout.blocks_per_band
+      and update.contents.size == @layout.block_sectors * sector_size
+  }
+}
+
+spec fn is_latest_in(latest: Map<Size, Size>, revision: [Update]) -> Bool {
+  every block: Size { latest.get(block) == last_place(revision, block) }
+}
+
 // Checks each entry, and returns the position of each block's last one.
 fn Store.latest_in(self, revision: [Update]) -> Map<Size, Size> fails Refusal {
+  claim if not @was_interrupted { succeeds == @suits(revision) }
+  claim if succeeds {
+    is_latest_in(result, revision) and result.size == blocks_in(revision)
+  }
+
   var latest = Map<Size, Size>()
   for at, update in revision {
+    invariant @suits(revision[..at])
+    invariant is_latest_in(latest, revision[..at]) and latest.size == blocks_in(revision[..at])
+
     if @refusal(update.block, update.contents.size) is some(reason) { fail reason }
     latest[update.block] = at
   }
@@ -473,25 +558,214 @@ fn Store.latest_in(self, revision: [Update]) -> Map<Size, Size> fails Refusal {
   latest
 }
 
+// Rewrites bands until this many slots are free.
 fn Store.make_room(edit self, slots: Size) {
-  while @log.free_slots() < slots { @clean(policy.band_to_clean(@log.backlogs, @last_sequence)) }
+  spec was = (old self).image()
+  spec applies = (old self).is_in_step() and slots <= (old @layout).slots
+  claim if @disk.is_faithful { (old @disk).is_faithful }
+  claim if applies and @disk.is_faithful {
+    @image().is_sound()
+      and was.has_same_owner(@image())
+      and was.has_same_tiles(@image())
+      and (fails or @is_in_step())
+  }
+
+  claim every slot: Int { @log.listings(slot) == (old @log).listings(slot) }
+  claim if succeeds { @log.free_slots() >= slots }
+  claim fails == (Drive.read failed _ or Drive.write failed _)
+
+  while @log.free_slots() < slots {
+    invariant not (Drive.read failed _ or Drive.write failed _)
+    invariant every slot: Int { @log.listings(slot) == (old @log).listings(slot) }
+    invariant if @disk.is_faithful { (old @disk).is_faithful }
+    invariant if applies and @disk.is_faithful {
+      @is_in_step() and was.has_same_owner(@image()) and was.has_same_tiles(@image())
+    }
+
+    proof log_map.a_short_free_list_means_updates(@log, @layout.slots)
+    band = policy.band_to_clean(@log.backlogs, @last_sequence)
+    prove if applies and @disk.is_faithful { @log.has_backlog(band) }
+    @clean(band)
+  }
 }
 
 // The map is only told once the revision has landed, so the blocks' previous copies keep their
 // slots until then.
 fn Store.log_revision(edit self, revision: [Update], latest: Map<Size, Size>) {
+  spec was = (old self).image()
+  spec applies =
+    (old self).is_in_step() and (old self).suits(revision) and is_latest_in(latest, revision)
+  claim if @disk.is_faithful { (old @disk).is_faithful }
+  claim if applies and @disk.is_faithful {
+    @image().is_sound()
+      and was.has_same_owner(@image())
+      and (is_revised(was, @image(), revision) or (fails and was.has_same_tiles(@image())))
+      and (fails or @is_in_step())
+  }
+
+  claim if succeeds {
+    every slot: Int { @log.listings(slot) == (old @log).listings(slot) }
+  }
+
+  claim fails == (Drive.read failed _ or Drive.write failed _)
+
   revisions.begin(edit @disk, @layout, @last_sequence)
+
+  // The copies that count are the same at each step until the revision lands.
+  proof image.the_map_stays_right(was, @image(), @log, @last_sequence)
+  prove if applies and @disk.is_faithful { was.is_like(@image()) and @image().is_mapped_by(@log) }
+  spec begun = @image()
+  staged = @stage_revision(revision, latest)
+
+  // So they're still those from before it began.
+  prove if applies and @disk.is_faithful { begun.is_like(@image()) }
+  spec unlanded = @image()
+  proof image.the_map_stays_right(was, unlanded, @log, old @last_sequence)
+  prove if applies and @disk.is_faithful { was.is_like(unlanded) and unlanded.may_land(staged) }
+  revisions.land(edit @disk, @layout, proof_only(staged))
+
+  spec unrecorded = @log
+  @record_revision(staged)
+  proof image.the_map_follows_a_revision(unlanded, @image(), unrecorded, @log, staged)
+}
+
+// Writes each block's last contents to a free slot, and returns where they are.
+fn Store.stage_revision(
+  edit self,
+  revision: [Update],
+  latest: Map<Size, Size>,
+) -> Map<Size, Entry> {
+  spec was = (old self).image()
+  spec applies = was.is_sound()
+    and was.is_mapped_by(old @log)
+    and was.revising_after() == old @last_sequence
+    and was.has_nothing_staged()
+    and (old self).suits(revision)
+    and is_latest_in(latest, revision)
+    and every slot: Int {
+      (old @log).listings(slot) == Int(0 <= slot < was.layout.slots)
+    }
+
+  claim if @disk.is_faithful { (old @disk).is_faithful }
+  claim if applies and @disk.is_faithful { was.is_like(@image()) and was.has_same_owner(@image()) }
+  claim if succeeds and applies and @disk.is_faithful {
+    @image().revising_after() == was.revising_after()
+      and @image().has_staged_just(result)
+      and every block: Size {
+        @holds_staged(revision, latest.get(block), result.get(block))
+      }
+  }
+
+  claim identical(@log.backlogs, (old @log).backlogs) and @last_sequence >= old @last_sequence
+  claim if succeeds {
+    every slot: Int {
+      @log.listings(slot) + uses_of(result, slot) == (old @log).listings(slot)
+    }
+  }
+
+  claim fails == (Drive.write failed _)
+
   var staged = Map<Size, Entry>()
   for block, at in latest {
+    invariant not (Drive.write failed _)
+    invariant identical(@log.backlogs, (old @log).backlogs) and @last_sequence >= old @last_sequence
+    invariant every other: Size {
+      staged.has(other) == (latest.has(other) and not _rest.has(other))
+    }
+
+    invariant every slot: Int {
+      @log.listings(slot) + uses_of(staged, slot) == (old @log).listings(slot)
+    }
+
+    invariant if @disk.is_faithful { (old @disk).is_faithful }
+    invariant if applies and @disk.is_faithful {
+      was.is_like(@image())
+        and was.has_same_owner(@image())
+        and @image().revising_after() == was.revising_after()
+        and @image().has_staged_just(staged)
+        and every done: Size {
+          _rest.has(done) or @holds_staged(revision, latest.get(done), staged.get(done))
+        }
+    }
+
+    spec before = @image()
+    spec old_staged = staged
+    spec old_log = @log
     slot = @log.take_slot() else panic("room was made for every block")
     @last_sequence += 1
     entry = Entry { slot, sequence: @last_sequence }
+    proof if applies and @disk.is_faithful {
+      prove old_log.listings(slot) == @log.listings(slot) + 1
+      prove @log.listings(slot) == 0 and uses_of(staged, slot) == 0 and slot < @layout.slots
+      prove every other: Size { staged.get(other)?.slot != slot }
+      prove before.is_mapped_by(@log)
+      image.a_home_is_in_its_band(@layout, block)
+      image.an_unlisted_slot_is_free(before, @log, slot)
+      prove last_place(revision, block) == at
+      prove before.may_stage(block, entry, revision[at].contents)
+    }
+
     revisions.stage(edit @disk, @layout, block, entry, revision[at].contents)
     staged[block] = entry
+    proof image.staging_an_update(
+      before,
+      @image(),
+      old_staged,
+      staged,
+      block,
+      entry,
+      revision[at].contents,
+    )
   }
 
-  revisions.land(edit @disk, @layout)
-  for block, entry in staged { @log.record(@layout.band_of(block), block, entry) }
+  staged
+}
+
+// A block has a slot exactly if it has a place in the revision, and then they hold the same.
+spec fn Store.holds_staged(self, revision: [Update], place: Size?, staged: Entry?) -> Bool {
+  at = place else return staged is none
+  staged is some(entry)
+    and entry.sequence <= @last_sequence
+    and at < revision.size
+    and @image().bytes_in(:slot(entry.slot)) == revision[at].contents
+}
+
+spec fn uses_of(staged: Map<Size, Entry>, slot: Int) -> Int {
+  staged.values().count(entry => entry.slot == slot)
+}
+
+fn Store.record_revision(edit self, staged: Map<Size, Entry>) {
+  claim @log.backlogs.size == (old @log).backlogs.size
+  claim every slot: Int {
+    @log.listings(slot) == (old @log).listings(slot) + uses_of(staged, slot)
+  }
+
+  claim every band: Int {
+    every block: Size {
+      @log.entry(band, block)
+        == if @layout.band_of(block) == band {
+          (old @log).newer(band, block, staged.get(block))
+        } else {
+          (old @log).entry(band, block)
+        }
+    }
+  }
+
+  for block, entry in staged {
+    invariant @log.backlogs.size == (old @log).backlogs.size
+    invariant every band: Int {
+      every done: Size {
+        @log.entry(band, done)
+          == if @layout.band_of(done) == band and not _rest.has(done) {
+            (old @log).newer(band, done, staged.get(done))
+          } else {
+            (old @log).entry(band, done)
+          }
+      }
+    }
+
+    @log.record(@layout.band_of(block), block, entry)
+  }
 }
 
 fn Store.refusal(self, block: Int, size: Size) -> Refusal? {
@@ -586,6 +860,7 @@ fn Store.clean(edit self, band: Size) {
 
   claim every slot: Int { @log.listings(slot) == (old @log).listings(slot) }
   claim if succeeds { (old @log).clears(@log, band) }
+  claim fails == (Drive.read failed _ or Drive.write failed _)
 
   // Its slots can't be used again until the rewrite has finished.
   claim before LogMap.clear_band(_, cleared) { bands.rewrite(band: cleared) returned _ }

@@ -28,6 +28,12 @@ pub spec fn LogMap.entry(self, band: Int, block: Size) -> Entry? {
   if 0 <= band < @backlogs.size { @backlogs[band].entries.get(block) } else { none }
 }
 
+// The newer of the block's known copy and this one, if there's either.
+pub spec fn LogMap.newer(self, band: Int, block: Size, found: Entry?) -> Entry? {
+  entry = found else return @entry(band, block)
+  if @entry(band, block) is some(known) and known.sequence > entry.sequence { known } else { entry }
+}
+
 // Whether `now` has the newer of a block's two copies, and is otherwise the same.
 pub spec fn LogMap.records(self, now: LogMap, band: Int, block: Size, entry: Entry) -> Bool {
   newer = if @entry(band, block) is some(known) and known.sequence > entry.sequence {
@@ -67,6 +73,28 @@ pub proof fn a_full_log_has_updates(log: LogMap) {
   claim if log.free_slots() == 0 and log.listings(0) > 0 {
     log.backlogs.sum(backlog => backlog.entries.size) > 0
   }
+}
+
+pub proof fn a_short_free_list_means_updates(log: LogMap, slots: Size) {
+  claim if log.free_slots() < slots and every slot in 0..slots { log.listings(slot) > 0 } {
+    log.backlogs.sum(backlog => backlog.entries.size) > 0
+  }
+
+  if log.backlogs.sum(backlog => backlog.entries.size) > 0 { return }
+  if not every slot in 0..slots { log.listings(slot) > 0 } { return }
+  prove every slot in 0..slots { log.free.count(each => each == slot) > 0 }
+  each_slot_takes_a_place(log.free, slots)
+}
+
+proof fn each_slot_takes_a_place(free: [Size], slots: Size) {
+  require every slot in 0..slots { free.count(each => each == slot) > 0 }
+  decreases slots
+  claim free.count(each => each < slots) >= slots
+
+  if slots == 0 { return }
+  each_slot_takes_a_place(free, slots - 1)
+  prove free.count(each => each < slots)
+    == free.count(each => each < slots - 1) + free.count(each => each == slots - 1)
 }
 
 pub proof fn an_entry_is_listed(log: LogMap, band: Size, block: Size) {

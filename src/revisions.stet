@@ -12,21 +12,60 @@ import ./disk { Disk }
 import ./image { Image }
 import ./layout { Layout }
 import ./log_map { Entry }
-import ./marker { Sequence }
+import ./marker { Marker, Sequence }
 
 // From now on, updates with numbers above `after` don't count until `land`.
 pub fn begin(edit disk: Disk, layout: Layout, after: Sequence) {
+  spec was = Image.of(old disk, layout)
+  claim if disk.is_faithful { (old disk).is_faithful }
+  claim if disk.is_faithful and was.may_revise(after) {
+    now = Image.of(disk, layout)
+    was.is_like(now)
+      and was.has_same_owner(now)
+      and (fails or (now.revising_after() == after and now.has_nothing_staged()))
+  }
+
+  proof image.marking(disk, layout, :spare_marker, none)
+  proof image.beginning_a_revision_is_safe(disk, layout, after, none)
   disk.write_marker(layout.spare_marker_sector(), none)
+
+  proof image.marking(disk, layout, :spare_marker, :revising(after))
+  proof image.beginning_a_revision_is_safe(disk, layout, after, :revising(after))
   disk.write_marker(layout.spare_marker_sector(), :revising(after))
 }
 
 // Writes one of the revision's updates to a free slot.
 pub fn stage(edit disk: Disk, layout: Layout, block: Size, entry: Entry, contents: [u8]) {
+  spec was = Image.of(old disk, layout)
+  claim if disk.is_faithful { (old disk).is_faithful }
+  claim if disk.is_faithful and was.may_stage(block, entry, contents) {
+    now = Image.of(disk, layout)
+    was.is_like(now)
+      and was.has_same_owner(now)
+      and (fails or was.stages(now, block, entry, contents))
+  }
+
+  proof image.writing(disk, layout, :slot(entry.slot), contents)
+  proof image.filling_a_free_slot_is_safe(was, Image.next(disk, layout), entry.slot)
   disk.write(layout.slot_start(entry.slot), contents)
+
+  spec written = Marker.update(block, entry.sequence)
+  proof image.marking(disk, layout, :slot_marker(entry.slot), written)
+  proof image.an_unused_marker_may_change(disk, layout, entry.slot, written)
   disk.write_marker(layout.slot_marker_sector(entry.slot), :update(block, entry.sequence))
 }
 
-pub fn land(edit disk: Disk, layout: Layout) {
+// Makes all of the staged updates count.
+pub fn land(edit disk: Disk, layout: Layout, staged: ProofOnly<Map<Size, Entry>>) {
+  spec was = Image.of(old disk, layout)
+  claim if disk.is_faithful { (old disk).is_faithful }
+  claim if disk.is_faithful and was.may_land(staged) {
+    now = Image.of(disk, layout)
+    was.has_same_owner(now) and (was.lands(now, staged) or (fails and was.is_like(now)))
+  }
+
+  proof image.marking(disk, layout, :spare_marker, none)
+  proof image.landing_is_safe(disk, layout, staged)
   disk.write_marker(layout.spare_marker_sector(), none)
 }
 

@@ -99,3 +99,206 @@ pub proof fn an_empty_revision_may_end(disk: Disk, layout: Layout) {
   erasing_a_revision_marker(was, now)
   if now.is_at_rest() { an_empty_revision_changes_nothing(was, now) }
 }
+
+pub spec fn Image.may_revise(self, after: Sequence) -> Bool {
+  @is_sound() and @is_at_rest() and @has_no_update_after(after)
+}
+
+// This is cited before the erasure of the spare's marker, and before the revision's is written.
+pub proof fn beginning_a_revision_is_safe(
+  disk: Disk,
+  layout: Layout,
+  after: Sequence,
+  written: Marker?,
+) {
+  spec was = Image.of(disk, layout)
+  spec now = Image.next(disk, layout)
+  spec applies = was.may_revise(after)
+    and was.may_be_marked(now, :spare_marker, written)
+    and (written is none or (written == :revising(after) and was.is_erased(:spare_marker)))
+  claim if applies { was.is_like(now) and now.has_nothing_staged() }
+  claim if applies and written is none { now.may_revise(after) }
+
+  if not applies { return }
+  unfold was.has_sound_bands()
+  prove was.differs_only_in_revising(now)
+  prove every slot in 0..layout.slots { not now.has_staged(slot) } by {
+    prove was.has_sound_slot(slot)
+    if was.last_marker_in(:slot_marker(slot)) is some(:update(block, sequence)) {
+      prove sequence <= was.version(block) <= after
+    }
+  }
+
+  an_empty_revision_changes_nothing(was, now)
+}
+
+pub spec fn Image.may_stage(self, block: Size, entry: Entry, contents: [u8]) -> Bool {
+  @is_sound()
+    and @is_free(entry.slot)
+    and @is_staged(entry.sequence)
+    and entry.slot < @layout.slots
+    and @layout.band_of(block) < @layout.bands
+    and contents.size == @layout.block_sectors * sector_size
+}
+
+// The slot now has this update, and the other slots are as they were.
+pub spec fn Image.stages(self, now: Image, block: Size, entry: Entry, contents: [u8]) -> Bool {
+  now.layout == @layout
+    and now.revising_after() == @revising_after()
+    and now.bytes_in(:slot(entry.slot)) == contents
+    and now.marker_in(:slot_marker(entry.slot)) == :update(block, entry.sequence)
+    and now.last_marker_in(:slot_marker(entry.slot)) == :update(block, entry.sequence)
+    and every slot: Int { slot == entry.slot or @keeps_slot(now, slot) }
+}
+
+spec fn Image.keeps_slot(self, now: Image, slot: Int) -> Bool {
+  now.bytes_in(:slot(slot)) == @bytes_in(:slot(slot))
+    and now.marker_in(:slot_marker(slot)) == @marker_in(:slot_marker(slot))
+    and now.last_marker_in(:slot_marker(slot)) == @last_marker_in(:slot_marker(slot))
+}
+
+// These are the unfinished revision's updates, by block, and it has no others.
+pub spec fn Image.has_staged_just(self, staged: Map<Size, Entry>) -> Bool {
+  opaque
+  (every block: Size {
+    if staged.get(block) is some(entry) {
+      entry.slot < @layout.slots
+        and @is_staged(entry.sequence)
+        and @marker_in(:slot_marker(entry.slot)) == :update(block, entry.sequence)
+    }
+  })
+    and every slot in 0..@layout.slots {
+      if @last_marker_in(:slot_marker(slot)) is some(:update(block, sequence))
+          and @is_staged(sequence) {
+        staged.get(block) == Entry { slot, sequence }
+      }
+    }
+}
+
+pub proof fn staging_an_update(
+  was: Image,
+  now: Image,
+  old_staged: Map<Size, Entry>,
+  staged: Map<Size, Entry>,
+  block: Size,
+  entry: Entry,
+  contents: [u8],
+) {
+  spec applies = was.has_staged_just(old_staged)
+    and was.may_stage(block, entry, contents)
+    and was.stages(now, block, entry, contents)
+    and not old_staged.has(block)
+    and staged.get(block) == entry
+    and every other: Size {
+      (other == block or staged.get(other) == old_staged.get(other))
+        and old_staged.get(other)?.slot != entry.slot
+    }
+
+  claim if applies { now.has_staged_just(staged) }
+}
+
+pub spec fn Image.may_land(self, staged: Map<Size, Entry>) -> Bool {
+  @is_sound()
+    and @has_staged_just(staged)
+    and @revising_after() is some(after)
+    and @has_no_update_after(after)
+}
+
+// Each staged update is now its block's newest copy, and other blocks are as they were.
+pub spec fn Image.lands(self, now: Image, staged: Map<Size, Entry>) -> Bool {
+  now.layout == @layout
+    and now.is_sound()
+    and now.is_at_rest()
+    and every block: Size { @lands_block(now, block, staged.get(block)) }
+}
+
+spec fn Image.lands_block(self, now: Image, block: Size, staged: Entry?) -> Bool {
+  entry = staged else return @keeps(now, block)
+  now.newest(block) == entry
+    and now.tile(block) == @bytes_in(:slot(entry.slot))
+    and entry.sequence > @version(block)
+    and @layout.band_of(block) < @layout.bands
+}
+
+// The revision counts exactly if its marker is gone, even if that's only torn.
+pub proof fn landing_is_safe(disk: Disk, layout: Layout, staged: Map<Size, Entry>) {
+  spec was = Image.of(disk, layout)
+  spec now = Image.next(disk, layout)
+  spec applies = was.may_land(staged) and was.may_be_marked(now, :spare_marker, none)
+  claim if applies {
+    if now.marker_in(:spare_marker) is none { was.lands(now, staged) } else { was.is_like(now) }
+  }
+
+  if not applies { return }
+  erasing_a_revision_marker(was, now)
+  if not now.is_at_rest() { return }
+
+  prove every block: Size {
+    was.lands_block(now, block, staged.get(block)) and was.leads_to(now, block)
+  } by {
+    a_block_lands(was, now, staged, block)
+  }
+
+  prove every slot in 0..layout.slots { was.keeps_slot_sound(now, slot) } by {
+    prove was.has_sound_slot(slot)
+    if was.last_marker_in(:slot_marker(slot)) is some(:update(block, sequence))
+        and was.is_staged(sequence) {
+      prove staged.get(block) == Entry { slot, sequence }
+      prove was.lands_block(now, block, staged.get(block))
+    }
+  }
+
+  the_log_stays_sound(was, now)
+}
+
+proof fn a_block_lands(was: Image, now: Image, staged: Map<Size, Entry>, block: Size) {
+  require was.may_land(staged), was.differs_only_in_revising(now), now.is_at_rest()
+  claim was.lands_block(now, block, staged.get(block)) and was.leads_to(now, block)
+
+  unfold was.has_staged_just(staged)
+  prove was.keeps_band(now, was.layout.band_of(block))
+  prove every slot: Int {
+    staged.get(block)?.slot == slot or now.sequence_in(slot, block) == was.sequence_in(slot, block)
+  } by {
+    if 0 <= slot < was.layout.slots { prove was.has_sound_slot(slot) }
+  }
+
+  if staged.get(block) is some(entry) {
+    prove was.has_sound_slot(entry.slot)
+    prove now.sequence_in(entry.slot, block) == entry.sequence > was.version(block)
+    if now.newest(block) is some(newest) {
+      prove was.sequence_in(newest.slot, block) < entry.sequence
+    }
+
+    prove now.newest(block) == entry
+  } else {
+    the_newest_copy_stays(was, now, block)
+  }
+}
+
+pub proof fn the_map_follows_a_revision(
+  was: Image,
+  now: Image,
+  old_log: LogMap,
+  log: LogMap,
+  staged: Map<Size, Entry>,
+) {
+  spec applies = was.is_mapped_by(old_log)
+    and was.lands(now, staged)
+    and log.backlogs.size == old_log.backlogs.size
+    and every band: Int {
+      every block: Size {
+        log.entry(band, block)
+          == if was.layout.band_of(block) == band {
+            old_log.newer(band, block, staged.get(block))
+          } else {
+            old_log.entry(band, block)
+          }
+      }
+    }
+
+  claim if applies { now.is_mapped_by(log) }
+
+  if not applies { return }
+  unfold now.is_mapped_by(log)
+}

@@ -548,7 +548,6 @@ fn Store.latest_in(self, revision: [Update]) -> Map<Size, Size> fails Refusal {
 
   var latest = Map<Size, Size>()
   for at, update in revision {
-    invariant @suits(revision[..at])
     invariant is_latest_in(latest, revision[..at]) and latest.size == blocks_in(revision[..at])
 
     if @refusal(update.block, update.contents.size) is some(reason) { fail reason }
@@ -827,7 +826,6 @@ fn Store.log_update(edit self, block: Size, contents: [u8]) {
   proof if (old self).is_in_step() {
     prove (old @log).listings(slot) == @log.listings(slot) + 1
     prove @log.listings(slot) == 0 and slot < @layout.slots
-    prove @image().is_mapped_by(@log)
     image.a_home_is_in_its_band(@layout, block)
     image.an_unlisted_slot_is_free(@image(), @log, slot)
   }

@@ -82,7 +82,6 @@ pub proof fn a_short_free_list_means_updates(log: LogMap, slots: Size) {
 
   if log.backlogs.sum(backlog => backlog.entries.size) > 0 { return }
   if not every slot in 0..slots { log.listings(slot) > 0 } { return }
-  prove every slot in 0..slots { log.free.count(each => each == slot) > 0 }
   each_slot_takes_a_place(log.free, slots)
 }
 
@@ -93,8 +92,6 @@ proof fn each_slot_takes_a_place(free: [Size], slots: Size) {
 
   if slots == 0 { return }
   each_slot_takes_a_place(free, slots - 1)
-  prove free.count(each => each < slots)
-    == free.count(each => each < slots - 1) + free.count(each => each == slots - 1)
 }
 
 pub proof fn an_entry_is_listed(log: LogMap, band: Size, block: Size) {

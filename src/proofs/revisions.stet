@@ -19,12 +19,7 @@ pub proof fn an_unused_marker_may_change(disk: Disk, layout: Layout, slot: Size,
 
   if not applies { return }
   the_bands_stay_sound(was, now, :slot_marker(slot))
-  unfold was.has_sound_log()
-  prove was.has_sound_slot(slot)
-  prove every block: Size { was.keeps(now, block) } by {
-    prove was.is_stale(block, now.sequence_in(slot, block))
-    the_newest_copy_stays(was, now, block)
-  }
+  prove every block: Size { was.keeps(now, block) } by { the_newest_copy_stays(was, now, block) }
 
   prove was.keeps_slot_sound(now, slot)
   the_log_stays_sound(was, now)
@@ -67,8 +62,6 @@ proof fn an_empty_revision_changes_nothing(was: Image, now: Image) {
         prove was.has_sound_slot(slot) and not was.has_staged(slot) and not now.has_staged(slot)
       }
     }
-
-    the_newest_copy_stays(was, now, block)
   }
 
   the_log_stays_sound(was, now)
@@ -81,8 +74,6 @@ proof fn erasing_a_revision_marker(was: Image, now: Image) {
   claim was.differs_only_in_revising(now)
   claim now.is_at_rest() or (now.revising_after() == was.revising_after() and was.is_like(now))
 
-  unfold was.has_sound_bands()
-  prove was.differs_only_in_revising(now)
   if not now.is_at_rest() { an_unseen_write_changes_nothing(was, now, :spare_marker) }
 }
 
@@ -120,8 +111,6 @@ pub proof fn beginning_a_revision_is_safe(
   claim if applies and written is none { now.may_revise(after) }
 
   if not applies { return }
-  unfold was.has_sound_bands()
-  prove was.differs_only_in_revising(now)
   prove every slot in 0..layout.slots { not now.has_staged(slot) } by {
     prove was.has_sound_slot(slot)
     if was.last_marker_in(:slot_marker(slot)) is some(:update(block, sequence)) {
@@ -240,11 +229,9 @@ pub proof fn landing_is_safe(disk: Disk, layout: Layout, staged: Map<Size, Entry
   }
 
   prove every slot in 0..layout.slots { was.keeps_slot_sound(now, slot) } by {
-    prove was.has_sound_slot(slot)
     if was.last_marker_in(:slot_marker(slot)) is some(:update(block, sequence))
         and was.is_staged(sequence) {
       prove staged.get(block) == Entry { slot, sequence }
-      prove was.lands_block(now, block, staged.get(block))
     }
   }
 
@@ -255,22 +242,14 @@ proof fn a_block_lands(was: Image, now: Image, staged: Map<Size, Entry>, block: 
   require was.may_land(staged), was.differs_only_in_revising(now), now.is_at_rest()
   claim was.lands_block(now, block, staged.get(block)) and was.leads_to(now, block)
 
-  unfold was.has_staged_just(staged)
   prove was.keeps_band(now, was.layout.band_of(block))
   prove every slot: Int {
     staged.get(block)?.slot == slot or now.sequence_in(slot, block) == was.sequence_in(slot, block)
-  } by {
-    if 0 <= slot < was.layout.slots { prove was.has_sound_slot(slot) }
   }
 
   if staged.get(block) is some(entry) {
     prove was.has_sound_slot(entry.slot)
     prove now.sequence_in(entry.slot, block) == entry.sequence > was.version(block)
-    if now.newest(block) is some(newest) {
-      prove was.sequence_in(newest.slot, block) < entry.sequence
-    }
-
-    prove now.newest(block) == entry
   } else {
     the_newest_copy_stays(was, now, block)
   }
@@ -298,7 +277,4 @@ pub proof fn the_map_follows_a_revision(
     }
 
   claim if applies { now.is_mapped_by(log) }
-
-  if not applies { return }
-  unfold now.is_mapped_by(log)
 }

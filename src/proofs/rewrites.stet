@@ -60,7 +60,6 @@ pub proof fn erasing_the_spare_marker_is_safe(
   }
 
   if not applies { return }
-  unfold was.has_sound_bands()
   an_unseen_write_changes_nothing(was, now, :spare_marker)
 }
 

@@ -2,7 +2,8 @@
 
 Ordinary block reads and writes on a simulated shingled disk, where writing one track ruins the
 next few. A read returns the latest write. The power may fail at any write, even during recovery:
-acknowledged updates survive, and an interrupted block is wholly old or wholly new.
+acknowledged updates survive, and an interrupted block is wholly old or wholly new. So is a
+*revision* of many blocks.
 
 ## Using it
 
@@ -31,6 +32,16 @@ fn main() {
 }
 ```
 
+To change many blocks together, give them to `revise`. Import `Update` along with `Store`.
+
+```stet
+with Drive = edit disk {
+  var store = Store.open()
+  patch = [7, 8, 254, 255].map(block => Update { block, contents: List.filled(4096, u8(3)) })
+  store.revise(patch)  // If the power fails, the next opening finds all four old, or all four new.
+}
+```
+
 demo/main.stet is a longer example, which `stet run demo/main.stet` builds and runs.
 
 | Call | What it does |
@@ -39,25 +50,32 @@ demo/main.stet is a longer example, which `stet run demo/main.stet` builds and r
 | `Store.open()` | Opens a formatted disk, and recovers from any power cut. |
 | `read(block)`, `read_into(block, edit buffer)` | Reads a block. |
 | `write(block, contents)` | Replaces a block. The update is durable once this returns. |
+| `revise(updates)` | Replaces all of these blocks or none, and is durable once it returns. They come in any order, and a block's last entry wins. |
+| `revision_limit()` | The most blocks in a revision, counting a repeated one once. More are refused as `:too_many_blocks(limit)`. |
 | `blocks()`, `block_size()`, `rewrites` | The store's size, and how many bands it has rewritten. |
 | `disk.cut_power_after(sectors, tear)` | Plans a cut, and what it leaves in the sector that it hits. |
 
 Open a new Store after `PowerLost`. A disk belongs to the Store that last opened or formatted it,
-and every earlier one refuses reads and writes as `:out_of_date`, for good. That goes for a viewer
-too: opening a disk just to read it takes it over.
+and every earlier one refuses reads, writes and revisions as `:out_of_date`, for good. That goes for
+a viewer too: opening a disk just to read it takes it over.
 
 For another shape of disk, give `SimulatedDisk` your own `Geometry`, or provide the `Drive` port in
 drive.stet yourself. Opening fails with `WrongGeometry` unless it's the one that was formatted.
 
 ### Limits
 
+- **A revision holds at most 3,613 blocks of 4 KiB on the standard disk.** The limit is the number
+  of the log's slots, or of blocks if that's less. It's at least 1 on any disk, and never changes.
+- **Don't use an earlier version of this package on a disk that has had a revision.** It can't undo
+  an interrupted one, and would show part of it. A disk from any earlier version takes revisions as
+  it is.
 - **A disk from before these two checks has neither until it's formatted again,** which erases it.
   Such an *old disk* opens with all of its tiles. Use only its latest Store, and keep its geometry.
   The earlier program doesn't recognize a disk that this one has formatted.
 - **Use a Store only with its own disk.** Nothing checks that, and on another it can read or
   overwrite the wrong tile.
 - **Calls on one disk have to take turns.** If tasks share a `Drive` of your own, don't let one open
-  or format it in the middle of another's call.
+  or format it in the middle of another's call. A revision is one call.
 
 ## How it works
 
@@ -67,9 +85,13 @@ is free, one band is merged with all of its updates, saved to the spare band, an
 rewritten (src/bands.stet). That's the band whose slots are likely to stay free for longest, among
 those with at least an average number of updates (src/policy.stet).
 
+A revision rewrites bands until each of its blocks has a free slot. It then writes a marker which
+says that later updates don't count yet, logs its blocks, and lands by erasing that marker. An
+opening that finds the marker erases those updates instead (src/revisions.stet).
+
 The disk's first three sectors are its *header*: a label with the block size and the geometry, and
-two markers that count its openings and formats. That count is its *generation*. Before each read or
-write, a Store checks that the header is as it left it (src/header.stet).
+two markers that count its openings and formats. That count is its *generation*. Before each read,
+write or revision, a Store checks that the header is as it left it (src/header.stet).
 
 ## Speed
 
@@ -82,6 +104,9 @@ slots. test/full_size.stet makes 300,000 updates of each kind on it:
 | In bursts of 50, within 100 blocks | 79 | 0.8 s |
 | All within 5,000 blocks | 787 | 0.4 s |
 | Scattered over the whole disk | 32 | 1.2 s |
+
+test/full_revisions.stet writes 750 patches of 20 by 20 tiles. As revisions they take 0.8 s, with 48
+updates for each rewrite. Tile by tile they take 0.75 s, with 50.
 
 bench/season.stet runs five seasons of mixed work, each with 300,000 updates and ten power cuts. On
 a four-core Xeon that takes 260 MiB and 3.5 s, or up to twice as long when its host is busy.
@@ -100,13 +125,17 @@ src/image.stet says which blocks a disk holds, going by its bytes alone, and whi
 - A read returns what the disk holds for that block.
 - A write that returns leaves its block new, and one that's cut leaves it wholly old or wholly new.
   Either way the disk stays sound and no other block changes, even if a band was being rewritten.
+- A revision that returns gives each of its blocks its last contents, and changes no other. One
+  that's cut does all of that, or changes no block at all. Either way the disk stays sound.
 - Recovery accepts any sound disk, and changes no block, even if it's cut too. Once it finishes, the
   map has each block's newest copy.
-- A Store that has erased or recovered its disk is ready for reads and writes, and stays so until a
-  write is interrupted or something else writes to the disk. Its own writes never change the header.
+- A Store that has erased or recovered its disk is ready for reads, writes and revisions, and stays
+  so until one is interrupted or something else writes to the disk. Its own writes and revisions
+  never change the header.
 - A read or a write is refused exactly when its block or size is wrong, the Store was interrupted,
   or the disk's header isn't as the Store left it. Then it writes nothing. Otherwise it fails
-  exactly when the disk does.
+  exactly when the disk does. The same goes for a revision, with each of its entries, and that's
+  also refused if it has more different blocks than `revision_limit()`. An empty one writes nothing.
 - A format that finishes raises the generation, and so does a recovery, except on an old disk.
   Neither lowers it, even if it's cut, and different generations have different headers.
 - A format that's cut has changed only the label's sector, left no label, or raised the generation.
@@ -124,6 +153,7 @@ These are proved of the parts:
 - Recovery copies all of the spare, in order, to the band that it names, and marks the band last.
 - A write costs at most one rewrite, and none while a slot is free. The band that's rewritten has at
   least an average share of the pending updates.
+- A revision only rewrites a band while fewer slots are free than it has blocks.
 - A marker decodes to what was encoded. Its checksum, which skips the zeros, equals the plain XXH64
   in src/xxh64.stet for every sector.
 - The simulator stores what's written, and reads what's stored. A write, cut or not, harms at most
@@ -133,34 +163,37 @@ These are proved of the parts:
 
 - **They assume that the disk keeps the rules in src/disk.stet.** Reads give what's there, and a
   write harms no more than the simulator's does. A torn marker is the new one, none, or the last one
-  that landed there, so it never passes its 64-bit checksum by chance. Nothing checks these as the
-  store runs.
+  that landed there, so it never passes its 64-bit checksum by chance. An erasure brings no marker
+  back, and a sector of zeros has none to bring back. Nothing checks these as the store runs.
 - **Each is about one call.** They cover `Store.erase` and `Store.recover` on any disk, and `format`
   and `open` are proved to return just what those leave, with the layout that the block size or the
   label gives. No claim joins a Store to the one that's opened after it. So it's only tested that
   the next one finds the same tiles and geometry, and that the earlier one is refused from then on.
-- **Most say nothing of a call that panics or never ends.** That none does is only tested.
+- **Most say nothing of a call that panics or never ends.** That none does is only tested, and so
+  is that a revision within the limit always finds room.
 
 ## What's only tested
 
-Whole histories of writes, cuts and openings are compared with a plain list of blocks. On a small
-disk, the tests cut the power at every sector of a workload and again at every sector of its
+Whole histories of writes, revisions, cuts and openings are compared with a plain list of blocks. On
+a small disk, the tests cut the power at every sector of a workload and again at every sector of its
 recovery, with four kinds of tear, and check every block. They also try disks of random shapes, and
 the full-size one, and many Stores that take turns among openings, formats and cuts. These are only
 tested too:
 
-- How many blocks and slots a disk has room for.
+- How many blocks and slots a disk has room for, and so how large a revision may be.
 - Which tiles an interrupted format leaves, and that an earlier Store which carries on after a cut
   opening or format is still right.
 - Which refusal is given when several apply.
-- That an old disk's layout is the one that the earlier program wrote.
+- That an old disk's layout is the one that the earlier program wrote, and that a disk from an
+  earlier version takes revisions.
 - That a band's lost marker is reported as `Corrupt` or costs no tile, and that a marker which names
   what can't be there is reported, unless it's in an owner marker's place. Other damage can go
   unnoticed, as NOTES.md says.
 - That the plain XXH64 agrees with the xxh library's, whose inner steps a proof can't name.
 - What the simulator ruins and how it tears, against a version that writes a sector at a time, and
   that a torn marker keeps the rule above.
-- The updates for each rewrite in the table above, to within a tenth. The times are only measured.
+- The updates for each rewrite in the table above, to within a tenth, and that patches get at least
+  40. The times are only measured.
 
 Checked at run time, by a panic: a `Geometry` has no zero counts and at most 2^56 bytes, and a
 direct call of the simulator's `Drive` is for whole sectors that are on the disk.

@@ -6,6 +6,8 @@
 // The label and each marker have a sector to themselves, so tearing one harms no other. A slot is a
 // block's contents, followed by a marker that says which block it is.
 //
+// A revision borrows the sector of the spare's marker while it's being written.
+//
 // The label and the owner markers are the header. An old disk has no owner markers.
 
 import ../drive { Count, Geometry, max_sectors, sector_size }

@@ -1,7 +1,11 @@
 # Notes
 
 ## Open questions
-None.
+- **May an interrupted Store read the new tiles, when its call landed after all?** You asked that
+  each block read as it did before the call. But a cut in a call's very last sector can land it: a
+  write if that sector was completed, and a revision if it was changed at all. The next opening
+  then finds the new tiles, so showing the old ones first would break "stays that way" in rules 4
+  and 9. I kept those rules, so in just that case the Store reads the new tiles, all of them.
 
 ## Rules that must always hold
 1. Reading a tile gives me what I last wrote to it.
@@ -17,6 +21,8 @@ None.
    that way.
 10. An acknowledged revision survives every power cut, and no revision harms a tile that it doesn't
     list.
+11. Reading never writes to the disk.
+12. An interrupted Store never writes to the disk again.
 
 Rules 7 and 8 hold for an old disk only once it's formatted again, as README.md says.
 
@@ -32,8 +38,10 @@ Rules 7 and 8 hold for an old disk only once it's formatted again, as README.md 
   if that's less. A repeated block counts once. A revision within it fits however full the log is.
 - A block that was never written reads as zeros.
 - A block number that's out of range, or contents that aren't exactly one block, are refused.
-- After an interrupted write or revision, that Store refuses reads, writes and revisions, even once
-  the power is back.
+- After an interrupted write or revision, that Store refuses writes and revisions, ahead of any other
+  refusal, even once the power is back.
+- It goes on reading, with a read's usual refusals and failure. Each block reads as it did before
+  that call, unless the call landed in its last sector. Either way, the next opening finds the same.
 - A revision gets the first refusal that applies: the Store was interrupted; its first bad entry,
   even one that a later entry replaces, has no such block or else the wrong size; it has too many
   blocks; the Store is out of date. It then writes nothing.
@@ -57,4 +65,5 @@ Rules 7 and 8 hold for an old disk only once it's formatted again, as README.md 
   restore or an interrupted revision to undo.
 - Bands are rewritten only when the log is full, or has fewer free slots than a revision has blocks.
   Those count among `rewrites` too. There's nothing to flush or close.
-- `rewrites` starts at 0 for each Store, and doesn't count one that recovery finished.
+- `rewrites` starts at 0 for each Store, and doesn't count one that was cut short or that recovery
+  finished. It does count those that an interrupted call finished before its cut.

@@ -57,6 +57,11 @@ Refusal is Shown {
   }
 }
 
+// What an interrupted call may have done to the disk that the map doesn't show.
+type Doubt =
+  | nothing
+  | rewrite(band: Size)  // The band may be ruined, but the band buffer has all of its tiles.
+
 // A Store remembers what's on its disk, so it mustn't be used with another disk. It refuses reads,
 // writes and revisions once another Store has opened or formatted its own.
 pub unique type Store {
@@ -69,6 +74,7 @@ pub unique type Store {
 
   // After a write fails, only the disk knows how far it got.
   was_interrupted: Bool = false,
+  doubt: Doubt = :nothing,
 
   // How many bands this Store has rewritten to make room in the log.
   pub readonly rewrites: Int = 0,
@@ -113,10 +119,10 @@ spec fn Store.reads_were_faithful(self) -> Bool {
   every Drive.read(first, found) returned _ { @disk.now.shows(first, found) }
 }
 
-// A call is refused if the Store was interrupted, or its block or size is wrong. Otherwise it's
-// refused exactly if the disk's header is read and isn't this Store's.
+// A call is refused if its block or size is wrong. Otherwise it's refused exactly if the disk's
+// header is read and isn't this Store's.
 spec fn Store.is_refused_rightly(self, block: Int, size: Size, is_refused: Bool) -> Bool {
-  if @was_interrupted or not 0 <= block < @blocks() or size != @block_size() {
+  if not 0 <= block < @blocks() or size != @block_size() {
     is_refused
   } else {
     @is_refused_by_header(is_refused)
@@ -365,7 +371,7 @@ pub fn Store.revision_limit(self) -> Size {
   min(@layout.slots, @blocks())
 }
 
-// Returns what was last written to a block.
+// Returns what was last written to a block. An interrupted Store can still do this.
 pub fn Store.read(self, block: Int) -> List<u8> fails Refusal | PowerLost uses Drive {
   claim @is_refused_rightly(block, @block_size(), fails Refusal)
   claim (fails PowerLost) == (Drive.read failed _)
@@ -386,7 +392,13 @@ pub fn Store.read_into(self, block: Int, edit contents: [u8]) fails Refusal | Po
   if @refusal(block, contents.size) is some(reason) { fail reason }
   if header.has_changed(@disk, @layout, @header) { fail :out_of_date }
 
-  sector = match @log.find(@layout.band_of(block), block) {
+  band = @layout.band_of(block)
+  if @doubt is :rewrite(rewritten) and rewritten == band {
+    contents.copy_from(@band_buffer.chunk(@layout.place_in_band(block), contents.size))
+    return
+  }
+
+  sector = match @log.find(band, block) {
     some(entry) => @layout.slot_start(entry.slot)
     none => @layout.home_of(block)
   }
@@ -396,9 +408,14 @@ pub fn Store.read_into(self, block: Int, edit contents: [u8]) fails Refusal | Po
 }
 
 // Replaces a block. Once this returns, the update survives any power cut. If the power is lost
-// first, the block is wholly old or wholly new, and this Store refuses every later call.
+// first, the block is wholly old or wholly new, and from then on this Store can only read.
 pub fn Store.write(edit self, block: Int, contents: [u8]) fails Refusal | PowerLost uses Drive {
-  claim (old self).is_refused_rightly(block, contents.size, fails Refusal)
+  claim if old @was_interrupted {
+    fails Refusal
+  } else {
+    (old self).is_refused_rightly(block, contents.size, fails Refusal)
+  }
+
   claim if fails Refusal { Drive.write never called and identical(self, old self) }
   claim before Drive.write(_, _) { header.has_changed(_, _, old @header) returned false }
   claim (fails PowerLost) == (Drive.read failed _ or Drive.write failed _)
@@ -425,6 +442,7 @@ pub fn Store.write(edit self, block: Int, contents: [u8]) fails Refusal | PowerL
     backlogs[band].entries.size * backlogs.size >= backlogs.sum(backlog => backlog.entries.size)
   }
 
+  if @was_interrupted { fail :needs_recovery }
   if @refusal(block, contents.size) is some(reason) { fail reason }
 
   @was_interrupted = true
@@ -452,7 +470,7 @@ pub fn Store.write(edit self, block: Int, contents: [u8]) fails Refusal | PowerL
 
 // Replaces all of these blocks, or none. If one is listed more than once, its last contents win.
 // Once this returns, the revision survives any power cut. If the power is lost first, the blocks
-// are all old or all new, and this Store refuses every later call.
+// are all old or all new, and from then on this Store can only read.
 pub fn Store.revise(edit self, revision: [Update]) fails Refusal | PowerLost uses Drive {
   spec is_acceptable = not old @was_interrupted
     and (old self).suits(revision)
@@ -541,7 +559,7 @@ spec fn is_latest_in(latest: Map<Size, Size>, revision: [Update]) -> Bool {
 
 // Checks each entry, and returns the position of each block's last one.
 fn Store.latest_in(self, revision: [Update]) -> Map<Size, Size> fails Refusal {
-  claim if not @was_interrupted { succeeds == @suits(revision) }
+  claim succeeds == @suits(revision)
   claim if succeeds {
     is_latest_in(result, revision) and result.size == blocks_in(revision)
   }
@@ -768,7 +786,6 @@ fn Store.record_revision(edit self, staged: Map<Size, Entry>) {
 }
 
 fn Store.refusal(self, block: Int, size: Size) -> Refusal? {
-  if @was_interrupted { return :needs_recovery }
   if not 0 <= block < @blocks() { return :no_such_block(block) }
   if size != @block_size() { return :wrong_size(size) }
   none
@@ -866,7 +883,9 @@ fn Store.clean(edit self, band: Size) {
 
   @merge(band)
   proof image.a_backlog_is_ahead_of_its_band(was, @log, band, @last_sequence)
+  @doubt = :rewrite(band)
   bands.rewrite(edit @disk, @layout, band, @last_sequence, @band_buffer)
+  @doubt = :nothing
   @log.clear_band(band)
   @rewrites += 1
   if @rewrites % @layout.bands == 0 { @log.fade_history() }

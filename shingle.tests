@@ -50,12 +50,12 @@ test "a bad block number or size is refused, and harms nothing" {
   expect store.write(0, tile(1)) succeeds
 }
 
-test "a store whose write was interrupted refuses to go on" {
+test "a store whose write was interrupted can read, but not write" {
   var store = Store.format(tiny_block_size)
   Drive.cut_power_after(1)
   expect store.write(0, tile(1)) fails PowerLost {}
   Drive.restore_power()
-  expect store.read(0) fails :needs_recovery
+  expect store.read(0) == tile(0)
   expect store.write(1, tile(2)) fails :needs_recovery
 }
 
@@ -188,7 +188,8 @@ test "a cleaning that can't read its band loses nothing" {
     expect first.write(4, tile(5)) fails PowerLost {}
   }
 
-  expect first.read(0) fails :needs_recovery
+  expect first.write(4, tile(5)) fails :needs_recovery
+  for block, version in [1, 2, 3, 4, 0] { expect first.read(block) == tile(version) }
   second = Store.open()
   for block, version in [1, 2, 3, 4, 0] { expect second.read(block) == tile(version) }
 }
@@ -203,7 +204,8 @@ test "a write that can't read the header is interrupted, and loses nothing" {
   expect first.write(4, tile(5)) fails PowerLost {}
 
   Drive.restore_power()
-  expect first.read(0) fails :needs_recovery
+  expect first.write(4, tile(5)) fails :needs_recovery
+  for block, version in [1, 2, 3, 4, 0] { expect first.read(block) == tile(version) }
   second = Store.open()
   for block, version in [1, 2, 3, 4, 0] { expect second.read(block) == tile(version) }
 }

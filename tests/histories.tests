@@ -8,8 +8,8 @@ import ../simulator { SimulatedDisk }
 import ../src/fixtures { every_sector, random_tear, tile, tiny }
 
 // A Store is in doubt after an opening or a format was cut short, and may refuse or carry on.
-type Standing = owner | in_doubt | replaced | interrupted
-type User { store: Store, standing: Standing }
+type Standing = owner | in_doubt | replaced
+type User { store: Store, standing: Standing, was_interrupted: Bool = false }
 
 type History {
   disk: SimulatedDisk,
@@ -29,10 +29,7 @@ fn History.erase(edit self, block_size: Size) {
 }
 
 fn History.admit(edit self, take store: Store) {
-  for edit user in @users {
-    if user.standing is not :interrupted { user.standing = :replaced }
-  }
-
+  for edit user in @users { user.standing = :replaced }
   @users.push(User { store, standing: :owner })
 }
 
@@ -78,10 +75,15 @@ fn History.open(edit self) {
 
 fn History.read(edit self, user: Size, block: Size) {
   found = with Drive = edit @disk { @users[user].store.read(block) } catch Refusal(reason) {
-    return @expect_refused(user, reason)
+    return @expect_out_of_date(user, reason)
   }
 
   @expect_served(user)
+  if @users[user].was_interrupted {
+    expect found == tile(@versions[block][0], @block_size)
+    return
+  }
+
   @versions[block].retain(version => found == tile(version, @block_size))
   expect @versions[block].size == 1
 }
@@ -101,16 +103,20 @@ fn History.write(edit self, user: Size, block: Size) {
   } catch e {
     if e is Refusal(reason) {
       expect @disk.sectors_written == written
-      return @expect_refused(user, reason)
+      if not @users[user].was_interrupted { return @expect_out_of_date(user, reason) }
+      expect reason == :needs_recovery
+      return
     }
 
     @expect_served(user)
-    @users[user].standing = :interrupted
+    expect not @users[user].was_interrupted
+    @users[user].was_interrupted = true
     @versions[block].push(@last_version)
     return
   }
 
   @expect_served(user)
+  expect not @users[user].was_interrupted
   @versions[block] = [@last_version]
 }
 
@@ -119,10 +125,9 @@ fn History.expect_served(self, user: Size) {
   expect @half_formatted is none
 }
 
-fn History.expect_refused(self, user: Size, reason: Refusal) {
+fn History.expect_out_of_date(self, user: Size, reason: Refusal) {
   expect @users[user].standing is not :owner
-  expect reason
-    == if @users[user].standing is :interrupted { Refusal.needs_recovery } else { :out_of_date }
+  expect reason == :out_of_date
 }
 
 fn History.step(edit self) {

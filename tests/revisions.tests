@@ -67,7 +67,7 @@ test "a Store that's out of date is told so only if its revision is otherwise go
   expect Drive.sectors_written == written
 }
 
-test "a Store whose revision was interrupted refuses everything as that" {
+test "a Store whose revision was interrupted refuses every revision as that" {
   var store = Store.format()
   Drive.cut_power_after(5)
   expect store.revise([update(7, 1)]) fails PowerLost {}
@@ -123,7 +123,7 @@ fn expect_a_final_outcome(take disk: SimulatedDisk) {
       Drive.cut_power_after(cut, tears[cut % 4])
       expect store.revise(revision_of(patch, 2)) fails PowerLost {}
       Drive.restore_power()
-      expect store.read(5) fails :needs_recovery
+      expect holds(store, patch, 1)
       expect store.write(5, filled(3)) fails :needs_recovery
       expect store.revise([]) fails :needs_recovery
       for sectors in [cut % 5, cut % 3] {

@@ -61,6 +61,7 @@ Refusal is Shown {
 type Doubt =
   | nothing
   | rewrite(band: Size)  // The band may be ruined, but the band buffer has all of its tiles.
+  | landing(updates: Map<Size, Entry>)  // The call was cut in its last sector, so these may count.
 
 // A Store remembers what's on its disk, so it mustn't be used with another disk. It refuses reads,
 // writes and revisions once another Store has opened or formatted its own.
@@ -371,7 +372,8 @@ pub fn Store.revision_limit(self) -> Size {
   min(@layout.slots, @blocks())
 }
 
-// Returns what was last written to a block. An interrupted Store can still do this.
+// Returns what was last written to a block. An interrupted Store gives what the next opening will
+// find, which is what the block held before that call, unless the call landed in its last sector.
 pub fn Store.read(self, block: Int) -> List<u8> fails Refusal | PowerLost uses Drive {
   claim @is_refused_rightly(block, @block_size(), fails Refusal)
   claim (fails PowerLost) == (Drive.read failed _)
@@ -398,13 +400,24 @@ pub fn Store.read_into(self, block: Int, edit contents: [u8]) fails Refusal | Po
     return
   }
 
-  sector = match @log.find(band, block) {
+  sector = match @newest_copy(block) {
     some(entry) => @layout.slot_start(entry.slot)
     none => @layout.home_of(block)
   }
 
   Drive.read(sector, edit contents)
   proof image.a_tile_is_where_the_map_says(@image(), @log, block, sector, contents)
+}
+
+// Where the log has a block, if it does. Only the disk knows whether an update in doubt counts.
+fn Store.newest_copy(self, block: Size) -> Entry? {
+  if @doubt is :landing(updates)
+      and updates.get(block) is some(entry)
+      and revisions.has_landed(@disk, @layout, block, entry) {
+    return entry
+  }
+
+  @log.find(@layout.band_of(block), block)
 }
 
 // Replaces a block. Once this returns, the update survives any power cut. If the power is lost
@@ -639,7 +652,10 @@ fn Store.log_revision(edit self, revision: [Update], latest: Map<Size, Size>) {
   spec unlanded = @image()
   proof image.the_map_stays_right(was, unlanded, @log, old @last_sequence)
   prove if applies and @disk.is_faithful { was.is_like(unlanded) and unlanded.may_land(staged) }
-  revisions.land(edit @disk, @layout, proof_only(staged))
+  revisions.land(edit @disk, @layout, proof_only(staged)) catch e {
+    @doubt = :landing(staged)
+    fail e
+  }
 
   spec unrecorded = @log
   @record_revision(staged)
@@ -839,7 +855,7 @@ fn Store.log_update(edit self, block: Size, contents: [u8]) {
 
   slot = @log.take_slot() else panic("cleaning frees at least one slot")
   @last_sequence += 1
-  spec entry = Entry { slot, sequence: @last_sequence }
+  entry = Entry { slot, sequence: @last_sequence }
   proof if (old self).is_in_step() {
     prove (old @log).listings(slot) == @log.listings(slot) + 1
     prove @log.listings(slot) == 0 and slot < @layout.slots
@@ -855,10 +871,13 @@ fn Store.log_update(edit self, block: Size, contents: [u8]) {
   proof image.marking(@disk, @layout, :slot_marker(slot), :update(block, @last_sequence))
   proof image.marking_a_slot_is_safe(@image(), @next_image(), block, entry)
   spec filled = @image()
-  @disk.write_marker(@layout.slot_marker_sector(slot), :update(block, @last_sequence))
+  @disk.write_marker(@layout.slot_marker_sector(slot), :update(block, @last_sequence)) catch e {
+    @doubt = :landing(Map.of_pairs([(block, entry)]))
+    fail e
+  }
 
   spec unrecorded = @log
-  @log.record(@layout.band_of(block), block, Entry { slot, sequence: @last_sequence })
+  @log.record(@layout.band_of(block), block, entry)
   proof image.the_map_follows_an_update(filled, @image(), unrecorded, @log, block, entry)
 }
 

@@ -120,6 +120,13 @@ pub fn Disk.read_marker(edit self, sector: Size) -> Marker? {
   decode(bytes)
 }
 
+// The same as `read_marker`, for a caller that can't change its Disk.
+pub fn Disk.peek_marker(self, sector: Size) -> Marker? {
+  var bytes = [u8(0); sector_size]
+  Drive.read(sector, edit bytes)
+  decode(bytes)
+}
+
 // Whether the sector is all zeros, which a torn marker needn't be.
 pub fn Disk.is_blank(edit self, sector: Size) -> Bool {
   claim identical(@now, old @now)

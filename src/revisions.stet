@@ -69,6 +69,13 @@ pub fn land(edit disk: Disk, layout: Layout, staged: ProofOnly<Map<Size, Entry>>
   disk.write_marker(layout.spare_marker_sector(), none)
 }
 
+// Whether an update counts, once the write or revision that logged it was cut in its last sector.
+// A revision's marker is gone after it's undone too, but then so is the update's.
+pub fn has_landed(disk: Disk, layout: Layout, block: Size, entry: Entry) -> Bool {
+  disk.peek_marker(layout.slot_marker_sector(entry.slot)) == :update(block, entry.sequence)
+    and disk.peek_marker(layout.spare_marker_sector()) is not some(:revising(_))
+}
+
 // Undoes the revision that a power cut interrupted, if there is one. Its marker goes last, so this
 // can be started again any number of times.
 pub fn recover(edit disk: Disk, layout: Layout) {

@@ -79,11 +79,6 @@ fn History.read(edit self, user: Size, block: Size) {
   }
 
   @expect_served(user)
-  if @users[user].was_interrupted {
-    expect found == tile(@versions[block][0], @block_size)
-    return
-  }
-
   @versions[block].retain(version => found == tile(version, @block_size))
   expect @versions[block].size == 1
 }

@@ -2,7 +2,7 @@
 
 import ../drive { Drive, PowerLost, quarter_gigabyte }
 import ../shingle { Store, Update }
-import ../simulator { SimulatedDisk }
+import ../simulator { SimulatedDisk, Tear }
 import ../src/fixtures { filled }
 
 with Drive = SimulatedDisk(quarter_gigabyte)
@@ -125,4 +125,25 @@ test "an interrupted Store reads a band that it was halfway through rewriting" {
 
   _ = Store.open()
   for block in 0..3613 { expect store.read(block * 2) fails :out_of_date }
+}
+
+test "a write that's cut in its last sector reads as the next opening will find it" {
+  (tear, byte) = each((Tear.noise, u8(1)), (Tear.prefix(511), u8(1)), (Tear.prefix(512), u8(3)))
+  var a = with_two_tiles()
+  Drive.cut_power_after(8, tear)
+  expect a.write(7, filled(3)) fails PowerLost {}
+  Drive.restore_power()
+  expect holds(a, [7], byte) and holds(a, [300], 2)
+  expect holds(Store.open(), [7], byte)
+}
+
+test "a revision that's cut in its last sector reads as the next opening will find it" {
+  (tear, byte) = each((Tear.prefix(0), u8(1)), (Tear.prefix(1), u8(2)), (Tear.noise, u8(2)))
+  var a = Store.format()
+  for block in [5, 6, 300, 600] { a.write(block, filled(1)) }
+  Drive.cut_power_after(29, tear)
+  expect a.revise(revision_of([5, 300, 600], 2)) fails PowerLost {}
+  Drive.restore_power()
+  expect holds(a, [5, 300, 600], byte) and holds(a, [6], 1)
+  expect holds(Store.open(), [5, 300, 600], byte)
 }

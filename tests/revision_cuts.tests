@@ -3,7 +3,7 @@
 
 import random
 import ../drive { Drive, Geometry, PowerLost }
-import ../shingle { Store, Update }
+import ../shingle { Refusal, Store, Update }
 import ../simulator { SimulatedDisk, Tear }
 import ../src/fixtures {
   format_the_old_way, random_small_disk, random_tear, tears, tile, tiny, tiny_block_size,
@@ -147,6 +147,60 @@ test "no tear brings back a marker that an earlier one spoiled" {
   }
 }
 
+// Makes these calls, and cuts the power this many sectors into the last. Returns the interrupted
+// Store with the power back, or none if that call finished first.
+fn Chart.interrupt(edit self, calls: [Call], cut: Size, tear: Tear) -> Store? {
+  var store = @open()
+  for at, call in calls {
+    if at == calls.size - 1 { @disk.cut_power_after(cut, tear) }
+    @call(edit store, call) catch PowerLost(_) {
+      for block in 0..store.blocks() {
+        with Drive = edit @disk { expect store.read(block) fails PowerLost {} }
+      }
+
+      @disk.restore_power()
+      return store
+    }
+  }
+
+  @disk.restore_power()
+  none
+}
+
+// The interrupted Store shows these versions for as long as it reads, and so does the next one,
+// however its opening is cut. An old disk's Store is never out of date, so it reads throughout.
+fn Chart.expect_to_stay(take self, interrupted: Store, versions: [Int], tear: Tear) {
+  (@versions, @if_landed) = (versions, none)
+  written = @disk.sectors_written
+  expect @shows(interrupted, versions) and @disk.sectors_written == written
+  for cut in 0..@disk.shape.sectors() {
+    var chart = copy self
+    was_cut = chart.is_cut([], cut, tear)
+    is_right = chart.shows(interrupted, versions) catch Refusal(reason) { reason == :out_of_date }
+    expect is_right
+    chart.run([])
+    if not was_cut { break }
+  }
+}
+
+test "an interrupted Store reads the old tiles, unless its call landed in its last sector" {
+  set_time_limit(120s)
+  (tear, second_tear) = (each(tears), each(tears))
+  fresh = Chart(tiny, tiny_block_size, is_old: each(false, true))
+  all_calls = workload + aftermath
+  for at, call in all_calls {
+    calls = all_calls[..at + 1]
+    lands = if call is :write(_) { tear == :prefix(512) } else { tear != :prefix(0) }
+    for cut in 0..tiny.sectors() * 3 {
+      var chart = copy fresh, later = copy fresh
+      store = chart.interrupt(calls, cut, tear) else break
+      is_last_sector = later.interrupt(calls, cut + 1, tear) is none
+      versions = if is_last_sector and lands { later.versions } else { chart.versions }
+      chart.expect_to_stay(store, versions, second_tear)
+    }
+  }
+}
+
 fn Chart.random_call(self, edit rng: random.Rng) -> Call {
   if rng.chance(0.4) { return :write(rng.below(@versions.size)) }
   blocks = List.filled_by(rng.between(0, @limit), _ => rng.below(@versions.size))
@@ -167,4 +221,24 @@ test "revisions land wholly or not at all on a disk of any shape" (seed: u64, is
 
   chart.run([:revise(List.filled_by(chart.limit, block => block))])
   chart.run([])
+}
+
+test "an interrupted Store reads what the next opening finds, on a disk of any shape" (
+  seed: u64,
+  is_old: Bool,
+) {
+  var rng = random.new(seed)
+  (shape, block_size) = random_small_disk(edit rng, is_old)
+  var chart = Chart(shape, block_size, is_old)
+  for _ in 0..20 {
+    calls = List.filled_by(rng.between(1, 5), _ => chart.random_call(edit rng))
+    cut = rng.below(if rng.chance(0.5) { 8 } else { 60 })
+    store = chart.interrupt(calls, cut, random_tear(edit rng)) else continue
+    if chart.if_landed.take() is some(landed) and chart.shows(store, landed) {
+      chart.versions = landed
+    }
+
+    expect chart.shows(store, chart.versions)
+    chart.run([])
+  }
 }

@@ -108,8 +108,8 @@ test "single writes replace some of a revision's blocks, and the rest stay" {
   }
 }
 
-// Cuts a revision of three blocks at each of its sectors, and then two openings. Whatever the next
-// opening finds has to outlast a write, a revision and many rewrites.
+// Cuts a revision of three blocks at each of its sectors, and then two openings. What the
+// interrupted Store reads has to outlast a write, a revision and many rewrites.
 fn expect_a_final_outcome(take disk: SimulatedDisk) {
   patch: List<Int> = [5, 300, 600]
   with Drive = edit disk {
@@ -123,7 +123,8 @@ fn expect_a_final_outcome(take disk: SimulatedDisk) {
       Drive.cut_power_after(cut, tears[cut % 4])
       expect store.revise(revision_of(patch, 2)) fails PowerLost {}
       Drive.restore_power()
-      expect holds(store, patch, 1)
+      found: u8 = if cut == 29 { 2 } else { 1 }  // Tearing its last sector lands it.
+      expect holds(store, patch, found)
       expect store.write(5, filled(3)) fails :needs_recovery
       expect store.revise([]) fails :needs_recovery
       for sectors in [cut % 5, cut % 3] {
@@ -133,8 +134,7 @@ fn expect_a_final_outcome(take disk: SimulatedDisk) {
       }
 
       store = Store.open()
-      found = store.read(5)[0]
-      expect found is 1 | 2 and holds(store, patch, found)
+      expect holds(store, patch, found)
       for step in 0..3 {
         match step {
           0 => store.write(9, filled(3))

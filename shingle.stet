@@ -86,8 +86,12 @@ pub unique type Store {
   // Each call leaves what the next call needs, or else what recovery does.
   claim every pub method {
     if (old self).is_ready() and @disk.is_faithful {
-      @layout == old @layout and @image().is_sound() and (@was_interrupted or @is_ready())
+      @layout == old @layout and @image().is_sound() and (@can_still_read() or @is_ready())
     }
+  }
+  // An interrupted Store stays just as it is, and never writes again.
+  claim every pub method {
+    if old @was_interrupted { identical(self, old self) and Drive.write never called }
   }
 
 // Each slot is either free or one block's, so an update can't land on a copy that's still needed.
@@ -106,19 +110,28 @@ spec fn Store.is_ready(self) -> Bool {
 spec fn Store.is_in_step(self) -> Bool {
   @image().is_sound()
     and @is_owner()
+    and @doubt is :nothing
     and @image().is_at_rest()
     and @image().is_mapped_by(@log)
     and @image().has_no_update_after(@last_sequence)
     and every slot: Int { @log.listings(slot) == Int(0 <= slot < @layout.slots) }
 }
 
+// The Store was interrupted, and between its map and its doubt it knows where each tile is.
+spec fn Store.can_still_read(self) -> Bool {
+  @disk.is_faithful and @was_interrupted and @image().fits() and @is_owner() and @finds_every_tile()
+}
+
+spec fn Store.finds_every_tile(self) -> Bool {
+  match @doubt {
+    :nothing => @image().maps_all(@log)
+    :rewrite(band) => @image().maps_all_but_band(@log, band, @band_buffer)
+    :landing(updates) => @image().maps_all_but_landed(@log, updates)
+  }
+}
+
 // The disk's header is as this Store left it.
 spec fn Store.is_owner(self) -> Bool { @header == @image().header() }
-
-// Each read so far gave what's on the disk.
-spec fn Store.reads_were_faithful(self) -> Bool {
-  every Drive.read(first, found) returned _ { @disk.now.shows(first, found) }
-}
 
 // A call is refused if its block or size is wrong. Otherwise it's refused exactly if the disk's
 // header is read and isn't this Store's.
@@ -167,7 +180,7 @@ pub fn Store.format(block_size: Int = 4096) -> Store fails Misfit | PowerLost us
 
 // The label goes first and comes back last, so a disk that's half erased can't be opened.
 fn Store.erase(edit self, shape: Dimensions) {
-  proved require not @layout.is_old()
+  proved require not @layout.is_old(), @doubt is :nothing
   proved require @log.is_empty(@layout.bands), every slot: Int { @log.listings(slot) == 0 }
   claim if succeeds {
     every slot: Int { @log.listings(slot) == Int(0 <= slot < @layout.slots) }
@@ -277,6 +290,7 @@ spec fn has_changed_shape() -> Bool {
 }
 
 fn Store.recover(edit self) {
+  proved require @doubt is :nothing
   proved require @log.is_empty(@layout.bands), every slot: Int { @log.listings(slot) == 0 }
 
   // Whatever power cuts have left can be opened, and no tile changes, even if this is cut too.
@@ -309,6 +323,7 @@ fn Store.without_slots(layout: Layout) -> Store { Store { layout, log: LogMap(la
 
 // Rebuilds the map and the last sequence number from the markers.
 fn Store.scan_log(edit self) {
+  proved require @doubt is :nothing
   proved require @log.is_empty(@layout.bands), every slot: Int { @log.listings(slot) == 0 }
 
   spec was = (old self).image()
@@ -377,7 +392,11 @@ pub fn Store.revision_limit(self) -> Size {
 pub fn Store.read(self, block: Int) -> List<u8> fails Refusal | PowerLost uses Drive {
   claim @is_refused_rightly(block, @block_size(), fails Refusal)
   claim (fails PowerLost) == (Drive.read failed _)
-  claim if succeeds and @is_ready() and @reads_were_faithful() { result == @image().tile(block) }
+  claim if succeeds and (@is_ready() or @can_still_read()) and @disk.was_read_faithfully() {
+    result == @image().tile(block)
+  }
+
+  claim never uses Drive.write
 
   var contents = List.filled(@block_size(), u8(0))
   @read_into(block, edit contents)
@@ -388,29 +407,37 @@ pub fn Store.read(self, block: Int) -> List<u8> fails Refusal | PowerLost uses D
 pub fn Store.read_into(self, block: Int, edit contents: [u8]) fails Refusal | PowerLost uses Drive {
   claim @is_refused_rightly(block, contents.size, fails Refusal)
   claim (fails PowerLost) == (Drive.read failed _)
-  claim if succeeds and @is_ready() and @reads_were_faithful() { contents == @image().tile(block) }
+  claim if succeeds and (@is_ready() or @can_still_read()) and @disk.was_read_faithfully() {
+    contents == @image().tile(block)
+  }
+
   claim never uses Drive.write
 
   if @refusal(block, contents.size) is some(reason) { fail reason }
   if header.has_changed(@disk, @layout, @header) { fail :out_of_date }
 
-  band = @layout.band_of(block)
-  if @doubt is :rewrite(rewritten) and rewritten == band {
+  proof image.the_map_finds_every_tile(@image(), @log)
+  if @doubt is :rewrite(band) and band == @layout.band_of(block) {
     contents.copy_from(@band_buffer.chunk(@layout.place_in_band(block), contents.size))
     return
   }
 
-  sector = match @newest_copy(block) {
+  found = @newest_copy(block)
+  sector = match found {
     some(entry) => @layout.slot_start(entry.slot)
     none => @layout.home_of(block)
   }
 
   Drive.read(sector, edit contents)
-  proof image.a_tile_is_where_the_map_says(@image(), @log, block, sector, contents)
+  proof image.a_tile_is_in_its_copy(@image(), block, found, sector, contents)
 }
 
 // Where the log has a block, if it does. Only the disk knows whether an update in doubt counts.
 fn Store.newest_copy(self, block: Size) -> Entry? {
+  claim if succeeds and @image().fits() and @finds_every_tile() and @disk.was_read_faithfully() {
+    @doubt == :rewrite(@layout.band_of(block)) or @image().has_copy(block, result)
+  }
+
   if @doubt is :landing(updates)
       and updates.get(block) is some(entry)
       and revisions.has_landed(@disk, @layout, block, entry) {
@@ -446,6 +473,13 @@ pub fn Store.write(edit self, block: Int, contents: [u8]) fails Refusal | PowerL
       and (fails or @is_ready())
   }
 
+  // After a cut the Store can still read, and only one in the last sector can change a block.
+  claim if (old self).is_ready() and @disk.is_faithful and fails PowerLost {
+    @can_still_read()
+      and ((old self).image().has_same_tiles(@image())
+        or Disk.write_marker(written: :update(block, @last_sequence)) failed _)
+  }
+
   // An update costs one rewrite at most, and none while a slot is free.
   claim bands.rewrite.calls.size <= Int((old @log).free_slots() == 0)
 
@@ -458,6 +492,7 @@ pub fn Store.write(edit self, block: Int, contents: [u8]) fails Refusal | PowerL
   if @was_interrupted { fail :needs_recovery }
   if @refusal(block, contents.size) is some(reason) { fail reason }
 
+  proof image.the_map_finds_every_tile(@image(), @log)
   @was_interrupted = true
   if header.has_changed(@disk, @layout, @header) {
     @was_interrupted = false
@@ -506,6 +541,11 @@ pub fn Store.revise(edit self, revision: [Update]) fails Refusal | PowerLost use
       and (fails or @is_ready())
   }
 
+  // After a cut the Store can still read, and only one in the last sector can change a block.
+  claim if (old self).is_ready() and @disk.is_faithful and fails PowerLost {
+    @can_still_read() and ((old self).image().has_same_tiles(@image()) or revisions.land failed _)
+  }
+
   // A band is only rewritten while the log lacks room.
   claim before Store.clean(store, _) { store.log.free_slots() < blocks_in(revision) }
   claim never uses bands.rewrite except [Store.clean]
@@ -514,6 +554,7 @@ pub fn Store.revise(edit self, revision: [Update]) fails Refusal | PowerLost use
   latest = @latest_in(revision)
   if latest.size > @revision_limit() { fail :too_many_blocks(@revision_limit()) }
 
+  proof image.the_map_finds_every_tile(@image(), @log)
   @was_interrupted = true
   if header.has_changed(@disk, @layout, @header) {
     @was_interrupted = false
@@ -597,7 +638,7 @@ fn Store.make_room(edit self, slots: Size) {
     @image().is_sound()
       and was.has_same_owner(@image())
       and was.has_same_tiles(@image())
-      and (fails or @is_in_step())
+      and if fails { @finds_every_tile() } else { @is_in_step() }
   }
 
   claim every slot: Int { @log.listings(slot) == (old @log).listings(slot) }
@@ -633,12 +674,18 @@ fn Store.log_revision(edit self, revision: [Update], latest: Map<Size, Size>) {
       and (fails or @is_in_step())
   }
 
+  claim if fails and applies and @disk.is_faithful { @finds_every_tile() }
+  claim if fails and applies and @disk.is_faithful {
+    was.has_same_tiles(@image()) or revisions.land failed _
+  }
+
   claim if succeeds {
     every slot: Int { @log.listings(slot) == (old @log).listings(slot) }
   }
 
   claim fails == (Drive.read failed _ or Drive.write failed _)
 
+  proof image.the_map_finds_every_tile(was, @log)
   revisions.begin(edit @disk, @layout, @last_sequence)
 
   // The copies that count are the same at each step until the revision lands.
@@ -653,6 +700,7 @@ fn Store.log_revision(edit self, revision: [Update], latest: Map<Size, Size>) {
   proof image.the_map_stays_right(was, unlanded, @log, old @last_sequence)
   prove if applies and @disk.is_faithful { was.is_like(unlanded) and unlanded.may_land(staged) }
   revisions.land(edit @disk, @layout, proof_only(staged)) catch e {
+    proof image.a_cut_landing_hides_no_tile(unlanded, @image(), @log, staged)
     @doubt = :landing(staged)
     fail e
   }
@@ -680,13 +728,16 @@ fn Store.stage_revision(
     }
 
   claim if @disk.is_faithful { (old @disk).is_faithful }
-  claim if applies and @disk.is_faithful { was.is_like(@image()) and was.has_same_owner(@image()) }
+  claim if applies and @disk.is_faithful {
+    was.is_like(@image())
+      and was.has_same_owner(@image())
+      and @image().revising_after() == was.revising_after()
+  }
+
   claim if succeeds and applies and @disk.is_faithful {
-    @image().revising_after() == was.revising_after()
-      and @image().has_staged_just(result)
-      and every block: Size {
-        @holds_staged(revision, latest.get(block), result.get(block))
-      }
+    @image().has_staged_just(result) and every block: Size {
+      @holds_staged(revision, latest.get(block), result.get(block))
+    }
   }
 
   claim identical(@log.backlogs, (old @log).backlogs) and @last_sequence >= old @last_sequence
@@ -822,7 +873,10 @@ fn Store.log_update(edit self, block: Size, contents: [u8]) {
       and was.has_same_owner(@image())
       and was.has_same_tiles_but(@image(), block)
       and (@image().tile(block) == contents or (fails and @image().tile(block) == was.tile(block)))
-      and (fails or @is_in_step())
+      and (succeeds
+        or was.has_same_tiles(@image())
+        or Disk.write_marker(written: :update(block, @last_sequence)) failed _)
+      and if fails { @finds_every_tile() } else { @is_in_step() }
   }
 
   claim if succeeds {
@@ -866,13 +920,16 @@ fn Store.log_update(edit self, block: Size, contents: [u8]) {
   proof image.writing(@disk, @layout, :slot(slot), contents)
   proof image.filling_a_free_slot_is_safe(@image(), @next_image(), slot)
   proof image.the_map_stays_right(@image(), @next_image(), @log, old @last_sequence)
+  proof image.the_map_finds_every_tile(@image(), @log)
   @disk.write(@layout.slot_start(slot), contents)
 
   proof image.marking(@disk, @layout, :slot_marker(slot), :update(block, @last_sequence))
   proof image.marking_a_slot_is_safe(@image(), @next_image(), block, entry)
   spec filled = @image()
   @disk.write_marker(@layout.slot_marker_sector(slot), :update(block, @last_sequence)) catch e {
-    @doubt = :landing(Map.of_pairs([(block, entry)]))
+    updates = Map.of_pairs([(block, entry)])
+    proof image.a_cut_update_hides_no_tile(filled, @image(), @log, block, entry, updates)
+    @doubt = :landing(updates)
     fail e
   }
 
@@ -889,7 +946,7 @@ fn Store.clean(edit self, band: Size) {
     @image().is_sound()
       and was.has_same_owner(@image())
       and was.has_same_tiles(@image())
-      and (fails or @is_in_step())
+      and if fails { @finds_every_tile() } else { @is_in_step() }
   }
 
   claim every slot: Int { @log.listings(slot) == (old @log).listings(slot) }
@@ -900,11 +957,15 @@ fn Store.clean(edit self, band: Size) {
   claim before LogMap.clear_band(_, cleared) { bands.rewrite(band: cleared) returned _ }
   claim if fails { identical(@log, old @log) }
 
+  proof image.the_map_finds_every_tile(was, @log)
   @merge(band)
   proof image.a_backlog_is_ahead_of_its_band(was, @log, band, @last_sequence)
-  @doubt = :rewrite(band)
-  bands.rewrite(edit @disk, @layout, band, @last_sequence, @band_buffer)
-  @doubt = :nothing
+  bands.rewrite(edit @disk, @layout, band, @last_sequence, @band_buffer) catch e {
+    proof image.a_cut_rewrite_hides_no_tile(was, @image(), @log, band, @band_buffer)
+    @doubt = :rewrite(band)
+    fail e
+  }
+
   @log.clear_band(band)
   @rewrites += 1
   if @rewrites % @layout.bands == 0 { @log.fade_history() }

@@ -55,6 +55,7 @@ pub fn rewrite(edit disk: Disk, layout: Layout, band: Size, through: Sequence, c
     now.is_sound()
       and was.has_same_tiles(now)
       and was.has_same_owner(now)
+      and was.keeps_other_bands(now, band)
       and (fails or (was.merges(now, band, through) and now.is_at_rest()))
   }
 
@@ -242,7 +243,9 @@ fn overwrite(edit disk: Disk, layout: Layout, band: Size, through: Sequence, con
       and was.bytes_in(:spare) == contents
       and contents.size == layout.sectors_of(:spare) * sector_size {
     now = Image.of(disk, layout)
-    was.is_like(now) and (fails or now.is_at_rest())
+    was.is_like(now)
+      and now.marker_in(:spare_marker) == was.marker_in(:spare_marker)
+      and (fails or now.is_at_rest())
   }
 
   claim if disk.is_faithful

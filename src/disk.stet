@@ -122,9 +122,19 @@ pub fn Disk.read_marker(edit self, sector: Size) -> Marker? {
 
 // The same as `read_marker`, for a caller that can't change its Disk.
 pub fn Disk.peek_marker(self, sector: Size) -> Marker? {
+  claim if succeeds and @was_read_faithfully() and @now.has_room(sector, sector_size) {
+    result == @now.marker_at(sector)
+  }
+
   var bytes = [u8(0); sector_size]
   Drive.read(sector, edit bytes)
+  proof shown_bytes_are_decoded(@now, sector, bytes)
   decode(bytes)
+}
+
+// Each read so far gave what's on the disk.
+pub spec fn Disk.was_read_faithfully(self) -> Bool {
+  every Drive.read(first, found) returned _ { @now.shows(first, found) }
 }
 
 // Whether the sector is all zeros, which a torn marker needn't be.

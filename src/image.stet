@@ -7,8 +7,8 @@ import ./layout { Area, Layout, an_area_is_on_the_disk, areas_are_apart }
 import ./log_map { Entry, LogMap }
 import ./marker { Generation, Marker, Sequence }
 
-part proofs/areas, proofs/changes, proofs/cleaning, proofs/format
-part proofs/owners, proofs/recovery, proofs/revisions, proofs/rewrites, proofs/updates
+part proofs/areas, proofs/changes, proofs/cleaning, proofs/format, proofs/owners
+part proofs/reads, proofs/recovery, proofs/revisions, proofs/rewrites, proofs/updates
 
 pub spec data Image { layout: Layout, surface: Surface }
 
@@ -206,11 +206,13 @@ spec fn Image.has_sound_slot(self, slot: Size) -> Bool {
   }
 }
 
-// No rewrite or revision is unfinished.
-pub spec fn Image.is_at_rest(self) -> Bool {
+// No rewrite is unfinished.
+pub spec fn Image.has_whole_bands(self) -> Bool {
   not (@marker_in(:spare_marker) is some(:saved(band, _)) and @is_unfinished(band))
-    and @revising_after() is none
 }
+
+// No rewrite or revision is unfinished.
+pub spec fn Image.is_at_rest(self) -> Bool { @has_whole_bands() and @revising_after() is none }
 
 pub spec fn Image.has_same_tiles(self, now: Image) -> Bool {
   every block: Size { now.tile(block) == @tile(block) }

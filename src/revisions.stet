@@ -22,6 +22,7 @@ pub fn begin(edit disk: Disk, layout: Layout, after: Sequence) {
     now = Image.of(disk, layout)
     was.is_like(now)
       and was.has_same_owner(now)
+      and now.has_whole_bands()
       and (fails or (now.revising_after() == after and now.has_nothing_staged()))
   }
 
@@ -42,6 +43,7 @@ pub fn stage(edit disk: Disk, layout: Layout, block: Size, entry: Entry, content
     now = Image.of(disk, layout)
     was.is_like(now)
       and was.has_same_owner(now)
+      and now.revising_after() == was.revising_after()
       and (fails or was.stages(now, block, entry, contents))
   }
 
@@ -61,7 +63,9 @@ pub fn land(edit disk: Disk, layout: Layout, staged: ProofOnly<Map<Size, Entry>>
   claim if disk.is_faithful { (old disk).is_faithful }
   claim if disk.is_faithful and was.may_land(staged) {
     now = Image.of(disk, layout)
-    was.has_same_owner(now) and (was.lands(now, staged) or (fails and was.is_like(now)))
+    was.has_same_owner(now)
+      and (was.lands(now, staged)
+        or (fails and was.is_like(now) and now.revising_after() is not none))
   }
 
   proof image.marking(disk, layout, :spare_marker, none)
@@ -72,6 +76,13 @@ pub fn land(edit disk: Disk, layout: Layout, staged: ProofOnly<Map<Size, Entry>>
 // Whether an update counts, once the write or revision that logged it was cut in its last sector.
 // A revision's marker is gone after it's undone too, but then so is the update's.
 pub fn has_landed(disk: Disk, layout: Layout, block: Size, entry: Entry) -> Bool {
+  spec now = Image.of(disk, layout)
+  claim if succeeds and disk.was_read_faithfully() and now.fits() and entry.slot < layout.slots {
+    result == now.has_landed(block, entry)
+  }
+
+  proof image.a_marker_is_in_its_area(now, :slot_marker(entry.slot))
+  proof image.a_marker_is_in_its_area(now, :spare_marker)
   disk.peek_marker(layout.slot_marker_sector(entry.slot)) == :update(block, entry.sequence)
     and disk.peek_marker(layout.spare_marker_sector()) is not some(:revising(_))
 }

@@ -75,33 +75,6 @@ pub proof fn a_home_is_in_its_band(layout: Layout, block: Size) {
   claim 0 <= skip and skip + layout.block_sectors <= layout.blocks_per_band * layout.block_sectors
 }
 
-pub proof fn a_tile_is_where_the_map_says(
-  image: Image,
-  log: LogMap,
-  block: Size,
-  sector: Int,
-  contents: [u8],
-) {
-  spec layout = image.layout
-  spec band = layout.band_of(block)
-  spec skip = block % layout.blocks_per_band * layout.block_sectors
-
-  require block < layout.bands * layout.blocks_per_band
-  require contents.size == layout.block_sectors * sector_size
-
-  claim if image.fits()
-      and image.is_at_rest()
-      and image.is_mapped_by(log)
-      and image.surface.shows(sector, contents) {
-    band < log.backlogs.size and match log.backlogs[band].entries.get(block) {
-      some(entry) => if sector == layout.start_of(:slot(entry.slot)) {
-        contents == image.tile(block)
-      }
-      none => if sector == layout.start_of(:band(band)) + skip { contents == image.tile(block) }
-    }
-  }
-}
-
 // The two lemmas that follow are cited just before a write, and say what it will do.
 
 pub proof fn writing(disk: Disk, layout: Layout, area: Area, bytes: [u8]) {

@@ -114,6 +114,7 @@ pub proof fn beginning_a_revision_is_safe(
   prove every slot in 0..layout.slots { not now.has_staged(slot) } by {
     prove was.has_sound_slot(slot)
     if was.last_marker_in(:slot_marker(slot)) is some(:update(block, sequence)) {
+      // Even a marker that a tear could bring back is from before the revision.
       prove sequence <= was.version(block) <= after
     }
   }
@@ -231,6 +232,7 @@ pub proof fn landing_is_safe(disk: Disk, layout: Layout, staged: Map<Size, Entry
   prove every slot in 0..layout.slots { was.keeps_slot_sound(now, slot) } by {
     if was.last_marker_in(:slot_marker(slot)) is some(:update(block, sequence))
         and was.is_staged(sequence) {
+      // A slot that was staged is the revision's own, so it's now its block's newest copy.
       prove staged.get(block) == Entry { slot, sequence }
     }
   }

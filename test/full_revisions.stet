@@ -1,5 +1,6 @@
 // Runs revisions on the 256 MiB disk: many patches, whose cost it prints, and large revisions that
-// are cut all along their length. It checks every block after each.
+// are cut all along their length. It checks every block after each, and after a cut it does so
+// with the interrupted Store too.
 
 import random
 import ../drive { Drive, PowerLost, quarter_gigabyte }
@@ -16,8 +17,7 @@ fn tile(version: Int) -> List<u8> {
   bytes
 }
 
-fn check_every_block(versions: [Int]) {
-  store = Store.open()
+fn check_every_block(store: Store, versions: [Int]) {
   for block, version in versions {
     if store.read(block) != tile(version) { panic("block {block} isn't at version {version}") }
   }
@@ -50,7 +50,7 @@ fn run_patches(as_revisions: Bool) {
   average = (F64(patches * 400) / F64(store.rewrites)).to_fixed(1)
   Console.print("{name}: {elapsed.ms()} ms, {store.rewrites} rewrites, {average} updates for each")
   if store.rewrites * 40 > patches * 400 { panic("too many rewrites") }
-  check_every_block(versions)
+  check_every_block(Store.open(), versions)
 }
 
 // Gives tile 2 to every `stride`th block of a disk that's full of tile 1, with and without cuts.
@@ -63,7 +63,7 @@ fn run_cuts(full: SimulatedDisk, count: Size, stride: Size) {
   var uncut = copy full
   with Drive = edit uncut { Store.open().revise(revision) }
   sectors = uncut.sectors_written - full.sectors_written
-  with Drive = edit uncut { check_every_block(all_new) }
+  with Drive = edit uncut { check_every_block(Store.open(), all_new) }
 
   // The rewrites come first, then nine sectors for each block, and then the one that lands them.
   logging = sectors - 1 - count * 9
@@ -71,12 +71,15 @@ fn run_cuts(full: SimulatedDisk, count: Size, stride: Size) {
   for cut in in_rewrites + [logging - 1, logging, logging + count * 4, sectors - 2, sectors - 1] {
     var disk = copy full
     disk.cut_power_after(cut)
-    with Drive = edit disk { Store.open().revise(revision) } catch PowerLost(_) {}
+    var store = with Drive = edit disk { Store.open() }
+    with Drive = edit disk { store.revise(revision) } catch PowerLost(_) {}
     if disk.has_power() { panic("the cut after {cut} sectors never came") }
 
     disk.restore_power()
+    versions = if cut == sectors - 1 { all_new } else { all_old }
     with Drive = edit disk {
-      check_every_block(if Store.open().read(0) == tile(2) { all_new } else { all_old })
+      check_every_block(store, versions)
+      check_every_block(Store.open(), versions)
     }
   }
 }

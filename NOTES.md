@@ -38,8 +38,8 @@ Rules 7 and 8 hold for an old disk only once it's formatted again, as README.md 
   if that's less. A repeated block counts once. A revision within it fits however full the log is.
 - A block that was never written reads as zeros.
 - A block number that's out of range, or contents that aren't exactly one block, are refused.
-- After an interrupted write or revision, that Store refuses writes and revisions, ahead of any other
-  refusal, even once the power is back.
+- After an interrupted write or revision, that Store refuses writes and revisions, ahead of any
+  other refusal, even once the power is back.
 - It goes on reading, with a read's usual refusals and failure. Each block reads as it did before
   that call, unless the call landed in its last sector. Either way, the next opening finds the same.
 - A revision gets the first refusal that applies: the Store was interrupted; its first bad entry,

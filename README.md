@@ -55,12 +55,25 @@ demo/main.stet is a longer example, which `stet run demo/main.stet` builds and r
 | `blocks()`, `block_size()`, `rewrites` | The store's size, and how many bands it has rewritten. |
 | `disk.cut_power_after(sectors, tear)` | Plans a cut, and what it leaves in the sector that it hits. |
 
-Open a new Store after `PowerLost`. A disk belongs to the Store that last opened or formatted it,
-and every earlier one refuses reads, writes and revisions as `:out_of_date`, for good. That goes for
-a viewer too: opening a disk just to read it takes it over.
+A disk belongs to the Store that last opened or formatted it, and every earlier one refuses reads,
+writes and revisions as `:out_of_date`, for good. That goes for a viewer too: opening a disk just to
+read it takes it over.
 
 For another shape of disk, give `SimulatedDisk` your own `Geometry`, or provide the `Drive` port in
 drive.stet yourself. Opening fails with `WrongGeometry` unless it's the one that was formatted.
+
+### After a power cut
+
+A Store is *interrupted* once its write or revision fails with `PowerLost`. When the power is back
+it can still read, as much as you like, and that writes nothing to the disk.
+
+- **Each block reads as it did before the interrupted call, with one exception.** A cut in a call's
+  very last sector can land it, and then all of its blocks read as new. Either way, you see what the
+  next opening will find.
+- A read gets the usual refusals, including `:out_of_date`, which an old disk lacks (see Limits).
+  While the power is off it fails with `PowerLost`, and can be tried again.
+- Writes and revisions are refused as `:needs_recovery`, ahead of any other refusal. To write again,
+  open a new Store.
 
 ### Limits
 
@@ -88,6 +101,10 @@ those with at least an average number of updates (src/policy.stet).
 A revision rewrites bands until each of its blocks has a free slot. It then writes a marker which
 says that later updates don't count yet, logs its blocks, and lands by erasing that marker. An
 opening that finds the marker erases those updates instead (src/revisions.stet).
+
+An interrupted Store goes on using its map. If it was rewriting a band, it reads that band's tiles
+from the merged copy in its memory. If it was cut in a call's last sector, it reads the markers to
+see whether that call's updates count.
 
 The disk's first three sectors are its *header*: a label with the block size and the geometry, and
 two markers that count its openings and formats. That count is its *generation*. Before each read,
@@ -122,20 +139,24 @@ src/image.stet says which blocks a disk holds, going by its bytes alone, and whi
 *sound*. These hold for a disk of any shape, wherever the power is cut:
 
 - A format that finishes leaves a sound disk, whose blocks are all zeros.
-- A read returns what the disk holds for that block.
+- A read returns what the disk holds for that block, and writes nothing. That goes for a Store that
+  was interrupted too, on the disk that its cut left.
 - A write that returns leaves its block new, and one that's cut leaves it wholly old or wholly new.
   Either way the disk stays sound and no other block changes, even if a band was being rewritten.
 - A revision that returns gives each of its blocks its last contents, and changes no other. One
   that's cut does all of that, or changes no block at all. Either way the disk stays sound.
+- A write or a revision that's cut before its last sector changes no block. An interrupted Store
+  never changes, and never writes again.
 - Recovery accepts any sound disk, and changes no block, even if it's cut too. Once it finishes, the
   map has each block's newest copy.
 - A Store that has erased or recovered its disk is ready for reads, writes and revisions, and stays
   so until one is interrupted or something else writes to the disk. Its own writes and revisions
   never change the header.
-- A read or a write is refused exactly when its block or size is wrong, the Store was interrupted,
-  or the disk's header isn't as the Store left it. Then it writes nothing. Otherwise it fails
-  exactly when the disk does. The same goes for a revision, with each of its entries, and that's
-  also refused if it has more different blocks than `revision_limit()`. An empty one writes nothing.
+- A read or a write is refused exactly when its block or size is wrong, the disk's header isn't as
+  the Store left it, or it's a write and the Store was interrupted. Then it writes nothing.
+  Otherwise it fails exactly when the disk does. A revision is like a write of each of its entries
+  in this, and is also refused if it has more different blocks than `revision_limit()`. An empty one
+  writes nothing.
 - A format that finishes raises the generation, and so does a recovery, except on an old disk.
   Neither lowers it, even if it's cut, and different generations have different headers.
 - A format that's cut has changed only the label's sector, left no label, or raised the generation.
@@ -183,6 +204,8 @@ tested too:
 - How many blocks and slots a disk has room for, and so how large a revision may be.
 - Which tiles an interrupted format leaves, and that an earlier Store which carries on after a cut
   opening or format is still right.
+- Which tears of a call's last sector land it, and that the next opening finds what an interrupted
+  Store has read.
 - Which refusal is given when several apply.
 - That an old disk's layout is the one that the earlier program wrote, and that a disk from an
   earlier version takes revisions.

@@ -135,36 +135,44 @@ These times are for `stet build`. A development build, as from `stet run`, is se
 
 ## What's proved
 
-src/image.stet says which blocks a disk holds, going by its bytes alone, and which disks are
-*sound*. These hold for a disk of any shape, wherever the power is cut:
+These rules hold for a disk of any shape, wherever the power is cut. src/image.stet says what a disk
+*holds* for each block, going by its bytes alone. It also says which disks are *sound*, which means
+fit to be recovered by an opening.
+
+Reads, writes and revisions, so long as the disk was sound and nothing else has written to it since
+the Store formatted or opened it:
+
+- A read returns what the disk holds for that block, and writes nothing. That goes for an
+  interrupted Store too.
+- A write that returns leaves its block new, and one that's cut leaves it wholly old or wholly new.
+  No other block changes, even if a band was being rewritten.
+- A revision that returns gives each of its blocks its last contents, and changes no other. One
+  that's cut does all of that, or changes no block at all.
+- A write or a revision that's cut before its last sector changes no block.
+- The disk stays sound, and a Store's own calls never put it out of date.
+
+When a read, a write or a revision is refused or fails:
+
+- A call is refused exactly when a block number or a size is wrong, a revision has more different
+  blocks than `revision_limit()`, an interrupted Store is asked to write or revise, or the Store
+  finds that the disk's header isn't as it left it.
+- A call that isn't refused fails exactly when the disk does.
+- A call that's refused writes nothing, and nor does an empty revision.
+- An interrupted Store never writes again, and its count of `rewrites` stays as it is.
+
+Formats and openings:
 
 - A format that finishes leaves a sound disk, whose blocks are all zeros.
-- A read returns what the disk holds for that block, and writes nothing. That goes for a Store that
-  was interrupted too, on the disk that its cut left.
-- A write that returns leaves its block new, and one that's cut leaves it wholly old or wholly new.
-  Either way the disk stays sound and no other block changes, even if a band was being rewritten.
-- A revision that returns gives each of its blocks its last contents, and changes no other. One
-  that's cut does all of that, or changes no block at all. Either way the disk stays sound.
-- A write or a revision that's cut before its last sector changes no block. An interrupted Store
-  never changes, and never writes again.
-- Recovery accepts any sound disk, and changes no block, even if it's cut too. Once it finishes, the
-  map has each block's newest copy.
-- A Store that has erased or recovered its disk is ready for reads, writes and revisions, and stays
-  so until one is interrupted or something else writes to the disk. Its own writes and revisions
-  never change the header.
-- A read or a write is refused exactly when its block or size is wrong, the disk's header isn't as
-  the Store left it, or it's a write and the Store was interrupted. Then it writes nothing.
-  Otherwise it fails exactly when the disk does. A revision is like a write of each of its entries
-  in this, and is also refused if it has more different blocks than `revision_limit()`. An empty one
-  writes nothing.
-- A format that finishes raises the generation, and so does a recovery, except on an old disk.
-  Neither lowers it, even if it's cut, and different generations have different headers.
-- A format that's cut has changed only the label's sector, left no label, or raised the generation.
-- A format puts the disk's five numbers in the label. Opening fails with `WrongGeometry` exactly
-  when the label has others, and then writes nothing.
-- A format fails only if the disk fails or can't hold such a store, and a misfit erases nothing.
+- A format fails only if the disk fails or can't hold such a store. A `Misfit` writes nothing.
+- An opening's recovery accepts any sound disk, and changes no block, even if it's cut too.
+- A format records the disk's geometry. Opening fails with `WrongGeometry` exactly when another one
+  is recorded, and then writes nothing.
+- A format that finishes raises the disk's generation, and so does opening a sound disk, unless it's
+  an old one. Neither ever lowers it, and no two generations have the same header. That's how an
+  earlier Store can tell that it's out of date.
+- A format that's cut erases no tile without changing the header too.
 
-These are proved of the parts:
+The steps inside, as "How it works" describes them:
 
 - Every area of the layout is on the disk, and writing one can't ruin another.
 - An update writes a slot, then that slot's marker, and only then records that slot in the map.
@@ -172,7 +180,7 @@ These are proved of the parts:
   band's marker, in that order. It stops at the first that fails. All of the band's slots are freed,
   but only after that.
 - Recovery copies all of the spare, in order, to the band that it names, and marks the band last.
-- A write costs at most one rewrite, and none while a slot is free. The band that's rewritten has at
+- A write costs at most one rewrite, and none while a slot is free. The band that it rewrites has at
   least an average share of the pending updates.
 - A revision only rewrites a band while fewer slots are free than it has blocks.
 - A marker decodes to what was encoded. Its checksum, which skips the zeros, equals the plain XXH64
@@ -183,13 +191,16 @@ These are proved of the parts:
 ### Where the proofs stop
 
 - **They assume that the disk keeps the rules in src/disk.stet.** Reads give what's there, and a
-  write harms no more than the simulator's does. A torn marker is the new one, none, or the last one
-  that landed there, so it never passes its 64-bit checksum by chance. An erasure brings no marker
-  back, and a sector of zeros has none to bring back. Nothing checks these as the store runs.
-- **Each is about one call.** They cover `Store.erase` and `Store.recover` on any disk, and `format`
-  and `open` are proved to return just what those leave, with the layout that the block size or the
-  label gives. No claim joins a Store to the one that's opened after it. So it's only tested that
-  the next one finds the same tiles and geometry, and that the earlier one is refused from then on.
+  write harms no more than the simulator's does. A torn marker reads as the new one, as none, or as
+  the last one that landed there, so it never passes its 64-bit checksum by chance. Erasing a marker
+  never brings one back, and nor does a tear in a sector of zeros. Nothing checks these as the store
+  runs. A `Drive` of your own breaks them if a cut can leave a sector's end new and its start old,
+  and a block can then get another's tile.
+- **No proof follows a disk from one Store to the next.** Each is about one call. So it's only
+  tested that the next opening finds the same tiles and geometry, and that the earlier Store is
+  refused from then on. The rules for formats and openings are proved of `Store.erase` and
+  `Store.recover`, which do their work. `format` and `open` are proved to return the Store that
+  those leave.
 - **Most say nothing of a call that panics or never ends.** That none does is only tested, and so
   is that a revision within the limit always finds room.
 
@@ -206,7 +217,8 @@ tested too:
   opening or format is still right.
 - Which tears of a call's last sector land it, and that the next opening finds what an interrupted
   Store has read.
-- Which refusal is given when several apply.
+- Which reason a refusal gives, even when only one applies.
+- That `rewrites` is the right count.
 - That an old disk's layout is the one that the earlier program wrote, and that a disk from an
   earlier version takes revisions.
 - That a band's lost marker is reported as `Corrupt` or costs no tile, and that a marker which names

@@ -50,3 +50,57 @@ on a new disk.
    did. No tile is lost, but none can be read until an opening finishes.
 9. **Very many bands are slow.** On a 256 MiB disk with 53,248 bands of one block, 300,000 clustered
    updates took 55 s. With 15,360 bands they took 4 s, and with 3,840, half a second.
+
+## 2027-01-07, at 5deaa75: no bug found
+
+### What I tried
+
+I looked where the review above didn't, from separate programs that added the package.
+
+- 30,000 random histories in which a disk passed from five earlier versions up to this one, with 1.5
+  million failures, compared with a plain list. They used my own `Drive`, which starts full of
+  noise, ruins all the rest of a band, tears a sector to zeros or ones too, and can fail a read in
+  the middle of a call. Every block was read from each of this version's interrupted Stores.
+- A `Drive` on a real file, whose program was killed 1,000 times as it made revisions.
+- The time of an opening after a cut, on disks with large bands and long overlaps.
+- 300,000 updates in strides and rings, singly and as revisions of up to 3,613 blocks, each within
+  1.4 s. Eight disks on parallel threads, and the benchmark on one core, four times at once and as a
+  development build.
+- Copying a Store, or changing one from a task, which the compiler refuses. `stet release` of the
+  package, and of README.md's first example.
+- Damage to the label and to each kind of marker that the review above left alone.
+
+### For the owner to decide
+
+I saw each of these happen. They take damage that NOTES.md rules out, a use that README.md warns
+against, or an unlikely disk, so I don't count them as bugs. The nine above are still open. To
+"spoil" a sector is to fill it with the byte 0x55, and each case starts on a new standard disk.
+
+10. **One spoiled sector shuts away every tile.** Spoil sector 204, which is the marker of a band
+    that was never written to. Every opening then fails with `Corrupt`, and no call repairs the disk
+    or reads its other bands. Spoil sector 0, and opening fails with `NotFormatted`, just as on a
+    blank disk, so a program that formats on that failure erases the whole map.
+11. **Spoiling the spare's marker after a cut gives wrong tiles without warning.** Write tile 1 to
+    blocks 0, 16, 32 and so on, 3,613 in all, and cut a write to block 1 after 2,148 sectors. Spoil
+    sector 3. The disk opens, and 31 blocks read wrongly. Or cut a revision of tile 2 for blocks 5,
+    300 and 600 after 15 sectors, and spoil sector 3. The disk opens with only block 5 new.
+12. **Spoiling an owner marker lets two Stores own the disk.** Format it, open A, spoil sector 2,
+    and open B. A writes tile 1 to block 7, and B writes tile 2 to block 9. Neither is refused. A
+    reads tile 2 in block 7, and an opening finds zeros there.
+13. **An old disk opens in the wrong shape, and gives the wrong tiles.** Fill blocks 0 to 19,999
+    with the version at c0c8b92, and open the disk with 32,776 unshingled sectors in place of
+    32,768. It opens, and 16,640 of them read wrongly. The only way to get the check is to erase it.
+14. **Opening after a cut rewrite is slow when bands are large and the overlap is long.** Fill the
+    log, and cut the next write 100 sectors after a band's worth. Each of these simulated disks has
+    32,768 unshingled sectors and takes 300,000 clustered updates within 1.5 s or so. No tile was
+    harmed.
+
+    | Bands | Tracks in a band | Sectors in a track | Overlap | The write, uncut | The opening |
+    |-:|-:|-:|-:|-:|-:|
+    | 240 (standard) | 16 | 128 | 2 | under 1 ms | under 1 ms |
+    | 4 | 128 | 4,096 | 2 | 79 ms | 2 s |
+    | 2 | 120 | 2,048 | 119 | 35 ms | 15 s |
+    | 4 | 128 | 4,096 | 127 | 76 ms | 72 s |
+
+15. **A `Drive` of your own can't wait, and README.md doesn't say so.** One that calls `read_at` or
+    `sync` on an `io.File` doesn't compile. A file does work through the port `system.Disk`.

@@ -23,12 +23,16 @@
     list.
 11. Reading never writes to the disk.
 12. An interrupted Store never writes to the disk again.
+13. However a cut mixes a sector's old and new bytes, and however many cuts follow, no block reads a
+    tile that wasn't written to it, and no acknowledged write is lost.
+14. What an interrupted write or revision left, old or new, stays that way under those tears too.
 
 Rules 7 and 8 hold for an old disk only once it's formatted again, as README.md says.
 
 ## Other rules
 - Calls on one disk take turns, and that's the caller's care. A revision is one call.
-- A power cut may leave the sector that was being written as anything. Earlier sectors are safe.
+- A power cut may leave the sector that was being written as noise, or as any mixture of its old and
+  new bytes. Earlier sectors are safe. Every rule holds under such tears, however many there are.
 - The disk doesn't decay by itself, so blocks have no checksums, and damage can go unnoticed.
 - A tile is one block. Anything that's spread over several is old or new block by block, unless
   it's written as one revision.

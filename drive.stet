@@ -76,6 +76,6 @@ pub port Drive {
   read(first: Size, edit bytes: [u8]) readonly fails PowerLost
 
   // Writes sectors in order, and they're durable when it returns. If it fails, the sector that it
-  // had reached may be old, new, new only up to some byte, or noise.
+  // had reached may be left as noise, or as any mixture of its old and new bytes.
   write(first: Size, bytes: [u8]) keeps fails PowerLost
 }

@@ -1,12 +1,17 @@
 // Power cuts on a disk that may leave any of a sector's bytes new, and the rest old.
 
+import random
 import ../drive { Drive, Geometry, PowerLost, quarter_gigabyte }
-import ../shingle { Store }
+import ../shingle { Store, Update }
 import ../simulator { SimulatedDisk }
-import ../src/fixtures { filled, tile }
+import ../src/fixtures { filled, format_the_old_way, random_small_disk, tile }
 
 // Which bytes of the torn sector are new.
-type Mixture = between(start: Size, end: Size)
+type Mixture = between(start: Size, end: Size) | drawn(Saboteur)
+
+// Draws tears, and favors those that bring out what an earlier one had spoiled or left unfinished.
+// It knows nothing of the store's format.
+type Saboteur { rng: random.Rng, spoiled: List<List<u8>> = [] }
 
 // Passes this many more sectors on to the disk, and tears the next.
 type Cut { sectors: Size, mixture: Mixture }
@@ -28,9 +33,46 @@ Cut is Drive {
   }
 }
 
-fn Mixture.apply(self, edit sector: [u8], written: [u8]) {
-  :between(start, end) = self
-  sector[start..end].copy_from(written[start..end])
+fn Mixture.apply(edit self, edit sector: [u8], written: [u8]) {
+  match edit self {
+    :between(start, end) => sector[start..end].copy_from(written[start..end])
+    :drawn(saboteur) => saboteur.tear(edit sector, written)
+  }
+}
+
+fn Saboteur.tear(edit self, edit sector: [u8], written: [u8]) {
+  within_reach = @spoiled.filter(
+    other => other != sector and other != written and is_mixture(other, sector, written)
+  )
+
+  if @rng.chance(0.8) and @rng.choice(within_reach) is some(chosen) {
+    return sector.copy_from(chosen)
+  }
+
+  for whole in [copy sector, copy written] { _ = @spoiled.push_unique(whole) }
+  changes = List.filled_by(512, at => at).filter(at => sector[at] != written[at])
+  odd_one = @rng.choice(changes) else return
+  style = @rng.below(10)
+  for at in changes {
+    is_new = match style {
+      0..=3 => at != odd_one
+      4..=5 => at == odd_one
+      6 => @rng.chance(0.5)
+      else => style == 7
+    }
+
+    if is_new { sector[at] = written[at] }
+  }
+
+  if style == 9 { sector.copy_from(@rng.bytes(512)) }
+}
+
+fn is_mixture(bytes: [u8], one: [u8], other: [u8]) -> Bool {
+  for at, byte in bytes {
+    if byte != one[at] and byte != other[at] { return false }
+  }
+
+  true
 }
 
 with Drive = SimulatedDisk(quarter_gigabyte)
@@ -117,5 +159,57 @@ test "no tear completes the marker that a write left, whichever block it names" 
   set_time_limit(120s)
   with Drive = SimulatedDisk(Geometry { ..quarter_gigabyte, unshingled_sectors: 300, bands: 4 }) {
     expect_no_completion(List.filled_by(600, block => block + 1))
+  }
+}
+
+// The version that each block should have, and the cut that's on its way.
+type Ordeal { cut: Cut, rng: random.Rng, versions: List<Int>, last_version: Int = 0 }
+
+fn shows(store: Store, versions: [Int]) -> Bool {
+  List.filled_by(store.blocks(), block => store.read(block))
+    == versions.map(version => tile(version, store.block_size()))
+}
+
+// Opens the disk, and makes writes and revisions until the power fails. What the interrupted Store
+// then reads is all old or all new, and the disk is held to it from then on.
+fn Ordeal.run_until_cut(edit self) {
+  @cut.sectors = @rng.below(if @rng.chance(0.7) { 8 } else { 40 })
+  var store = with Drive = edit @cut { Store.open() } catch PowerLost(_) { return }
+  expect shows(store, @versions)
+  loop {
+    is_write = @rng.chance(0.7)
+    var landed = copy @versions, revision = List<Update>()
+    for _ in 0..(if is_write { 1 } else { @rng.between(1, store.revision_limit()) }) {
+      block = @rng.below(store.blocks())
+      @last_version += 1
+      landed[block] = @last_version
+      revision.push(Update { block, contents: tile(@last_version, store.block_size()) })
+    }
+
+    with Drive = edit @cut {
+      if is_write {
+        store.write(revision[0].block, revision[0].contents)
+      } else {
+        store.revise(revision)
+      }
+    } catch PowerLost(_) {
+      if shows(store, landed) { @versions = landed } else { expect shows(store, @versions) }
+      return
+    }
+
+    @versions = landed
+  }
+}
+
+test "however sectors are torn, each block reads its own latest tile" (seed: u64, is_old: Bool) {
+  set_time_limit(120s)
+  var rng = random.new(seed)
+  (shape, block_size) = random_small_disk(edit rng, is_old)
+  with Drive = SimulatedDisk(shape) {
+    if is_old { format_the_old_way(block_size) } else { _ = Store.format(block_size) }
+    cut = Cut { sectors: 0, mixture: :drawn(Saboteur { rng: random.new(rng.next()) }) }
+    var ordeal = Ordeal { cut, rng, versions: List.filled(Store.open().blocks(), 0) }
+    for _ in 0..200 { ordeal.run_until_cut() }
+    expect shows(Store.open(), ordeal.versions)
   }
 }

@@ -112,6 +112,7 @@ spec fn Store.is_in_step(self) -> Bool {
     and @is_owner()
     and @doubt is :nothing
     and @image().is_at_rest()
+    and @image().has_no_tear()
     and @image().is_mapped_by(@log)
     and @image().has_no_update_after(@last_sequence)
     and every slot: Int { @log.listings(slot) == Int(0 <= slot < @layout.slots) }
@@ -721,6 +722,7 @@ fn Store.stage_revision(
     and was.is_mapped_by(old @log)
     and was.revising_after() == old @last_sequence
     and was.has_nothing_staged()
+    and was.has_no_tear()
     and (old self).suits(revision)
     and is_latest_in(latest, revision)
     and every slot: Int {
@@ -735,7 +737,7 @@ fn Store.stage_revision(
   }
 
   claim if succeeds and applies and @disk.is_faithful {
-    @image().has_staged_just(result) and every block: Size {
+    @image().has_no_tear() and @image().has_staged_just(result) and every block: Size {
       @holds_staged(revision, latest.get(block), result.get(block))
     }
   }
@@ -766,6 +768,7 @@ fn Store.stage_revision(
       was.is_like(@image())
         and was.has_same_owner(@image())
         and @image().revising_after() == was.revising_after()
+        and @image().has_no_tear()
         and @image().has_staged_just(staged)
         and every done: Size {
           _rest.has(done) or @holds_staged(revision, latest.get(done), staged.get(done))

@@ -50,13 +50,13 @@ pub fn rewrite(edit disk: Disk, layout: Layout, band: Size, through: Sequence, c
 
   // No tile changes, wherever the power is cut.
   spec was = Image.of(old disk, layout)
-  claim if disk.is_faithful and was.may_rewrite(band, through, contents) {
+  claim if disk.is_faithful and was.may_rewrite(band, through, contents) and was.has_no_tear() {
     now = Image.of(disk, layout)
     now.is_sound()
       and was.has_same_tiles(now)
       and was.has_same_owner(now)
       and was.keeps_other_bands(now, band)
-      and (fails or (was.merges(now, band, through) and now.is_at_rest()))
+      and (fails or (was.merges(now, band, through) and now.is_at_rest() and now.has_no_tear()))
   }
 
   claim if disk.is_faithful { (old disk).is_faithful }
@@ -245,6 +245,7 @@ fn overwrite(edit disk: Disk, layout: Layout, band: Size, through: Sequence, con
     now = Image.of(disk, layout)
     was.is_like(now)
       and now.marker_in(:spare_marker) == was.marker_in(:spare_marker)
+      and now.has_no_tear() == was.has_no_tear()
       and (fails or now.is_at_rest())
   }
 

@@ -8,14 +8,9 @@
 import ../drive { Drive, Geometry, quarter_gigabyte, sector_size }
 import ./marker { Marker, decode, encode, reads_back }
 
-pub spec data Surface {
-  shape: Geometry,
-  bytes: List<u8>,
+const blank = [u8(0); sector_size]
 
-  // The last marker that landed whole in each sector, even if a tear has since spoiled it. A sector
-  // that's all zeros has none.
-  last_markers: SpecMap<Int, Marker>,
-}
+pub spec data Surface { shape: Geometry, bytes: List<u8> }
 
 // Nothing is assumed of a transfer that isn't whole sectors of the disk.
 pub spec fn Surface.has_room(self, first: Int, size: Int) -> Bool {
@@ -36,25 +31,29 @@ pub spec fn Surface.marker_at(self, sector: Int) -> Marker? {
   }
 }
 
+pub spec fn Surface.is_blank(self, sector: Int) -> Bool {
+  opaque
+  start = sector * sector_size
+  not 0 <= start <= @bytes.size - sector_size or @bytes[start..start + sector_size] == blank
+}
+
+pub spec fn Surface.is_torn(self, sector: Int) -> Bool {
+  @marker_at(sector) is none and not @is_blank(sector)
+}
+
 // A write, finished or not, harms at most its own sectors and the rest of their band.
 pub spec fn Surface.may_become(self, next: Surface, first: Int, size: Int) -> Bool {
   opaque
   next.shape == @shape
     and (not @has_room(first, size) or @shape.spares_the_rest(@bytes, next.bytes, first, size))
-    and every sector: Int {
-      sector == first or next.last_markers.get(sector) == @last_markers.get(sector)
-    }
 }
 
-// A marker's write leaves that marker, no marker, or the last one that landed there. That needn't
-// be what the sector held just before, since a second tear can undo the first, even if the first
-// was an erasure. But an erasure itself brings nothing back.
+// Neither noise nor a mixture of two whole sectors passes a checksum by chance. So a marker's write
+// leaves that marker, the one before or none. But if the sector was torn already, a mixture may be
+// any marker at all, even if the write is an erasure.
 pub spec fn Surface.may_be_marked(self, next: Surface, sector: Int, written: Marker?) -> Bool {
   found = next.marker_at(sector)
-  last = next.last_markers.get(sector)
-  (last is none or last == @last_markers.get(sector) or last == found == written)
-    and (found is none or found == last)
-    and (written is not none or found is none or found == @marker_at(sector))
+  @is_torn(sector) or found is none or found == written or found == @marker_at(sector)
 }
 
 pub type Disk {
@@ -68,7 +67,7 @@ pub type Disk {
 // No claim relies on these values.
 pub fn Disk.new() -> Disk {
   Disk {
-    now: proof_only(Surface { shape: quarter_gigabyte, bytes: [], last_markers: SpecMap() }),
+    now: proof_only(Surface { shape: quarter_gigabyte, bytes: [] }),
     later: proof_only([]),
     is_faithful: proof_only(true),
   }
@@ -141,13 +140,10 @@ pub spec fn Disk.was_read_faithfully(self) -> Bool {
 pub fn Disk.is_blank(edit self, sector: Size) -> Bool {
   claim identical(@now, old @now)
   claim if @is_faithful { old @is_faithful }
-  claim if succeeds and @is_faithful and result { @now.last_markers.get(sector) is none }
 
   var bytes = [u8(0); sector_size]
   @read(sector, edit bytes)
-  is_blank = bytes == [u8(0); sector_size]
-  @is_faithful = proof_only(@is_faithful and if is_blank { @now.last_markers.get(sector) is none })
-  is_blank
+  bytes == blank
 }
 
 // Writing none erases the sector.
@@ -158,21 +154,20 @@ pub fn Disk.write_marker(edit self, sector: Size, written: Marker?) {
       and (old @now).may_become(@now, sector, sector_size)
       and (old @now).may_be_marked(@now, sector, written)
       and (fails or not @now.has_room(sector, sector_size) or @now.marker_at(sector) == written)
-      and (fails or @now.last_markers.get(sector) == written)
+      and (fails or not @now.has_room(sector, sector_size) or not @now.is_torn(sector))
   }
 
-  bytes = if written is some(marker) { encode(marker) } else { [u8(0); sector_size] }
+  bytes = if written is some(marker) { encode(marker) } else { blank }
   proof if written is some(marker) { reads_back(marker) }
   prove decode(bytes) == written
   proof shown_bytes_are_decoded(@next(), sector, bytes)
 
   @is_faithful = proof_only(@is_faithful and @now.may_be_marked(@next(), sector, written))
   @write(sector, bytes)
-  @is_faithful = proof_only(@is_faithful and @now.last_markers.get(sector) == written)
 }
 
 proof fn shown_bytes_are_decoded(surface: Surface, sector: Int, bytes: [u8; sector_size]) {
   claim if surface.has_room(sector, sector_size) and surface.shows(sector, bytes) {
-    surface.marker_at(sector) == decode(bytes)
+    surface.marker_at(sector) == decode(bytes) and surface.is_blank(sector) == (bytes == blank)
   }
 }

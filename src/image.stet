@@ -41,9 +41,26 @@ pub spec fn Image.marker_in(self, area: Area) -> Marker? {
   if @layout.has(area) { @surface.marker_at(@layout.start_of(area)) } else { none }
 }
 
-pub spec fn Image.last_marker_in(self, area: Area) -> Marker? {
+pub spec fn Image.has_blank(self, area: Area) -> Bool {
   opaque
-  if @layout.has(area) { @surface.last_markers.get(@layout.start_of(area)) } else { none }
+  not @layout.has(area) or @surface.is_blank(@layout.start_of(area))
+}
+
+pub spec fn Image.is_torn(self, area: Area) -> Bool {
+  @marker_in(area) is none and not @has_blank(area)
+}
+
+// It's safe to write any slot's marker, or the spare's.
+pub spec fn Image.has_no_tear(self) -> Bool { @has_no_tear_from(0) }
+
+// The same, leaving out the slots before `first`.
+pub spec fn Image.has_no_tear_from(self, first: Int) -> Bool {
+  opaque
+  every area: Area {
+    if area is :spare_marker or (area is :slot_marker(slot) and first <= slot < @layout.slots) {
+      not @is_torn(area)
+    }
+  }
 }
 
 pub spec fn Image.header(self) -> [u8] {
@@ -103,9 +120,9 @@ pub spec fn Image.is_staged(self, sequence: Sequence) -> Bool {
   @revising_after() is some(after) and sequence > after
 }
 
-// The slot has the marker of such an update, or a tear could bring one back.
+// The slot has the marker of such an update.
 pub spec fn Image.has_staged(self, slot: Int) -> Bool {
-  @last_marker_in(:slot_marker(slot)) is some(:update(_, sequence)) and @is_staged(sequence)
+  @marker_in(:slot_marker(slot)) is some(:update(_, sequence)) and @is_staged(sequence)
 }
 
 // The number of the update of this block that a slot holds, or 0 if it holds none that counts.
@@ -168,17 +185,11 @@ pub spec fn Image.is_sound(self) -> Bool {
     and @has_sound_log()
 }
 
-// A marker that a tear could bring back has to be harmless. A revision's isn't, so the spare's
-// marker has to be erased before another is written there.
 pub spec fn Image.has_sound_bands(self) -> Bool {
   opaque
-  spare = @marker_in(:spare_marker)
-  is_spare_sound = match @last_marker_in(:spare_marker) {
-    none => spare is none
-    some(:saved(band, through)) => band < @layout.bands
-      and (spare == :saved(band, through)
-        or (spare is none and @marker_in(:band_marker(band)) == :merged(band, through)))
-    some(:revising(after)) => spare is none or spare == :revising(after)
+  is_spare_sound = match @marker_in(:spare_marker) {
+    none | some(:revising(_)) => true
+    some(:saved(band, _)) => band < @layout.bands
     else => false
   }
 
@@ -194,11 +205,9 @@ pub spec fn Image.has_sound_log(self) -> Bool {
 }
 
 spec fn Image.has_sound_slot(self, slot: Size) -> Bool {
-  found = @marker_in(:slot_marker(slot))
-  match @last_marker_in(:slot_marker(slot)) {
-    none => found is none
-    some(:update(block, sequence)) => (found is none or found == :update(block, sequence))
-      and @layout.band_of(block) < @layout.bands
+  match @marker_in(:slot_marker(slot)) {
+    none => true
+    some(:update(block, sequence)) => @layout.band_of(block) < @layout.bands
       and (@is_staged(sequence)
         or @is_stale(block, sequence)
         or @newest(block) == Entry { slot, sequence })

@@ -1,3 +1,5 @@
+import random
+
 test "a marker reads back as it was written" (marker: Marker) {
   expect decode(encode(marker)) == marker
 }
@@ -26,6 +28,18 @@ test "a torn marker is the old one, the new one or nothing" (before: Marker, aft
     sector[at] = byte
     found = decode(sector)
     expect found is none or found == before or found == after
+  }
+}
+
+test "a mixture of two whole sectors is no third marker" (one: Marker?, other: Marker?, seed: u64) {
+  var rng = random.new(seed)
+  sectors = [one, other].map(whole => whole.map(marker => encode(marker)) else [u8(0); sector_size])
+  var sector = copy sectors[0]
+  changes = List.filled_by(sector_size, at => at).filter(at => sector[at] != sectors[1][at])
+  for _ in 0..100 {
+    for at in changes { sector[at] = sectors[rng.below(2)][at] }
+    found = decode(sector)
+    expect found is none or found == one or found == other
   }
 }
 

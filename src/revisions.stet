@@ -1,6 +1,6 @@
 // Makes many updates count at once, or not at all. There are four steps:
 //
-//  1. Erase the spare's marker, so that a tear in step 2 can't bring back an earlier one.
+//  1. Erase the spare's marker.
 //  2. Write a `revising` marker there. While it stands, no later update counts.
 //  3. Log each update in a free slot. The copies that they replace keep their slots.
 //  4. Erase the `revising` marker. The revision has landed, and its updates are like any others.
@@ -18,12 +18,13 @@ import ./marker { Marker, Sequence }
 pub fn begin(edit disk: Disk, layout: Layout, after: Sequence) {
   spec was = Image.of(old disk, layout)
   claim if disk.is_faithful { (old disk).is_faithful }
-  claim if disk.is_faithful and was.may_revise(after) {
+  claim if disk.is_faithful and was.may_revise(after) and was.has_no_tear() {
     now = Image.of(disk, layout)
     was.is_like(now)
       and was.has_same_owner(now)
       and now.has_whole_bands()
-      and (fails or (now.revising_after() == after and now.has_nothing_staged()))
+      and (fails
+        or (now.revising_after() == after and now.has_nothing_staged() and now.has_no_tear()))
   }
 
   proof image.marking(disk, layout, :spare_marker, none)
@@ -52,6 +53,11 @@ pub fn stage(edit disk: Disk, layout: Layout, block: Size, entry: Entry, content
   disk.write(layout.slot_start(entry.slot), contents)
 
   spec written = Marker.update(block, entry.sequence)
+  prove if disk.is_faithful and was.may_stage(block, entry, contents) {
+    Image.of(disk, layout).may_stage(block, entry, contents)
+      and not Image.of(disk, layout).is_torn(:slot_marker(entry.slot))
+  }
+
   proof image.marking(disk, layout, :slot_marker(entry.slot), written)
   proof image.an_unused_marker_may_change(disk, layout, entry.slot, written)
   disk.write_marker(layout.slot_marker_sector(entry.slot), :update(block, entry.sequence))
@@ -66,6 +72,7 @@ pub fn land(edit disk: Disk, layout: Layout, staged: ProofOnly<Map<Size, Entry>>
     was.has_same_owner(now)
       and (was.lands(now, staged)
         or (fails and was.is_like(now) and now.revising_after() is not none))
+      and if succeeds and was.has_no_tear() { now.has_no_tear() }
   }
 
   proof image.marking(disk, layout, :spare_marker, none)

@@ -15,11 +15,10 @@ pub spec fn Image.differs_only_in(self, now: Image, area: Area) -> Bool {
   now.layout == @layout
     and now.fits()
     and (area is :label | :owner(_) or @has_same_owner(now))
+    and (area is :spare_marker | :slot_marker(_) or now.has_no_tear() == @has_no_tear())
     and every other: Area { other == area or now.bytes_in(other) == @bytes_in(other) }
     and every other: Area { other == area or now.marker_in(other) == @marker_in(other) }
-    and every other: Area {
-      other == area or now.last_marker_in(other) == @last_marker_in(other)
-    }
+    and every other: Area { other == area or now.has_blank(other) == @has_blank(other) }
 }
 
 // For bytes that were read or written `skip` sectors into an area.
@@ -39,7 +38,7 @@ pub proof fn a_marker_is_in_its_area(image: Image, area: Area) {
   claim if image.fits() and image.layout.has(area) {
     image.surface.has_room(sector, sector_size)
       and image.marker_in(area) == image.surface.marker_at(sector)
-      and image.last_marker_in(area) == image.surface.last_markers.get(sector)
+      and image.has_blank(area) == image.surface.is_blank(sector)
   }
 }
 
@@ -60,13 +59,30 @@ pub proof fn a_write_stays_in_its_area(was: Image, now: Image, area: Area, skip:
     other == area
       or (now.bytes_in(other) == was.bytes_in(other)
         and now.marker_in(other) == was.marker_in(other)
-        and now.last_marker_in(other) == was.last_marker_in(other))
+        and now.has_blank(other) == was.has_blank(other))
   } by {
     if other != area and was.layout.has(other) {
       an_area_is_on_the_disk(was.layout, was.surface.shape, other)
       areas_are_apart(was.layout, was.surface.shape, area, first + size / sector_size, other)
     }
   }
+
+  a_tear_stays_in_its_area(was, now, area, 0)
+}
+
+proof fn a_tear_stays_in_its_area(was: Image, now: Image, area: Area, first: Size) {
+  require now.layout == was.layout
+  require every other: Area {
+    other == area or now.marker_in(other) == was.marker_in(other)
+  }
+
+  require every other: Area {
+    other == area or now.has_blank(other) == was.has_blank(other)
+  }
+
+  claim area is :spare_marker | :slot_marker(_)
+    or now.has_no_tear_from(first) == was.has_no_tear_from(first)
+  claim if was.has_no_tear_from(first) and not now.is_torn(area) { now.has_no_tear_from(first) }
 }
 
 pub proof fn a_home_is_in_its_band(layout: Layout, block: Size) {
@@ -105,19 +121,18 @@ pub proof fn marking(disk: Disk, layout: Layout, area: Area, written: Marker?) {
     was.may_be_marked(now, area, written)
       and now.surface.has_room(sector, sector_size)
       and now.marker_in(area) == now.surface.marker_at(sector)
-      and now.last_marker_in(area) == now.surface.last_markers.get(sector)
+      and now.has_blank(area) == now.surface.is_blank(sector)
   }
 
   if not (was.fits() and layout.has(area)) { return }
   an_area_is_on_the_disk(layout, was.surface.shape, area)
   a_write_stays_in_its_area(was, now, area, 0, sector_size)
+  if was.differs_only_in(now, area) { a_tear_stays_in_its_area(was, now, area, 0) }
 }
 
 pub spec fn Image.may_be_marked(self, now: Image, area: Area, written: Marker?) -> Bool {
   found = now.marker_in(area)
-  last = now.last_marker_in(area)
   @differs_only_in(now, area)
-    and (last is none or last == @last_marker_in(area) or last == found == written)
-    and (found is none or found == last)
-    and (written is not none or found is none or found == @marker_in(area))
+    and (@is_torn(area) or found is none or found == written or found == @marker_in(area))
+    and (not @has_no_tear() or now.is_torn(area) or now.has_no_tear())
 }

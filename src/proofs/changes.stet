@@ -56,12 +56,9 @@ spec fn Image.leads_to(self, now: Image, block: Size) -> Bool {
     and (now.newest(block) == @newest(block) or now.is_stale(block, @version(block)))
 }
 
-// A slot's marker may have been torn or have come back. If it was replaced, it has to be sound.
+// A slot's marker is as it was, or else it's sound.
 spec fn Image.keeps_slot_sound(self, now: Image, slot: Size) -> Bool {
-  last = @last_marker_in(:slot_marker(slot))
-  found = now.marker_in(:slot_marker(slot))
-  (now.last_marker_in(:slot_marker(slot)) == last
-      and (found is none or found == last)
+  (now.marker_in(:slot_marker(slot)) == @marker_in(:slot_marker(slot))
       and (now.has_staged(slot) or not @has_staged(slot)))
     or now.has_sound_slot(slot)
 }

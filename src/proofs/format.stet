@@ -3,7 +3,7 @@
 part of image
 
 pub spec fn Image.is_erased(self, area: Area) -> Bool {
-  @marker_in(area) is none and @last_marker_in(area) is none
+  @marker_in(area) is none and @has_blank(area)
 }
 
 pub spec fn Image.is_blank_slot(self, slot: Int) -> Bool { @is_erased(:slot_marker(slot)) }
@@ -57,7 +57,16 @@ pub spec fn Image.is_blank(self) -> Bool {
 pub proof fn a_blank_disk_is_sound(image: Image, log: LogMap) {
   require image.is_blank(), log.is_empty(image.layout.bands)
   claim image.has_sound_bands() and image.has_sound_log() and image.is_at_rest()
+  claim image.has_no_tear()
   claim image.is_mapped_by(log) and image.has_no_update_after(0) and image.has_only_zeros()
+
+  prove every area: Area {
+    if area is :slot_marker(slot) and 0 <= slot < image.layout.slots { image.is_erased(area) }
+  } by {
+    if area is :slot_marker(slot) and 0 <= slot < image.layout.slots {
+      prove image.is_blank_slot(slot)
+    }
+  }
 
   prove every block: Size { image.is_unwritten(block) } by {
     a_blank_block_is_unwritten(image, block)

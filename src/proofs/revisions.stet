@@ -10,6 +10,7 @@ pub proof fn an_unused_marker_may_change(disk: Disk, layout: Layout, slot: Size,
   spec applies = was.is_sound()
     and was.is_free(slot)
     and slot < layout.slots
+    and not was.is_torn(:slot_marker(slot))
     and was.may_be_marked(now, :slot_marker(slot), written)
     and (written is none
       or (written is some(:update(block, sequence))
@@ -105,16 +106,17 @@ pub proof fn beginning_a_revision_is_safe(
   spec was = Image.of(disk, layout)
   spec now = Image.next(disk, layout)
   spec applies = was.may_revise(after)
+    and not was.is_torn(:spare_marker)
     and was.may_be_marked(now, :spare_marker, written)
-    and (written is none or (written == :revising(after) and was.is_erased(:spare_marker)))
+    and (written is none or written == :revising(after))
   claim if applies { was.is_like(now) and now.has_nothing_staged() }
   claim if applies and written is none { now.may_revise(after) }
 
   if not applies { return }
   prove every slot in 0..layout.slots { not now.has_staged(slot) } by {
     prove was.has_sound_slot(slot)
-    if was.last_marker_in(:slot_marker(slot)) is some(:update(block, sequence)) {
-      // Even a marker that a tear could bring back is from before the revision.
+    if was.marker_in(:slot_marker(slot)) is some(:update(block, sequence)) {
+      // Even a stale marker is from before the revision.
       prove sequence <= was.version(block) <= after
     }
   }
@@ -124,6 +126,7 @@ pub proof fn beginning_a_revision_is_safe(
 
 pub spec fn Image.may_stage(self, block: Size, entry: Entry, contents: [u8]) -> Bool {
   @is_sound()
+    and @has_no_tear()
     and @is_free(entry.slot)
     and @is_staged(entry.sequence)
     and entry.slot < @layout.slots
@@ -137,14 +140,13 @@ pub spec fn Image.stages(self, now: Image, block: Size, entry: Entry, contents: 
     and now.revising_after() == @revising_after()
     and now.bytes_in(:slot(entry.slot)) == contents
     and now.marker_in(:slot_marker(entry.slot)) == :update(block, entry.sequence)
-    and now.last_marker_in(:slot_marker(entry.slot)) == :update(block, entry.sequence)
+    and now.has_no_tear()
     and every slot: Int { slot == entry.slot or @keeps_slot(now, slot) }
 }
 
 spec fn Image.keeps_slot(self, now: Image, slot: Int) -> Bool {
   now.bytes_in(:slot(slot)) == @bytes_in(:slot(slot))
     and now.marker_in(:slot_marker(slot)) == @marker_in(:slot_marker(slot))
-    and now.last_marker_in(:slot_marker(slot)) == @last_marker_in(:slot_marker(slot))
 }
 
 // These are the unfinished revision's updates, by block, and it has no others.
@@ -158,8 +160,7 @@ pub spec fn Image.has_staged_just(self, staged: Map<Size, Entry>) -> Bool {
     }
   })
     and every slot in 0..@layout.slots {
-      if @last_marker_in(:slot_marker(slot)) is some(:update(block, sequence))
-          and @is_staged(sequence) {
+      if @marker_in(:slot_marker(slot)) is some(:update(block, sequence)) and @is_staged(sequence) {
         staged.get(block) == Entry { slot, sequence }
       }
     }
@@ -230,7 +231,7 @@ pub proof fn landing_is_safe(disk: Disk, layout: Layout, staged: Map<Size, Entry
   }
 
   prove every slot in 0..layout.slots { was.keeps_slot_sound(now, slot) } by {
-    if was.last_marker_in(:slot_marker(slot)) is some(:update(block, sequence))
+    if was.marker_in(:slot_marker(slot)) is some(:update(block, sequence))
         and was.is_staged(sequence) {
       // A slot that was staged is the revision's own, so it's now its block's newest copy.
       prove staged.get(block) == Entry { slot, sequence }

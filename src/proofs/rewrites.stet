@@ -53,8 +53,9 @@ pub proof fn erasing_the_spare_marker_is_safe(
 ) {
   spec was = Image.of(disk, layout)
   spec now = Image.next(disk, layout)
-  spec applies =
-    was.may_rewrite(band, through, contents) and was.may_be_marked(now, :spare_marker, none)
+  spec applies = was.may_rewrite(band, through, contents)
+    and not was.is_torn(:spare_marker)
+    and was.may_be_marked(now, :spare_marker, none)
   claim if applies {
     was.is_like(now) and now.may_rewrite(band, through, contents)
   }

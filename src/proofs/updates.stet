@@ -22,6 +22,7 @@ pub proof fn an_unlisted_slot_is_free(image: Image, log: LogMap, slot: Int) {
 pub proof fn filling_a_free_slot_is_safe(was: Image, now: Image, slot: Int) {
   spec applies = was.is_sound() and was.is_free(slot) and was.differs_only_in(now, :slot(slot))
   claim if applies { was.is_like(now) and now.is_at_rest() == was.is_at_rest() }
+  claim if applies { now.has_no_tear() == was.has_no_tear() }
 
   if not applies { return }
   an_unseen_write_changes_nothing(was, now, :slot(slot))
@@ -42,6 +43,7 @@ pub proof fn marking_a_slot_is_safe(was: Image, now: Image, block: Size, entry: 
   spec applies = was.is_sound()
     and was.revising_after() is none
     and was.is_free(entry.slot)
+    and was.has_no_tear()
     and entry.slot < was.layout.slots
     and was.layout.band_of(block) < was.layout.bands
     and entry.sequence > was.version(block)
@@ -49,7 +51,9 @@ pub proof fn marking_a_slot_is_safe(was: Image, now: Image, block: Size, entry: 
   claim if applies { now.is_at_rest() == was.is_at_rest() }
   claim if applies {
     if now.marker_in(area) == written {
-      was.logs(now, block, entry) and now.tile(block) == was.bytes_in(:slot(entry.slot))
+      was.logs(now, block, entry)
+        and now.tile(block) == was.bytes_in(:slot(entry.slot))
+        and now.has_no_tear()
     } else {
       was.is_like(now)
     }
@@ -60,7 +64,7 @@ pub proof fn marking_a_slot_is_safe(was: Image, now: Image, block: Size, entry: 
   the_bands_stay_sound(was, now, area)
   prove every other: Size { (landed and other == block) or was.keeps(now, other) } by {
     if not (landed and other == block) {
-      // A tear may bring back the slot's last marker, but a newer one already outranks that.
+      // A cut may leave the slot's old marker, but a newer one already outranks that.
       prove was.is_stale(other, now.sequence_in(entry.slot, other))
       the_newest_copy_stays(was, now, other)
     }

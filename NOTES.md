@@ -66,7 +66,7 @@ Rules 7 and 8 hold for an old disk only once it's formatted again, as README.md 
   which is then restored. The spare holds the last band that was rewritten until the next rewrite or
   revision. Unless the label is at fault, earlier Stores are then out of date.
 - Opening writes one sector, or none on an old disk, unless it has a rewrite to finish, a band to
-  restore or an interrupted revision to undo.
+  restore, an interrupted revision to undo or a torn marker to wipe, which takes two more.
 - Bands are rewritten only when the log is full, or has fewer free slots than a revision has blocks.
   Those count among `rewrites` too. There's nothing to flush or close.
 - `rewrites` starts at 0 for each Store, and doesn't count one that was cut short or that recovery

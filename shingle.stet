@@ -13,7 +13,7 @@ import ./src/header
 import ./src/image { Image }
 import ./src/layout { Layout, label_sector }
 import ./src/log_map { Entry, LogMap }
-import ./src/marker { Dimensions, Sequence, dimensions_of }
+import ./src/marker { Dimensions, Marker, Sequence, dimensions_of }
 import ./src/policy
 import ./src/revisions
 
@@ -253,9 +253,7 @@ pub fn Store.open() -> Store fails NotFormatted | WrongGeometry | Corrupt | Powe
   // A disk that has another shape than its label's is refused, and nothing is written to it.
   claim (fails WrongGeometry) == has_changed_shape()
   claim before Store.recover(_) {
-    Disk.read_marker(_, label_sector) returned _
-      and Drive.geometry called
-      and not has_changed_shape()
+    read_label() returned _ and Drive.geometry called and not has_changed_shape()
   }
 
   // It fails only if the disk does, or the label is missing or doesn't suit it, or recovery does.
@@ -268,8 +266,7 @@ pub fn Store.open() -> Store fails NotFormatted | WrongGeometry | Corrupt | Powe
 
   claim if fails Corrupt(_) { Layout.new failed _ or Store.recover failed _ }
 
-  var disk = Disk()
-  some(:label(block_size, formatted)) = disk.read_marker(label_sector) else fail NotFormatted {}
+  some(:label(block_size, formatted)) = read_label() else fail NotFormatted {}
   geometry = Drive.geometry()
   if formatted is not none and formatted != dimensions_of(geometry) { fail WrongGeometry {} }
   found = Layout(geometry, block_size, is_old: formatted is none) catch _ {
@@ -281,11 +278,17 @@ pub fn Store.open() -> Store fails NotFormatted | WrongGeometry | Corrupt | Powe
   store
 }
 
+fn read_label() -> Marker? {
+  claim if succeeds { Disk.read_marker(_, label_sector) returned result }
+
+  var disk = Disk()
+  disk.read_marker(label_sector)
+}
+
 // The label was read, and it has a geometry that isn't the disk's.
 spec fn has_changed_shape() -> Bool {
-  any Disk.read_marker(_, sector) returned label {
-    sector == label_sector
-      and label is some(:label(_, some(formatted)))
+  any read_label() returned label {
+    label is some(:label(_, some(formatted)))
       and any Drive.geometry() returned shape { formatted != dimensions_of(shape) }
   }
 }
@@ -310,6 +313,7 @@ fn Store.recover(edit self) {
       and if was.is_at_rest() { @image().is_at_rest() }
   }
 
+  claim (fails PowerLost) == (Drive.read failed _ or Drive.write failed _)
   claim never uses Drive.write except [Disk.write]
 
   // This comes first, so that no earlier Store can go on with a disk that recovery has changed.
@@ -322,7 +326,8 @@ fn Store.recover(edit self) {
 
 fn Store.without_slots(layout: Layout) -> Store { Store { layout, log: LogMap(layout.bands) } }
 
-// Rebuilds the map and the last sequence number from the markers.
+// Rebuilds the map and the last sequence number from the markers. It wipes each torn marker of a
+// slot or the spare, since a second tear there could turn what's left into one that counts.
 fn Store.scan_log(edit self) {
   proved require @doubt is :nothing
   proved require @log.is_empty(@layout.bands), every slot: Int { @log.listings(slot) == 0 }
@@ -330,7 +335,8 @@ fn Store.scan_log(edit self) {
   spec was = (old self).image()
   spec applies = was.is_sound() and was.is_at_rest() and (old self).is_owner()
   claim if applies and @disk.is_faithful { fails PowerLost or (succeeds and @is_in_step()) }
-  claim identical(@disk.now, (old @disk).now)
+  claim if applies and @disk.is_faithful { was.reads_like(@image()) }
+  claim (fails PowerLost) == (Drive.read failed _ or Drive.write failed _)
   claim if @disk.is_faithful { (old @disk).is_faithful }
   claim if succeeds {
     every slot: Int { @log.listings(slot) == Int(0 <= slot < @layout.slots) }
@@ -339,23 +345,38 @@ fn Store.scan_log(edit self) {
   merged_through = bands.each_merged_through(edit @disk, @layout)
   for through in merged_through { @last_sequence = max(@last_sequence, through) }
 
+  proof image.settling_is_safe(was, :spare_marker)
+  _ = @disk.settle_marker(@layout.spare_marker_sector())
+
   proof image.a_scan_starts_empty(was, @log, @last_sequence)
   for slot in reverse 0..@layout.slots {
     invariant every done: Int { @log.listings(done) == Int(slot <= done < @layout.slots) }
+    invariant not (Drive.read failed _ or Drive.write failed _)
     invariant every through in merged_through { through <= @last_sequence }
-    invariant identical(@disk.now, (old @disk).now)
     invariant if @disk.is_faithful { (old @disk).is_faithful }
     invariant if applies and @disk.is_faithful {
       was.is_scanned_from(slot, @log, @last_sequence)
         and every band, through in merged_through { through == was.merged_through(band) }
+        and was.reads_like(@image())
+        and @image().has_no_tear_from(slot)
     }
 
     spec old_log = @log
     spec old_last = @last_sequence
-    proof image.a_marker_is_in_its_area(was, :slot_marker(slot))
+    proof image.settling_is_safe(@image(), :slot_marker(slot))
+    spec unsettled = @image()
     proof image.a_slot_names_a_block(was, slot)
     sector = @layout.slot_marker_sector(slot)
-    match @disk.read_marker(sector) {
+    found = @disk.settle_marker(sector)
+    proof image.settling_a_slot(unsettled, @image(), slot)
+    prove if applies and @disk.is_faithful { unsettled.settles(@image(), :slot_marker(slot)) }
+    prove if applies and @disk.is_faithful { was.reads_like(@image()) }
+    prove if applies and @disk.is_faithful { found == was.marker_in(:slot_marker(slot)) }
+    prove if applies and @disk.is_faithful { not @disk.now.is_torn(sector) }
+    prove if applies and @disk.is_faithful { not @image().is_torn(:slot_marker(slot)) }
+    prove if applies and @disk.is_faithful { unsettled.has_no_tear_from(slot + 1) }
+    prove if applies and @disk.is_faithful { @image().has_no_tear_from(slot) }
+    match found {
       none => @log.release(slot)
       some(:update(block, sequence)) if block < @blocks() => {
         @last_sequence = max(@last_sequence, sequence)
@@ -374,6 +395,7 @@ fn Store.scan_log(edit self) {
   }
 
   proof image.a_whole_scan_gives_the_map(was, @log, @last_sequence)
+  proof image.the_map_stays_right(was, @image(), @log, @last_sequence)
 }
 
 // Blocks are numbered from 0.

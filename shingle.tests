@@ -134,22 +134,51 @@ test "a band whose marker is lost is restored, if the spare still holds it" {
   for block in 0..8 { expect second.read(block) == tile(block + 1) }
 }
 
-// The first tear changes only the marker's block, and the second changes it back.
+// A disk may have been written by a version that didn't wipe torn markers. The first tear changes
+// only the marker's block, and the second changes it back.
 test "a stale marker that two tears bring back doesn't count" {
   var first = Store.format(tiny_block_size)
   for version in 1..=2 { first.write(0, tile(version)) }
   sector = first.layout.slot_marker_sector(0)
 
   for (block, left) in [(5, none), (0, some(marker.Marker.update(0, 1)))] {
-    var store = Store.open()
-    Drive.cut_power_after(2, :prefix(16))
-    expect store.write(block, tile(3)) fails PowerLost {}
+    Drive.write(first.layout.slot_start(0), tile(3))
+    Drive.cut_power_after(0, :prefix(16))
+    expect Disk().write_marker(sector, :update(block, 3)) fails PowerLost {}
     Drive.restore_power()
     expect Disk().read_marker(sector) == left
   }
 
   last = Store.open()
   expect last.read(0) == tile(2) and last.read(5) == tile(0)
+}
+
+// An earlier version may have left one anywhere, and gone on writing. Each of these is a marker but
+// for one byte that should be zero, and would harm block 0.
+test "opening wipes a torn marker, and no cut in that completes it" {
+  var first = Store.format(tiny_block_size)
+  first.write(0, tile(1))
+  Drive.write(first.layout.spare_start, tile(2))
+  (sector, latent) = each(
+    (first.layout.spare_marker_sector(), marker.Marker.saved(0, 1)),
+    (first.layout.slot_marker_sector(3), marker.Marker.update(0, 2)),
+  )
+
+  var torn = marker.encode(latent)
+  torn[1] = 1
+  Drive.write(sector, torn)
+
+  // The opening writes its owner marker, and then this sector twice.
+  Drive.cut_power_after(each(1, 2), :prefix(2))
+  expect Store.open() fails PowerLost {}
+  Drive.restore_power()
+  expect Disk().read_marker(sector) is none
+
+  for sectors in [3, 1] {
+    written = Drive.sectors_written
+    expect Store.open().read(0) == tile(1)
+    expect Drive.sectors_written == written + sectors
+  }
 }
 
 test "a read that finds the power off fails, and works once it's back" {

@@ -6,7 +6,7 @@
 // hold for any surfaces, and so for the ones that a real disk goes through. None of this is built.
 
 import ../drive { Drive, Geometry, quarter_gigabyte, sector_size }
-import ./marker { Marker, decode, encode, reads_back }
+import ./marker { Marker, a_marker_has_a_kind, decode, encode, kind_at, reads_back }
 
 const blank = [u8(0); sector_size]
 
@@ -54,6 +54,20 @@ pub spec fn Surface.may_become(self, next: Surface, first: Int, size: Int) -> Bo
 pub spec fn Surface.may_be_marked(self, next: Surface, sector: Int, written: Marker?) -> Bool {
   found = next.marker_at(sector)
   @is_torn(sector) or found is none or found == written or found == @marker_at(sector)
+}
+
+// A sector's write leaves noise, which is no marker, or a mixture of its old and new bytes.
+spec fn Surface.may_be_mixed(self, next: Surface, sector: Int, written: [u8; sector_size]) -> Bool {
+  opaque
+  start = sector * sector_size
+  next.marker_at(sector) is none or every at, byte in written {
+    next.bytes.get(start + at) == byte or next.bytes.get(start + at) == @bytes.get(start + at)
+  }
+}
+
+// At most this sector has changed, and it reads as it did.
+pub spec fn Surface.keeps_marker(self, next: Surface, sector: Int) -> Bool {
+  @may_become(next, sector, sector_size) and next.marker_at(sector) == @marker_at(sector)
 }
 
 pub type Disk {
@@ -136,17 +150,55 @@ pub spec fn Disk.was_read_faithfully(self) -> Bool {
   every Drive.read(first, found) returned _ { @now.shows(first, found) }
 }
 
-// Whether the sector is all zeros, which a torn marker needn't be.
-pub fn Disk.is_blank(edit self, sector: Size) -> Bool {
-  claim identical(@now, old @now)
+// The same as `read_marker`, but a torn sector is then wiped, so that it's safe to write again.
+//
+// A plain erasure won't do. The sector may be a marker but for a byte that should be zero, and a
+// cut could supply just that. So the kind goes first, and nothing else changes until it has.
+pub fn Disk.settle_marker(edit self, sector: Size) -> Marker? {
   claim if @is_faithful { old @is_faithful }
+  claim if @is_faithful and (old @now).has_room(sector, sector_size) {
+    (old @now).keeps_marker(@now, sector)
+      and (fails or (result == @now.marker_at(sector) and not @now.is_torn(sector)))
+  }
+
+  claim if @is_faithful
+      and (old @now).has_room(sector, sector_size)
+      and not (old @now).is_torn(sector) {
+    Drive.write never called
+  }
 
   var bytes = [u8(0); sector_size]
   @read(sector, edit bytes)
-  bytes == blank
+  proof shown_bytes_are_decoded(@now, sector, bytes)
+  found = decode(bytes)
+  if found is not none or bytes == blank { return found }
+
+  spec torn = bytes
+  bytes[kind_at] = 0
+  proof clearing_the_kind_makes_no_marker(@now, @next(), sector, torn, bytes)
+  @write_sector(sector, bytes)
+
+  proof erasing_the_rest_makes_no_marker(@now, @next(), sector, bytes)
+  proof shown_bytes_are_decoded(@next(), sector, blank)
+  @write_sector(sector, blank)
+  none
 }
 
-// Writing none erases the sector.
+fn Disk.write_sector(edit self, sector: Size, bytes: [u8; sector_size]) {
+  claim identical(@now, (old self).next())
+  claim if @is_faithful {
+    old @is_faithful
+      and (old @now).may_become(@now, sector, sector_size)
+      and (old @now).may_be_mixed(@now, sector, bytes)
+      and (fails or @now.shows(sector, bytes))
+  }
+
+  @is_faithful = proof_only(@is_faithful and @now.may_be_mixed(@next(), sector, bytes))
+  @write(sector, bytes)
+}
+
+// Writing none erases the sector. If it may be torn, and a marker that came back there would count,
+// settle it first.
 pub fn Disk.write_marker(edit self, sector: Size, written: Marker?) {
   claim identical(@now, (old self).next())
   claim if @is_faithful {
@@ -170,4 +222,44 @@ proof fn shown_bytes_are_decoded(surface: Surface, sector: Int, bytes: [u8; sect
   claim if surface.has_room(sector, sector_size) and surface.shows(sector, bytes) {
     surface.marker_at(sector) == decode(bytes) and surface.is_blank(sector) == (bytes == blank)
   }
+}
+
+proof fn clearing_the_kind_makes_no_marker(
+  was: Surface,
+  now: Surface,
+  sector: Int,
+  torn: [u8; sector_size],
+  cleared: [u8; sector_size],
+) {
+  spec applies = was.has_room(sector, sector_size)
+    and was.shows(sector, torn)
+    and decode(torn) is none
+    and was.may_be_mixed(now, sector, cleared)
+    and every at, byte in cleared {
+      byte == if at == kind_at { 0 } else { torn[at] }
+    }
+
+  claim if applies { now.marker_at(sector) is none }
+
+  if not applies or now.marker_at(sector) is none { return }
+  start = sector * sector_size
+  a_marker_has_a_kind(now.bytes[start..start + sector_size])
+  prove now.bytes[start..start + sector_size] == torn
+}
+
+proof fn erasing_the_rest_makes_no_marker(
+  was: Surface,
+  now: Surface,
+  sector: Int,
+  cleared: [u8; sector_size],
+) {
+  spec applies = was.has_room(sector, sector_size)
+    and was.shows(sector, cleared)
+    and cleared[kind_at] == 0
+    and was.may_be_mixed(now, sector, blank)
+  claim if applies { now.marker_at(sector) is none }
+
+  if not applies or now.marker_at(sector) is none { return }
+  start = sector * sector_size
+  a_marker_has_a_kind(now.bytes[start..start + sector_size])
 }

@@ -9,6 +9,9 @@ import ../drive { Geometry, sector_size }
 import ./checksum { checksum, checksum_of_words, the_last_word_is_left_out }
 import ./xxh64 { checksum_at }
 
+// A kind fits in this byte, and is never 0.
+pub const kind_at = 0
+
 // Updates are numbered from 1, in the order that they were made.
 pub type Sequence = Size
 
@@ -104,6 +107,10 @@ fn decode_dimensions(sector: [u8; sector_size]) -> Dimensions? {
   var shape: Dimensions = [0; 5]
   for at in 0..shape.size { shape[at] = try Size.of(sector.load_le64(24 + at * 8)) }
   shape
+}
+
+pub proof fn a_marker_has_a_kind(sector: [u8; sector_size]) {
+  claim if sector[kind_at] == 0 { decode(sector) is none }
 }
 
 pub proof fn reads_back(marker: Marker) {

@@ -1,6 +1,6 @@
 // Makes many updates count at once, or not at all. There are four steps:
 //
-//  1. Erase the spare's marker.
+//  1. Erase the spare's marker, as a rewrite does.
 //  2. Write a `revising` marker there. While it stands, no later update counts.
 //  3. Log each update in a free slot. The copies that they replace keep their slots.
 //  4. Erase the `revising` marker. The revision has landed, and its updates are like any others.
@@ -8,6 +8,7 @@
 // A revision makes its room first, so no rewrite needs the spare's marker meanwhile. It takes no
 // sector of its own, since an existing disk may have none to give.
 
+import ../drive { Drive }
 import ./disk { Disk }
 import ./image { Image }
 import ./layout { Layout }
@@ -108,9 +109,12 @@ pub fn recover(edit disk: Disk, layout: Layout) {
       and if was.is_at_rest() { now.is_at_rest() }
   }
 
+  claim fails == (Drive.read failed _ or Drive.write failed _)
+
   proof image.a_marker_is_in_its_area(was, :spare_marker)
   some(:revising(after)) = disk.read_marker(layout.spare_marker_sector()) else return
   for slot in 0..layout.slots {
+    invariant not (Drive.read failed _ or Drive.write failed _)
     invariant if disk.is_faithful { (old disk).is_faithful }
     invariant if disk.is_faithful and was.is_sound() {
       now = Image.of(disk, layout)
@@ -120,7 +124,10 @@ pub fn recover(edit disk: Disk, layout: Layout) {
         and every done in 0..slot { not now.has_staged(done) }
     }
 
-    if may_be_staged(edit disk, layout, slot, after) {
+    proof image.a_marker_is_in_its_area(Image.of(disk, layout), :slot_marker(slot))
+    proof image.a_staged_slot_is_free(Image.of(disk, layout), slot)
+    found = disk.read_marker(layout.slot_marker_sector(slot))
+    if found is some(:update(_, sequence)) and sequence > after {
       proof image.marking(disk, layout, :slot_marker(slot), none)
       proof image.an_unused_marker_may_change(disk, layout, slot, none)
       disk.write_marker(layout.slot_marker_sector(slot), none)
@@ -130,25 +137,4 @@ pub fn recover(edit disk: Disk, layout: Layout) {
   proof image.marking(disk, layout, :spare_marker, none)
   proof image.an_empty_revision_may_end(disk, layout)
   disk.write_marker(layout.spare_marker_sector(), none)
-}
-
-// A torn marker may be one that an earlier recovery had begun to erase. If it were left, a tear in
-// the slot's next update could bring it back.
-fn may_be_staged(edit disk: Disk, layout: Layout, slot: Size, after: Sequence) -> Bool {
-  spec was = Image.of(old disk, layout)
-  claim identical(disk.now, (old disk).now)
-  claim if disk.is_faithful { (old disk).is_faithful }
-  claim if succeeds
-      and disk.is_faithful
-      and was.is_sound()
-      and was.revising_after() == after
-      and slot < layout.slots {
-    if result { was.is_free(slot) } else { not was.has_staged(slot) }
-  }
-
-  proof image.a_marker_is_in_its_area(was, :slot_marker(slot))
-  proof image.a_marker_tells_of_its_slot(was, slot)
-  sector = layout.slot_marker_sector(slot)
-  found = disk.read_marker(sector) else return not disk.is_blank(sector)
-  found is :update(_, sequence) and sequence > after
 }

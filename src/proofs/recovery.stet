@@ -49,6 +49,66 @@ pub proof fn a_band_at_rest_has_its_marker(image: Image, band: Size) {
   }
 }
 
+// Every marker reads as it did, and nothing else that matters has changed.
+pub spec fn Image.reads_like(self, now: Image) -> Bool {
+  @is_like(now)
+    and @has_same_owner(now)
+    and every area: Area { now.marker_in(area) == @marker_in(area) }
+}
+
+// This is cited before a marker is settled, which may take two writes or none.
+pub proof fn settling_is_safe(was: Image, area: Area) {
+  spec sector = was.layout.start_of(area)
+  spec applies = was.is_sound() and was.layout.has(area) and area is :spare_marker | :slot_marker(_)
+  claim if applies {
+    was.surface.has_room(sector, sector_size) and every surface: Surface {
+      if was.surface.keeps_marker(surface, sector) { was.settles(Image { ..was, surface }, area) }
+    }
+  }
+
+  if not applies { return }
+  a_marker_is_in_its_area(was, area)
+  prove every surface: Surface {
+    if was.surface.keeps_marker(surface, sector) { was.settles(Image { ..was, surface }, area) }
+  } by {
+    if was.surface.keeps_marker(surface, sector) {
+      a_wipe_changes_nothing(was, Image { ..was, surface }, area)
+    }
+  }
+}
+
+pub spec fn Image.settles(self, now: Image, area: Area) -> Bool {
+  sector = @layout.start_of(area)
+  @reads_like(now)
+    and @differs_only_in(now, area)
+    and now.marker_in(area) == now.surface.marker_at(sector)
+    and now.has_blank(area) == now.surface.is_blank(sector)
+}
+
+pub proof fn settling_a_slot(was: Image, now: Image, slot: Size) {
+  spec area = Area.slot_marker(slot)
+  claim if was.has_no_tear_from(slot + 1)
+      and was.differs_only_in(now, area)
+      and not now.is_torn(area) {
+    now.has_no_tear_from(slot)
+  }
+}
+
+proof fn a_wipe_changes_nothing(was: Image, now: Image, area: Area) {
+  require was.is_sound(), now.layout == was.layout
+  require was.layout.has(area), area is :spare_marker | :slot_marker(_)
+  require was.surface.keeps_marker(now.surface, was.layout.start_of(area))
+  claim was.settles(now, area)
+
+  a_write_stays_in_its_area(was, now, area, 0, sector_size)
+  a_marker_is_in_its_area(was, area)
+  a_marker_is_in_its_area(now, area)
+  prove every other: Area { now.marker_in(other) == was.marker_in(other) }
+  prove now.has_sound_bands()
+  prove every block: Size { was.keeps(now, block) } by { the_newest_copy_stays(was, now, block) }
+  the_log_stays_sound(was, now)
+}
+
 // The map and the last sequence number take in every slot from `first` on.
 pub spec fn Image.is_scanned_from(self, first: Size, log: LogMap, last: Sequence) -> Bool {
   opaque

@@ -26,18 +26,8 @@ pub proof fn an_unused_marker_may_change(disk: Disk, layout: Layout, slot: Size,
   the_log_stays_sound(was, now)
 }
 
-pub proof fn a_marker_tells_of_its_slot(image: Image, slot: Size) {
-  spec applies = image.has_sound_log() and slot < image.layout.slots
-  claim if applies {
-    match image.marker_in(:slot_marker(slot)) {
-      none => image.is_free(slot)
-      some(:update(_, sequence)) if image.is_staged(sequence) => image.is_free(slot)
-      some(_) => not image.has_staged(slot)
-    }
-  }
-
-  if not applies { return }
-  prove image.has_sound_slot(slot)
+pub proof fn a_staged_slot_is_free(image: Image, slot: Size) {
+  claim if image.has_staged(slot) { image.is_free(slot) }
 }
 
 pub spec fn Image.has_nothing_staged(self) -> Bool {

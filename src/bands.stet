@@ -16,9 +16,6 @@ import ./image { Image }
 import ./layout { Layout }
 import ./marker { Corrupt, Sequence }
 
-// Recovery copies this much at a time, so that opening a disk takes no room for a whole band.
-const piece_size = 128 * sector_size
-
 // Fills every band with zeros, and leaves no rewrite unfinished.
 pub fn format(edit disk: Disk, layout: Layout) {
   spec was = Image.of(old disk, layout)
@@ -145,7 +142,12 @@ pub fn recover(edit disk: Disk, layout: Layout) {
   disk.write_marker(layout.band_marker_sector(band), :merged(band, through))
 }
 
+// Recovery copies this much at a time, so that opening a disk needn't take room for a whole band.
+// Each write ruins the overlapped tracks anew, so a smaller piece would ruin more than it mends.
+fn piece_size_for(layout: Layout) -> Size { max(128, layout.overlap_sectors) * sector_size }
+
 fn copy_spare_to(edit disk: Disk, layout: Layout, band: Size) {
+  spec piece_size = piece_size_for(layout)
   spec was = Image.of(old disk, layout)
   spec through = was.merged_through(band)
   claim if disk.is_faithful { (old disk).is_faithful }
@@ -173,8 +175,9 @@ fn copy_spare_to(edit disk: Disk, layout: Layout, band: Size) {
     Drive.write.calls.size * piece_size >= layout.band_size() and not (Drive.write failed _)
   }
 
-  var buffer = List.filled(min(piece_size, layout.band_size()), u8(0))
-  for done in 0..layout.band_size() by piece_size {
+  step = piece_size_for(layout)
+  var buffer = List.filled(min(step, layout.band_size()), u8(0))
+  for done in 0..layout.band_size() by step {
     invariant Drive.write.calls.size * piece_size == done
     invariant if disk.is_faithful { (old disk).is_faithful }
     invariant if disk.is_faithful and was.is_rewriting(band, through) {
@@ -185,7 +188,7 @@ fn copy_spare_to(edit disk: Disk, layout: Layout, band: Size) {
         and now.has_copied(band, min(done, layout.band_size()) / sector_size)
     }
 
-    edit piece = buffer[..min(piece_size, layout.band_size() - done)]
+    edit piece = buffer[..min(step, layout.band_size() - done)]
     disk.read(layout.spare_start + done / sector_size, edit piece)
     proof image.copying_a_piece(disk, layout, band, done / sector_size, piece)
     proof image.filling_the_band_is_safe(disk, layout, band, through)

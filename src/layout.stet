@@ -35,8 +35,12 @@ pub type Layout {
   pub readonly slots: Count,
   pub readonly spare_start: Size,
   band_sectors: Count,
+
+  // The sectors of the tracks that a write overlaps, up to a band's worth.
+  pub readonly overlap_sectors: Count,
 }
   claim @blocks_per_band * @block_sectors <= @band_sectors
+  claim @overlap_sectors <= @band_sectors
   claim @header_sectors == 1 or @header_sectors == full_header_sectors
   claim @header_sectors + 1 + @bands + @slots * (@block_sectors + 1) <= @spare_start
   claim @spare_start + (@bands + 1) * @band_sectors <= max_sectors
@@ -85,6 +89,7 @@ pub fn Layout.new(shape: Geometry, block_size: Int, is_old: Bool = false) -> Lay
     slots,
     spare_start: shape.unshingled_sectors,
     band_sectors,
+    overlap_sectors: min(shape.overlap, shape.tracks_per_band) * shape.sectors_per_track,
   }
 }
 

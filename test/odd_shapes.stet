@@ -1,6 +1,6 @@
 // Times disks whose shapes are far from the standard one's, and checks their blocks.
 
-import ../drive { Drive, Geometry, PowerLost }
+import ../drive { Drive, Geometry, PowerLost, quarter_gigabyte }
 import ../shingle { Store }
 import ../simulator { SimulatedDisk }
 
@@ -33,6 +33,28 @@ fn open_after_a_cut(shape: Geometry) {
   }
 }
 
+// Makes 300,000 updates, in bursts of 500 within 400 blocks.
+fn update_in_clusters(shape: Geometry, most_rewrites: Int) {
+  with Drive = SimulatedDisk(shape) {
+    var store = Store.format(), bytes = List.filled(store.blocks(), 0)
+    start = Clock.monotonic()
+    for burst in 0..600 {
+      contents = tile(1 + burst % 255)
+      for update in 0..500 {
+        block = 7919 * burst % (store.blocks() - 400) + 37 * update % 400
+        store.write(block, contents)
+        bytes[block] = contents[0]
+      }
+    }
+
+    elapsed = Clock.monotonic() - start
+    Console.print("clusters in {shape.bands} bands: {elapsed.ms()} ms, {store.rewrites} rewrites")
+    if elapsed > 10s { panic("the updates were too slow") }
+    if store.rewrites > most_rewrites { panic("too many rewrites") }
+    for block, byte in bytes { expect_tile(store, block, byte) }
+  }
+}
+
 fn shape_of(numbers: [Int; 5]) -> Geometry {
   [unshingled_sectors, bands, tracks_per_band, sectors_per_track, overlap] = numbers
   Geometry { unshingled_sectors, bands, tracks_per_band, sectors_per_track, overlap }
@@ -41,4 +63,6 @@ fn shape_of(numbers: [Int; 5]) -> Geometry {
 fn main() {
   open_after_a_cut(shape_of([32_768, 2, 120, 2048, 119]))
   open_after_a_cut(shape_of([32_768, 4, 128, 4096, 127]))
+  update_in_clusters(quarter_gigabyte, most_rewrites: 1238)
+  update_in_clusters(shape_of([98_304, 53_248, 1, 8, 1]), most_rewrites: 245_000)
 }

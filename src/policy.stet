@@ -5,6 +5,7 @@
 // that rate. A band that was updated a moment ago is probably still being revised, and one that has
 // had much cleaned out of it lately is probably a hot spot.
 
+import cost
 import ./log_map { Backlog }
 import ./marker { Sequence }
 
@@ -14,6 +15,9 @@ pub fn band_to_clean(backlogs: [Backlog], now: Sequence) -> Size {
   require backlogs.size > 0
   claim backlogs[result].entries.size * backlogs.size
     >= backlogs.sum(backlog => backlog.entries.size)
+
+  // A disk with very many bands makes a choice for nearly every update.
+  claim cost.steps() <= 1000
 
   pending = backlogs.sum(backlog => backlog.entries.size)
   average = pending.ceil_div(backlogs.size)

@@ -65,4 +65,9 @@ fn main() {
   open_after_a_cut(shape_of([32_768, 4, 128, 4096, 127]))
   update_in_clusters(quarter_gigabyte, most_rewrites: 1238)
   update_in_clusters(shape_of([98_304, 53_248, 1, 8, 1]), most_rewrites: 245_000)
+
+  // These are about 256 MiB too. Their logs have 1 slot, 21,221 slots and 3,213 slots.
+  update_in_clusters(shape_of([58_012, 58_000, 1, 8, 1]), most_rewrites: 300_000)
+  update_in_clusters(shape_of([200_000, 9000, 2, 16, 1]), most_rewrites: 7650)
+  update_in_clusters(shape_of([32_768, 3840, 4, 32, 2]), most_rewrites: 15_300)
 }

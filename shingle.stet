@@ -497,10 +497,10 @@ pub fn Store.write(edit self, block: Int, contents: [u8]) fails Refusal | PowerL
   }
 
   // After a cut the Store can still read, and only one in the last sector can change a block.
+  claim if (old self).is_ready() and @disk.is_faithful and fails PowerLost { @can_still_read() }
   claim if (old self).is_ready() and @disk.is_faithful and fails PowerLost {
-    @can_still_read()
-      and ((old self).image().has_same_tiles(@image())
-        or Disk.write_marker(written: :update(block, @last_sequence)) failed _)
+    (old self).image().has_same_tiles(@image())
+      or Disk.write_marker(written: :update(block, @last_sequence)) failed _
   }
 
   // An update costs one rewrite at most, and none while a slot is free.
@@ -524,7 +524,7 @@ pub fn Store.write(edit self, block: Int, contents: [u8]) fails Refusal | PowerL
 
   proof log_map.a_full_log_has_updates(@log)
   if @log.free_slots() == 0 {
-    band = policy.band_to_clean(@log.backlogs, @last_sequence)
+    band = policy.band_to_clean(@log, @last_sequence, @rewrites)
     prove if (old self).is_ready() { @is_in_step() and @log.has_backlog(band) }
     @clean(band)
   }
@@ -677,7 +677,7 @@ fn Store.make_room(edit self, slots: Size) {
     }
 
     proof log_map.a_short_free_list_means_updates(@log, @layout.slots)
-    band = policy.band_to_clean(@log.backlogs, @last_sequence)
+    band = policy.band_to_clean(@log, @last_sequence, @rewrites)
     prove if applies and @disk.is_faithful { @log.has_backlog(band) }
     @clean(band)
   }
@@ -862,6 +862,11 @@ fn Store.record_revision(edit self, staged: Map<Size, Entry>) {
 
   for block, entry in staged {
     invariant @log.backlogs.size == (old @log).backlogs.size
+    invariant every slot: Int {
+      @log.listings(slot) + _rest.entry_list().count(each => each.value.slot == slot)
+        == (old @log).listings(slot) + uses_of(staged, slot)
+    }
+
     invariant every band: Int {
       every done: Size {
         @log.entry(band, done)
@@ -898,10 +903,12 @@ fn Store.log_update(edit self, block: Size, contents: [u8]) {
       and was.has_same_owner(@image())
       and was.has_same_tiles_but(@image(), block)
       and (@image().tile(block) == contents or (fails and @image().tile(block) == was.tile(block)))
-      and (succeeds
-        or was.has_same_tiles(@image())
-        or Disk.write_marker(written: :update(block, @last_sequence)) failed _)
       and if fails { @finds_every_tile() } else { @is_in_step() }
+  }
+
+  claim if fails and applies and @disk.is_faithful {
+    was.has_same_tiles(@image())
+      or Disk.write_marker(written: :update(block, @last_sequence)) failed _
   }
 
   claim if succeeds {

@@ -2,6 +2,7 @@
 // band, so that a rewrite finds its updates without a search.
 
 import ./marker { Sequence }
+import ./ranking { Ranking }
 
 pub data Entry { slot: Size, sequence: Sequence }
 
@@ -14,7 +15,12 @@ pub type Backlog {
   pub readonly cleared_lately: Int = 0,
 }
 
-pub type LogMap { pub readonly backlogs: List<Backlog>, free: List<Size> }
+pub type LogMap {
+  pub readonly backlogs: List<Backlog>,
+  pub readonly ranking: Ranking,
+  free: List<Size>,
+}
+  claim @ranking.sizes == @backlogs.map(backlog => backlog.entries.size)
 
 // How many times a slot is listed, as free or as some block's copy.
 pub spec fn LogMap.listings(self, slot: Int) -> Int {
@@ -108,7 +114,7 @@ pub fn LogMap.new(bands: Size) -> LogMap {
   claim result.is_empty(bands)
   claim every slot: Int { result.listings(slot) == 0 }
 
-  LogMap { backlogs: List.filled(bands, Backlog {}), free: [] }
+  LogMap { backlogs: List.filled(bands, Backlog {}), ranking: Ranking(bands), free: [] }
 }
 
 pub fn LogMap.find(self, band: Size, block: Size) -> Entry? { @backlogs[band].entries.get(block) }
@@ -162,6 +168,8 @@ pub fn LogMap.record(edit self, band: Size, block: Size, entry: Entry) {
     }
 
     @free.push(known.slot)
+  } else {
+    @ranking.add_one(band)
   }
 
   backlog.entries[block] = entry
@@ -182,6 +190,7 @@ pub fn LogMap.clear_band(edit self, band: Size) {
   for _, entry in backlog.entries { @free.push(entry.slot) }
   backlog.cleared_lately += backlog.entries.size
   backlog.entries = Map()
+  @ranking.clear(band)
 }
 
 // Halves what each band has had cleared so far, so that a spot that has cooled is forgotten.

@@ -6,29 +6,37 @@
 // had much cleaned out of it lately is probably a hot spot.
 
 import cost
-import ./log_map { Backlog }
+import ./log_map { Backlog, LogMap }
 import ./marker { Sequence }
 
+// That covers the standard disk's bands. The best of so many is nearly as good as the best of all.
+const most_compared = 256
+
 // Only a backlog of at least average size is chosen, so no order of updates can make a rewrite
-// clear less than a band's share of the log.
-pub fn band_to_clean(backlogs: [Backlog], now: Sequence) -> Size {
-  require backlogs.size > 0
-  claim backlogs[result].entries.size * backlogs.size
-    >= backlogs.sum(backlog => backlog.entries.size)
+// clear less than a band's share of the log. If there are too many of those to compare, each `turn`
+// takes another sample of them.
+pub fn band_to_clean(log: LogMap, now: Sequence, turn: Int) -> Size {
+  require log.backlogs.size > 0
+  claim log.backlogs[result].entries.size * log.backlogs.size
+    >= log.backlogs.sum(backlog => backlog.entries.size)
 
   // A disk with very many bands makes a choice for nearly every update.
   claim cost.steps() <= 1000
 
-  pending = backlogs.sum(backlog => backlog.entries.size)
-  average = pending.ceil_div(backlogs.size)
-  var best: Size? = none, best_worth = 0.0
-  for band, backlog in backlogs {
-    if backlog.entries.size < average { continue }
-    band_worth = worth(backlog, now, F64(pending))
-    if best is none or band_worth > best_worth { (best, best_worth) = (band, band_worth) }
+  pending = log.ranking.total
+  candidates = log.ranking.with_at_least(pending.ceil_div(log.backlogs.size))
+  var best = candidates.first() else panic("some backlog is at least average")
+  var best_worth = -1.0
+  stride = candidates.size.ceil_div(most_compared)
+  for compared in 0..min(candidates.size, most_compared) {
+    band = candidates[(turn + compared * stride).floor_mod(candidates.size)]
+    band_worth = worth(log.backlogs[band], now, F64(pending))
+    if band_worth > best_worth or (band_worth == best_worth and band < best) {
+      (best, best_worth) = (band, band_worth)
+    }
   }
 
-  best else panic("some backlog is at least average")
+  best
 }
 
 // The fractions of the log were found by trying bursts, patches, hot spots and scattered updates.

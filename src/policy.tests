@@ -9,7 +9,7 @@ fn choice(bands: List<List<Sequence>>) -> Int {
     }
   }
 
-  band_to_clean(map.backlogs, 100)
+  band_to_clean(map, 100, turn: 0)
 }
 
 test "of two backlogs of the same age, the larger is cleaned" {
@@ -34,5 +34,22 @@ test "a hot spot waits longer than a band that's seldom cleaned" {
   map.clear_band(0)
   map.record(0, 0, Entry { slot: 0, sequence: 2 })
   map.record(1, 1, Entry { slot: 1, sequence: 3 })
-  expect band_to_clean(map.backlogs, 100) == 1
+  expect band_to_clean(map, 100, turn: 0) == 1
+}
+
+test "of two backlogs that are worth the same, the first band's is cleaned" {
+  var map = LogMap(2)
+  for band in each([0, 1], [1, 0]) { map.record(band, band, Entry { slot: band, sequence: 100 }) }
+  expect band_to_clean(map, 100, turn: 0) == 0
+}
+
+test "among very many backlogs, the best is found within a few turns" {
+  oldest = each(0, 255, 256, 998, 999)
+  var map = LogMap(2000)
+  for band in 0..1000 {
+    map.record(band, band, Entry { slot: band, sequence: if band == oldest { 1 } else { 50 } })
+  }
+
+  chosen = List.filled_by(4, turn => band_to_clean(map, 100, turn))
+  expect chosen.has(oldest) and chosen.all(band => band < 1000)
 }

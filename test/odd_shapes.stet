@@ -33,8 +33,8 @@ fn open_after_a_cut(shape: Geometry) {
   }
 }
 
-// Makes 300,000 updates, in bursts of 500 within 400 blocks.
-fn update_in_clusters(shape: Geometry, most_rewrites: Int) {
+// Makes 300,000 updates, in bursts of 500 within 400 blocks, and returns how long they took.
+fn update_in_clusters(shape: Geometry, most_rewrites: Int) -> Duration {
   with Drive = SimulatedDisk(shape) {
     var store = Store.format(), bytes = List.filled(store.blocks(), 0)
     start = Clock.monotonic()
@@ -49,9 +49,9 @@ fn update_in_clusters(shape: Geometry, most_rewrites: Int) {
 
     elapsed = Clock.monotonic() - start
     Console.print("clusters in {shape.bands} bands: {elapsed.ms()} ms, {store.rewrites} rewrites")
-    if elapsed > 10s { panic("the updates were too slow") }
     if store.rewrites > most_rewrites { panic("too many rewrites") }
     for block, byte in bytes { expect_tile(store, block, byte) }
+    elapsed
   }
 }
 
@@ -63,11 +63,17 @@ fn shape_of(numbers: [Int; 5]) -> Geometry {
 fn main() {
   open_after_a_cut(shape_of([32_768, 2, 120, 2048, 119]))
   open_after_a_cut(shape_of([32_768, 4, 128, 4096, 127]))
-  update_in_clusters(quarter_gigabyte, most_rewrites: 1238)
-  update_in_clusters(shape_of([98_304, 53_248, 1, 8, 1]), most_rewrites: 245_000)
 
-  // These are about 256 MiB too. Their logs have 1 slot, 21,221 slots and 3,213 slots.
-  update_in_clusters(shape_of([58_012, 58_000, 1, 8, 1]), most_rewrites: 300_000)
-  update_in_clusters(shape_of([200_000, 9000, 2, 16, 1]), most_rewrites: 7650)
-  update_in_clusters(shape_of([32_768, 3840, 4, 32, 2]), most_rewrites: 15_300)
+  // As a script this is a development build, so where that's slow the standard disk sets the limit.
+  limit = max(10s, update_in_clusters(quarter_gigabyte, most_rewrites: 1238) * 4)
+
+  // Each is about 256 MiB. Their logs have 5,005 slots, 1 slot, 21,221 slots and 3,213 slots.
+  for (shape, most_rewrites) in [
+    (shape_of([98_304, 53_248, 1, 8, 1]), 245_000),
+    (shape_of([58_012, 58_000, 1, 8, 1]), 300_000),
+    (shape_of([200_000, 9000, 2, 16, 1]), 7650),
+    (shape_of([32_768, 3840, 4, 32, 2]), 15_300),
+  ] {
+    if update_in_clusters(shape, most_rewrites) > limit { panic("the updates were too slow") }
+  }
 }

@@ -87,6 +87,12 @@ it can still read, as much as you like, and that writes nothing to the disk.
   The earlier program doesn't recognize a disk that this one has formatted.
 - **Use a Store only with its own disk.** Nothing checks that, and on another it can read or
   overwrite the wrong tile.
+- **After putting a copy of a disk back, open the disk, and use no Store from before.** Such a Store
+  may not be refused, and can read or overwrite the wrong tile.
+- **The store doesn't survive damage to the disk, and a damaged disk can look blank.** With sector 0
+  overwritten, opening fails with `NotFormatted`, though the tiles are still there. So don't format
+  on that failure alone, since that erases them. Damage to other records can make every opening
+  fail, or give wrong tiles with no error.
 - **Calls on one disk have to take turns.** If tasks share a `Drive` of your own, don't let one open
   or format it in the middle of another's call. A revision is one call.
 

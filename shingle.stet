@@ -20,6 +20,7 @@ import ./src/revisions
 pub type Misfit = layout.Misfit
 pub type Corrupt = marker.Corrupt
 
+// A disk whose first sector is damaged fails with this too, so don't format on this alone.
 pub data NotFormatted {}
 
 NotFormatted is Shown {

@@ -61,6 +61,15 @@ test "a store whose write was interrupted can read, but not write" {
 
 test "a disk has to be formatted before it's opened" { expect Store.open() fails NotFormatted {} }
 
+test "a disk whose first sector is damaged looks blank, and opening leaves it alone" {
+  var store = Store.format(tiny_block_size)
+  store.write(5, tile(1))
+  Drive.write(0, tile(2, 512))
+  written = Drive.sectors_written
+  expect Store.open() fails NotFormatted {}
+  expect Drive.sectors_written == written
+}
+
 test "opening finds the block size, and the updates in both the log and the bands" {
   var first = Store.format(tiny_block_size)
   for block in 0..12 { first.write(block, tile(block + 1)) }

@@ -48,6 +48,18 @@ test "a Store can't read or write once another has formatted its disk" {
   expect b.read(7) == filled(0)
 }
 
+test "a copy that's put back opens with the tiles that it had" {
+  var a = Store.format()
+  a.write(7, filled(1))
+  backup = every_sector()
+  a.write(7, filled(2))
+  a.write(9, filled(3))
+  Drive.write(0, backup)
+
+  b = Store.open()
+  expect b.read(7) == filled(1) and b.read(9) == filled(0)
+}
+
 test "a misfit leaves the earlier Store working" {
   var a = Store.format()
   a.write(7, filled(1))

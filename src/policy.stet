@@ -5,7 +5,6 @@
 // that rate. A band that was updated a moment ago is probably still being revised, and one that has
 // had much cleaned out of it lately is probably a hot spot.
 
-import cost
 import ./log_map { Backlog, LogMap }
 import ./marker { Sequence }
 
@@ -21,7 +20,7 @@ pub fn band_to_clean(log: LogMap, now: Sequence, turn: Int) -> Size {
     >= log.backlogs.sum(backlog => backlog.entries.size)
 
   // A disk with very many bands makes a choice for nearly every update.
-  claim cost.steps() <= 1000
+  claim worth.calls.size <= 256
 
   pending = log.ranking.total
   candidates = log.ranking.with_at_least(pending.ceil_div(log.backlogs.size))

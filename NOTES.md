@@ -1,11 +1,7 @@
 # Notes
 
 ## Open questions
-- **May an interrupted Store read the new tiles, when its call landed after all?** You asked that
-  each block read as it did before the call. But a cut in a call's very last sector can land it: a
-  write if that sector was completed, and a revision if it was changed at all. The next opening
-  then finds the new tiles, so showing the old ones first would break "stays that way" in rules 4
-  and 9. I kept those rules, so in just that case the Store reads the new tiles, all of them.
+None.
 
 ## Rules that must always hold
 1. Reading a tile gives me what I last wrote to it.

@@ -60,7 +60,8 @@ writes and revisions as `:out_of_date`, for good. That goes for a viewer too: op
 read it takes it over.
 
 For another shape of disk, give `SimulatedDisk` your own `Geometry`, or provide the `Drive` port in
-drive.stet yourself. Opening fails with `WrongGeometry` unless it's the one that was formatted.
+drive.stet yourself. Opening fails with `WrongGeometry` unless it's the one that was formatted. On a
+disk of your own, a cut may leave a sector as noise, or as any mixture of its old and new bytes.
 
 ### After a power cut
 
@@ -102,11 +103,16 @@ An update goes into a free slot of a log in the unshingled region, followed by a
 with its block and sequence number. The slot of the copy that it replaces is then free. When none
 is free, one band is merged with all of its updates, saved to the spare band, and only then
 rewritten (src/bands.stet). That's the band whose slots are likely to stay free for longest, among
-those with at least an average number of updates (src/policy.stet).
+those with at least an average number of updates, or among 256 of them if there are more
+(src/policy.stet).
 
 A revision rewrites bands until each of its blocks has a free slot. It then writes a marker which
 says that later updates don't count yet, logs its blocks, and lands by erasing that marker. An
 opening that finds the marker erases those updates instead (src/revisions.stet).
+
+An opening wipes each torn marker of a slot or the spare, since a second tear could turn what's left
+into a marker that counts. It clears one byte first, so that a cut in the wipe can't do that either
+(src/disk.stet).
 
 An interrupted Store goes on using its map. If it was rewriting a band, it reads that band's tiles
 from the merged copy in its memory. If it was cut in a call's last sector, it reads the markers to
@@ -131,6 +137,10 @@ slots. test/full_size.stet makes 300,000 updates of each kind on it:
 test/full_revisions.stet writes 750 patches of 20 by 20 tiles. As revisions they take 0.8 s, with 48
 updates for each rewrite. Tile by tile they take 0.75 s, with 50.
 
+test/odd_shapes.stet times other shapes. With 53,248 bands of one block, 300,000 clustered updates
+take 0.8 s. With bands of 256 MiB and an overlap of 127 tracks, an opening that finishes a rewrite
+takes 50 ms. It copies as many tracks at a time as a write overlaps, and holds those in memory.
+
 bench/season.stet runs five seasons of mixed work, each with 300,000 updates and ten power cuts. On
 a four-core Xeon that takes 260 MiB and 3.5 s, or up to twice as long when its host is busy.
 Nearly all of the time goes on copying bytes from and to the simulated disk, so the simulator shares
@@ -141,9 +151,10 @@ These times are for `stet build`. A development build, as from `stet run`, is se
 
 ## What's proved
 
-These rules hold for a disk of any shape, wherever the power is cut. src/image.stet says what a disk
-*holds* for each block, going by its bytes alone. It also says which disks are *sound*, which means
-fit to be recovered by an opening.
+These rules hold for a disk of any shape, wherever the power is cut, and whether the cut leaves noise
+or any mixture of a sector's old and new bytes. src/image.stet says what a disk *holds* for each
+block, going by its bytes alone. It also says which disks are *sound*, which means fit to be
+recovered by an opening.
 
 Reads, writes and revisions, so long as the disk was sound and nothing else has written to it since
 the Store formatted or opened it:
@@ -188,6 +199,9 @@ The steps inside, as "How it works" describes them:
 - Recovery copies all of the spare, in order, to the band that it names, and marks the band last.
 - A write costs at most one rewrite, and none while a slot is free. The band that it rewrites has at
   least an average share of the pending updates.
+- Choosing that band compares the worth of 256 bands at most, however many there are.
+- A Store that can write has no torn marker in a slot or the spare. Wiping one never makes it a
+  marker, however that's cut.
 - A revision only rewrites a band while fewer slots are free than it has blocks.
 - A marker decodes to what was encoded. Its checksum, which skips the zeros, equals the plain XXH64
   in src/xxh64.stet for every sector.
@@ -197,11 +211,9 @@ The steps inside, as "How it works" describes them:
 ### Where the proofs stop
 
 - **They assume that the disk keeps the rules in src/disk.stet.** Reads give what's there, and a
-  write harms no more than the simulator's does. A torn marker reads as the new one, as none, or as
-  the last one that landed there, so it never passes its 64-bit checksum by chance. Erasing a marker
-  never brings one back, and nor does a tear in a sector of zeros. Nothing checks these as the store
-  runs. A `Drive` of your own breaks them if a cut can leave a sector's end new and its start old,
-  and a block can then get another's tile.
+  write harms no more than the simulator's does. A cut leaves noise, or a mixture of the sector's
+  old and new bytes. Neither noise nor a mixture of two whole sectors, each a marker or zeros,
+  passes a marker's 64-bit checksum by chance. Nothing checks these as the store runs.
 - **No proof follows a disk from one Store to the next.** Each is about one call. So it's only
   tested that the next opening finds the same tiles and geometry, and that the earlier Store is
   refused from then on. The rules for formats and openings are proved of `Store.erase` and
@@ -215,8 +227,8 @@ The steps inside, as "How it works" describes them:
 Whole histories of writes, revisions, cuts and openings are compared with a plain list of blocks. On
 a small disk, the tests cut the power at every sector of a workload and again at every sector of its
 recovery, with four kinds of tear, and check every block. They also try disks of random shapes, and
-the full-size one, and many Stores that take turns among openings, formats and cuts. These are only
-tested too:
+the full-size one, and many Stores that take turns among openings, formats and cuts. Others tear
+sectors into any mixture, hundreds of times in a row. These are only tested too:
 
 - How many blocks and slots a disk has room for, and so how large a revision may be.
 - Which tiles an interrupted format leaves, and that an earlier Store which carries on after a cut
@@ -232,9 +244,13 @@ tested too:
   unnoticed, as NOTES.md says.
 - That the plain XXH64 agrees with the xxh library's, whose inner steps a proof can't name.
 - What the simulator ruins and how it tears, against a version that writes a sector at a time, and
-  that a torn marker keeps the rule above.
+  that a mixture of two markers keeps the rule above.
 - The updates for each rewrite in the table above, to within a tenth, and that patches get at least
-  40. The times are only measured.
+  40.
+- That an opening reads, writes and ruins at most twice as many sectors as the write whose rewrite
+  it finishes, on a disk with a small log.
+- That on the odd shapes an opening takes at most two seconds, and the updates at most ten, or four
+  times the standard disk's time. The other times are only measured.
 
 Checked at run time, by a panic: a `Geometry` has no zero counts and at most 2^56 bytes, and a
 direct call of the simulator's `Drive` is for whole sectors that are on the disk.

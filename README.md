@@ -151,9 +151,9 @@ These times are for `stet build`. A development build, as from `stet run`, is se
 
 ## What's proved
 
-These rules hold for a disk of any shape, wherever the power is cut, and whether the cut leaves noise
-or any mixture of a sector's old and new bytes. src/image.stet says what a disk *holds* for each
-block, going by its bytes alone. It also says which disks are *sound*, which means fit to be
+These rules hold for a disk of any shape, wherever the power is cut, and whether the cut leaves
+noise or any mixture of a sector's old and new bytes. src/image.stet says what a disk *holds* for
+each block, going by its bytes alone. It also says which disks are *sound*, which means fit to be
 recovered by an opening.
 
 Reads, writes and revisions, so long as the disk was sound and nothing else has written to it since

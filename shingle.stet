@@ -212,7 +212,6 @@ fn Store.erase(edit self, shape: Dimensions) {
   bands.format(edit @disk, @layout)
   for slot in reverse 0..@layout.slots {
     invariant every done: Int { @log.listings(done) == Int(slot <= done < @layout.slots) }
-    invariant @log.is_empty(@layout.bands)
     invariant if @disk.is_faithful and was.fits() {
       @image().has_blank_bands()
         and @image().generation() > was.generation()
@@ -371,12 +370,9 @@ fn Store.scan_log(edit self) {
     found = @disk.settle_marker(sector)
     proof image.settling_a_slot(unsettled, @image(), slot)
     prove if applies and @disk.is_faithful { unsettled.settles(@image(), :slot_marker(slot)) }
-    prove if applies and @disk.is_faithful { was.reads_like(@image()) }
     prove if applies and @disk.is_faithful { found == was.marker_in(:slot_marker(slot)) }
-    prove if applies and @disk.is_faithful { not @disk.now.is_torn(sector) }
     prove if applies and @disk.is_faithful { not @image().is_torn(:slot_marker(slot)) }
     prove if applies and @disk.is_faithful { unsettled.has_no_tear_from(slot + 1) }
-    prove if applies and @disk.is_faithful { @image().has_no_tear_from(slot) }
     match found {
       none => @log.release(slot)
       some(:update(block, sequence)) if block < @blocks() => {

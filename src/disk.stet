@@ -244,6 +244,8 @@ proof fn clearing_the_kind_makes_no_marker(
   if not applies or now.marker_at(sector) is none { return }
   start = sector * sector_size
   a_marker_has_a_kind(now.bytes[start..start + sector_size])
+
+  // A marker would have the old kind, and every other byte is the same either way.
   prove now.bytes[start..start + sector_size] == torn
 }
 
@@ -258,8 +260,4 @@ proof fn erasing_the_rest_makes_no_marker(
     and cleared[kind_at] == 0
     and was.may_be_mixed(now, sector, blank)
   claim if applies { now.marker_at(sector) is none }
-
-  if not applies or now.marker_at(sector) is none { return }
-  start = sector * sector_size
-  a_marker_has_a_kind(now.bytes[start..start + sector_size])
 }

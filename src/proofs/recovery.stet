@@ -67,7 +67,6 @@ pub proof fn settling_is_safe(was: Image, area: Area) {
   }
 
   if not applies { return }
-  a_marker_is_in_its_area(was, area)
   prove every surface: Surface {
     if was.surface.keeps_marker(surface, sector) { was.settles(Image { ..was, surface }, area) }
   } by {
@@ -101,8 +100,6 @@ proof fn a_wipe_changes_nothing(was: Image, now: Image, area: Area) {
   claim was.settles(now, area)
 
   a_write_stays_in_its_area(was, now, area, 0, sector_size)
-  a_marker_is_in_its_area(was, area)
-  a_marker_is_in_its_area(now, area)
   prove every other: Area { now.marker_in(other) == was.marker_in(other) }
   prove now.has_sound_bands()
   prove every block: Size { was.keeps(now, block) } by { the_newest_copy_stays(was, now, block) }

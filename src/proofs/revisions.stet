@@ -22,7 +22,6 @@ pub proof fn an_unused_marker_may_change(disk: Disk, layout: Layout, slot: Size,
   the_bands_stay_sound(was, now, :slot_marker(slot))
   prove every block: Size { was.keeps(now, block) } by { the_newest_copy_stays(was, now, block) }
 
-  prove was.keeps_slot_sound(now, slot)
   the_log_stays_sound(was, now)
 }
 
@@ -48,11 +47,7 @@ proof fn an_empty_revision_changes_nothing(was: Image, now: Image) {
 
   prove every block: Size { was.keeps(now, block) } by {
     prove was.keeps_band(now, was.layout.band_of(block))
-    prove every slot: Int { now.sequence_in(slot, block) == was.sequence_in(slot, block) } by {
-      if 0 <= slot < was.layout.slots {
-        prove was.has_sound_slot(slot) and not was.has_staged(slot) and not now.has_staged(slot)
-      }
-    }
+    prove every slot: Int { now.sequence_in(slot, block) == was.sequence_in(slot, block) }
   }
 
   the_log_stays_sound(was, now)
@@ -104,7 +99,6 @@ pub proof fn beginning_a_revision_is_safe(
 
   if not applies { return }
   prove every slot in 0..layout.slots { not now.has_staged(slot) } by {
-    prove was.has_sound_slot(slot)
     if was.marker_in(:slot_marker(slot)) is some(:update(block, sequence)) {
       // Even a stale marker is from before the revision.
       prove sequence <= was.version(block) <= after

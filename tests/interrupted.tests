@@ -1,30 +1,12 @@
 // What an interrupted Store can still do on the standard disk, using only what a user sees.
 
 import ../drive { Drive, PowerLost, quarter_gigabyte }
-import ../shingle { Store, Update }
+import ../shingle { Store }
 import ../simulator { SimulatedDisk, Tear }
 import ../src/fixtures { filled }
+import ./tiles { first_blocks, holds, revision_of }
 
 with Drive = SimulatedDisk(quarter_gigabyte)
-
-// Both forms of read give this tile for each block, and write nothing.
-fn holds(store: Store, blocks: [Int], byte: u8) -> Bool {
-  written = Drive.sectors_written
-  var buffer = filled(255)
-  for block in blocks {
-    store.read_into(block, edit buffer)
-    if buffer != filled(byte) or store.read(block) != filled(byte) { return false }
-    buffer.fill(255)
-  }
-
-  Drive.sectors_written == written
-}
-
-fn first_blocks(count: Size) -> List<Int> { List.filled_by(count, block => block) }
-
-fn revision_of(blocks: [Int], byte: u8) -> List<Update> {
-  blocks.map(block => Update { block, contents: filled(byte) })
-}
 
 fn with_two_tiles() -> Store {
   var store = Store.format()

@@ -4,20 +4,13 @@ import ../drive { Drive, PowerLost, quarter_gigabyte }
 import ../shingle { Refusal, Store, Update }
 import ../simulator { SimulatedDisk }
 import ../src/fixtures { filled, format_the_old_way, tears }
+import ./tiles { first_blocks, holds, revision_of }
 
 with Drive = SimulatedDisk(quarter_gigabyte)
 
 fn update(block: Int, byte: u8) -> Update { Update { block, contents: filled(byte) } }
 
 fn too_short(block: Int) -> Update { Update { block, contents: List.filled(100, u8(1)) } }
-
-fn revision_of(blocks: [Int], byte: u8) -> List<Update> { blocks.map(block => update(block, byte)) }
-
-fn first_blocks(count: Size) -> List<Int> { List.filled_by(count, block => block) }
-
-fn holds(store: Store, blocks: [Int], byte: u8) -> Bool {
-  blocks.all(block => store.read(block) == filled(byte))
-}
 
 test "a revision's blocks come in any order, and a block's last contents win" {
   var store = Store.format()

@@ -17,6 +17,9 @@ import ./src/marker { Dimensions, Marker, Sequence, dimensions_of }
 import ./src/policy
 import ./src/revisions
 
+part src/store/cleaning, src/store/formatting, src/store/invariants
+part src/store/opening, src/store/updates
+
 pub type Misfit = layout.Misfit
 pub type Corrupt = marker.Corrupt
 
@@ -95,64 +98,6 @@ pub unique type Store {
     if old @was_interrupted { identical(self, old self) and Drive.write never called }
   }
 
-// Each slot is either free or one block's, so an update can't land on a copy that's still needed.
-spec fn Store.accounts_for_slots(self) -> Bool {
-  @was_interrupted or every slot: Int { @log.listings(slot) == Int(0 <= slot < @layout.slots) }
-}
-
-spec fn Store.image(self) -> Image { Image.of(@disk, @layout) }
-spec fn Store.next_image(self) -> Image { Image.next(@disk, @layout) }
-
-// The disk has kept its rules, and what the Store remembers of it is right.
-spec fn Store.is_ready(self) -> Bool {
-  @disk.is_faithful and not @was_interrupted and @is_in_step()
-}
-
-spec fn Store.is_in_step(self) -> Bool {
-  @image().is_sound()
-    and @is_owner()
-    and @doubt is :nothing
-    and @image().is_at_rest()
-    and @image().has_no_tear()
-    and @image().is_mapped_by(@log)
-    and @image().has_no_update_after(@last_sequence)
-    and every slot: Int { @log.listings(slot) == Int(0 <= slot < @layout.slots) }
-}
-
-// The Store was interrupted, and between its map and its doubt it knows where each tile is.
-spec fn Store.can_still_read(self) -> Bool {
-  @disk.is_faithful and @was_interrupted and @image().fits() and @is_owner() and @finds_every_tile()
-}
-
-spec fn Store.finds_every_tile(self) -> Bool {
-  match @doubt {
-    :nothing => @image().maps_all(@log)
-    :rewrite(band) => @image().maps_all_but_band(@log, band, @band_buffer)
-    :landing(updates) => @image().maps_all_but_landed(@log, updates)
-  }
-}
-
-// The disk's header is as this Store left it.
-spec fn Store.is_owner(self) -> Bool { @header == @image().header() }
-
-// A call is refused if its block or size is wrong. Otherwise it's refused exactly if the disk's
-// header is read and isn't this Store's.
-spec fn Store.is_refused_rightly(self, block: Int, size: Size, is_refused: Bool) -> Bool {
-  if not 0 <= block < @blocks() or size != @block_size() {
-    is_refused
-  } else {
-    @is_refused_by_header(is_refused)
-  }
-}
-
-spec fn Store.is_refused_by_header(self, is_refused: Bool) -> Bool {
-  if not (header.has_changed returned _) {
-    not is_refused and Drive.read failed _
-  } else {
-    if @image().fits() and header.was_read_faithfully(@disk) { is_refused == not @is_owner() }
-  }
-}
-
 // Erases the disk, and returns a store whose blocks are all zeros.
 pub fn Store.format(block_size: Int = 4096) -> Store fails Misfit | PowerLost uses Drive {
   claim if succeeds { not result.was_interrupted and result.accounts_for_slots() }
@@ -178,55 +123,6 @@ pub fn Store.format(block_size: Int = 4096) -> Store fails Misfit | PowerLost us
   var store = Store.without_slots(Layout(geometry, block_size))
   store.erase(dimensions_of(geometry))
   store
-}
-
-// The label goes first and comes back last, so a disk that's half erased can't be opened.
-fn Store.erase(edit self, shape: Dimensions) {
-  proved require not @layout.is_old(), @doubt is :nothing
-  proved require @log.is_empty(@layout.bands), every slot: Int { @log.listings(slot) == 0 }
-  claim if succeeds {
-    every slot: Int { @log.listings(slot) == Int(0 <= slot < @layout.slots) }
-  }
-
-  spec was = (old self).image()
-  claim if succeeds and @disk.is_faithful and was.fits() {
-    @is_in_step()
-      and @image().has_only_zeros()
-      and @image().marker_in(:label) == :label(@block_size(), shape)
-      and @image().generation() > was.generation()
-  }
-
-  // Wherever it's cut, earlier Stores are out of date before anything but the label has changed.
-  claim if @disk.is_faithful and was.fits() {
-    @image().generation() >= was.generation()
-      and (was.differs_only_in(@image(), :label)
-        or @image().marker_in(:label) is none
-        or @image().generation() > was.generation())
-  }
-
-  claim never uses Drive.write except [Disk.write]
-
-  proof image.marking(@disk, @layout, :label, none)
-  @disk.write_marker(label_sector, none)
-  header.take_over(edit @disk, @layout)
-  bands.format(edit @disk, @layout)
-  for slot in reverse 0..@layout.slots {
-    invariant every done: Int { @log.listings(done) == Int(slot <= done < @layout.slots) }
-    invariant if @disk.is_faithful and was.fits() {
-      @image().has_blank_bands()
-        and @image().generation() > was.generation()
-        and every done in slot..@layout.slots { @image().is_blank_slot(done) }
-    }
-
-    proof image.marking(@disk, @layout, :slot_marker(slot), none)
-    @disk.write_marker(@layout.slot_marker_sector(slot), none)
-    @log.release(slot)
-  }
-
-  proof image.marking(@disk, @layout, :label, :label(@block_size(), shape))
-  @disk.write_marker(label_sector, :label(@block_size(), shape))
-  @header = header.read(edit @disk, @layout)
-  proof if @image().is_blank() { image.a_blank_disk_is_sound(@image(), @log) }
 }
 
 // Takes a formatted disk over from its earlier Stores, and recovers from the power cut, if there
@@ -276,123 +172,6 @@ pub fn Store.open() -> Store fails NotFormatted | WrongGeometry | Corrupt | Powe
   var store = Store.without_slots(found)
   store.recover()
   store
-}
-
-fn read_label() -> Marker? {
-  claim if succeeds { Disk.read_marker(_, label_sector) returned result }
-
-  var disk = Disk()
-  disk.read_marker(label_sector)
-}
-
-// The label was read, and it has a geometry that isn't the disk's.
-spec fn has_changed_shape() -> Bool {
-  any read_label() returned label {
-    label is some(:label(_, some(formatted)))
-      and any Drive.geometry() returned shape { formatted != dimensions_of(shape) }
-  }
-}
-
-fn Store.recover(edit self) {
-  proved require @doubt is :nothing
-  proved require @log.is_empty(@layout.bands), every slot: Int { @log.listings(slot) == 0 }
-
-  // Whatever power cuts have left can be opened, and no tile changes, even if this is cut too.
-  spec was = (old self).image()
-  claim if was.is_sound() and @disk.is_faithful {
-    @image().is_sound()
-      and was.has_same_tiles(@image())
-      and (fails PowerLost or (succeeds and @is_in_step()))
-  }
-
-  // Earlier Stores are out of date once this returns. Until then, their maps stay right.
-  claim if was.is_sound() and @disk.is_faithful {
-    @image().generation() >= was.generation()
-      and (fails or @layout.is_old() or @image().generation() > was.generation())
-      and was.is_like(@image())
-      and if was.is_at_rest() { @image().is_at_rest() }
-  }
-
-  claim (fails PowerLost) == (Drive.read failed _ or Drive.write failed _)
-  claim never uses Drive.write except [Disk.write]
-
-  // This comes first, so that no earlier Store can go on with a disk that recovery has changed.
-  header.take_over(edit @disk, @layout)
-  @header = header.read(edit @disk, @layout)
-  revisions.recover(edit @disk, @layout)
-  bands.recover(edit @disk, @layout)
-  @scan_log()
-}
-
-fn Store.without_slots(layout: Layout) -> Store { Store { layout, log: LogMap(layout.bands) } }
-
-// Rebuilds the map and the last sequence number from the markers. It wipes each torn marker of a
-// slot or the spare, since a second tear there could turn what's left into one that counts.
-fn Store.scan_log(edit self) {
-  proved require @doubt is :nothing
-  proved require @log.is_empty(@layout.bands), every slot: Int { @log.listings(slot) == 0 }
-
-  spec was = (old self).image()
-  spec applies = was.is_sound() and was.is_at_rest() and (old self).is_owner()
-  claim if applies and @disk.is_faithful { fails PowerLost or (succeeds and @is_in_step()) }
-  claim if applies and @disk.is_faithful { was.reads_like(@image()) }
-  claim (fails PowerLost) == (Drive.read failed _ or Drive.write failed _)
-  claim if @disk.is_faithful { (old @disk).is_faithful }
-  claim if succeeds {
-    every slot: Int { @log.listings(slot) == Int(0 <= slot < @layout.slots) }
-  }
-
-  merged_through = bands.each_merged_through(edit @disk, @layout)
-  for through in merged_through { @last_sequence = max(@last_sequence, through) }
-
-  proof image.settling_is_safe(was, :spare_marker)
-  _ = @disk.settle_marker(@layout.spare_marker_sector())
-
-  proof image.a_scan_starts_empty(was, @log, @last_sequence)
-  for slot in reverse 0..@layout.slots {
-    invariant every done: Int { @log.listings(done) == Int(slot <= done < @layout.slots) }
-    invariant not (Drive.read failed _ or Drive.write failed _)
-    invariant every through in merged_through { through <= @last_sequence }
-    invariant if @disk.is_faithful { (old @disk).is_faithful }
-    invariant if applies and @disk.is_faithful {
-      was.is_scanned_from(slot, @log, @last_sequence)
-        and every band, through in merged_through { through == was.merged_through(band) }
-        and was.reads_like(@image())
-        and @image().has_no_tear_from(slot)
-    }
-
-    spec old_log = @log
-    spec old_last = @last_sequence
-    proof image.settling_is_safe(@image(), :slot_marker(slot))
-    spec unsettled = @image()
-    proof image.a_slot_names_a_block(was, slot)
-    sector = @layout.slot_marker_sector(slot)
-    found = @disk.settle_marker(sector)
-    proof image.settling_a_slot(unsettled, @image(), slot)
-    prove if applies and @disk.is_faithful { unsettled.settles(@image(), :slot_marker(slot)) }
-    prove if applies and @disk.is_faithful { found == was.marker_in(:slot_marker(slot)) }
-    prove if applies and @disk.is_faithful { not @image().is_torn(:slot_marker(slot)) }
-    prove if applies and @disk.is_faithful { unsettled.has_no_tear_from(slot + 1) }
-    match found {
-      none => @log.release(slot)
-      some(:update(block, sequence)) if block < @blocks() => {
-        @last_sequence = max(@last_sequence, sequence)
-        band = @layout.band_of(block)
-        if sequence > merged_through[band] {
-          @log.record(band, block, Entry { slot, sequence })
-        } else {
-          @log.release(slot)
-        }
-      }
-      some(_) => fail Corrupt { sector }
-    }
-
-    prove if applies and @disk.is_faithful { was.scans(slot, old_log, @log, @last_sequence) }
-    proof image.scanning_a_slot(was, slot, old_log, old_last, @log, @last_sequence)
-  }
-
-  proof image.a_whole_scan_gives_the_map(was, @log, @last_sequence)
-  proof image.the_map_stays_right(was, @image(), @log, @last_sequence)
 }
 
 // Blocks are numbered from 0.
@@ -450,21 +229,6 @@ pub fn Store.read_into(self, block: Int, edit contents: [u8]) fails Refusal | Po
 
   Drive.read(sector, edit contents)
   proof image.a_tile_is_in_its_copy(@image(), block, found, sector, contents)
-}
-
-// Where the log has a block, if it does. Only the disk knows whether an update in doubt counts.
-fn Store.newest_copy(self, block: Size) -> Entry? {
-  claim if succeeds and @image().fits() and @finds_every_tile() and @disk.was_read_faithfully() {
-    @doubt == :rewrite(@layout.band_of(block)) or @image().has_copy(block, result)
-  }
-
-  if @doubt is :landing(updates)
-      and updates.get(block) is some(entry)
-      and revisions.has_landed(@disk, @layout, block, entry) {
-    return entry
-  }
-
-  @log.find(@layout.band_of(block), block)
 }
 
 // Replaces a block. Once this returns, the update survives any power cut. If the power is lost
@@ -647,37 +411,6 @@ fn Store.latest_in(self, revision: [Update]) -> Map<Size, Size> fails Refusal {
   }
 
   latest
-}
-
-// Rewrites bands until this many slots are free.
-fn Store.make_room(edit self, slots: Size) {
-  spec was = (old self).image()
-  spec applies = (old self).is_in_step() and slots <= (old @layout).slots
-  claim if @disk.is_faithful { (old @disk).is_faithful }
-  claim if applies and @disk.is_faithful {
-    @image().is_sound()
-      and was.has_same_owner(@image())
-      and was.has_same_tiles(@image())
-      and if fails { @finds_every_tile() } else { @is_in_step() }
-  }
-
-  claim every slot: Int { @log.listings(slot) == (old @log).listings(slot) }
-  claim if succeeds { @log.free_slots() >= slots }
-  claim fails == (Drive.read failed _ or Drive.write failed _)
-
-  while @log.free_slots() < slots {
-    invariant not (Drive.read failed _ or Drive.write failed _)
-    invariant every slot: Int { @log.listings(slot) == (old @log).listings(slot) }
-    invariant if @disk.is_faithful { (old @disk).is_faithful }
-    invariant if applies and @disk.is_faithful {
-      @is_in_step() and was.has_same_owner(@image()) and was.has_same_tiles(@image())
-    }
-
-    proof log_map.a_short_free_list_means_updates(@log, @layout.slots)
-    band = policy.band_to_clean(@log, @last_sequence, @rewrites)
-    prove if applies and @disk.is_faithful { @log.has_backlog(band) }
-    @clean(band)
-  }
 }
 
 // The map is only told once the revision has landed, so the blocks' previous copies keep their
@@ -879,160 +612,10 @@ fn Store.record_revision(edit self, staged: Map<Size, Entry>) {
   }
 }
 
+fn Store.without_slots(layout: Layout) -> Store { Store { layout, log: LogMap(layout.bands) } }
+
 fn Store.refusal(self, block: Int, size: Size) -> Refusal? {
   if not 0 <= block < @blocks() { return :no_such_block(block) }
   if size != @block_size() { return :wrong_size(size) }
   none
-}
-
-// The block's previous copy keeps its slot until the new one's marker has landed.
-//
-// A free slot may still have an old marker while its contents are replaced. That's harmless, since
-// a slot is only freed once a newer marker outranks it: another update's, or its band's.
-fn Store.log_update(edit self, block: Size, contents: [u8]) {
-  spec was = (old self).image()
-  spec applies = (old self).is_in_step()
-    and block < (old self).blocks()
-    and contents.size == (old self).block_size()
-  claim if @disk.is_faithful { (old @disk).is_faithful }
-  claim if applies and @disk.is_faithful {
-    @image().is_sound()
-      and was.has_same_owner(@image())
-      and was.has_same_tiles_but(@image(), block)
-      and (@image().tile(block) == contents or (fails and @image().tile(block) == was.tile(block)))
-      and if fails { @finds_every_tile() } else { @is_in_step() }
-  }
-
-  claim if fails and applies and @disk.is_faithful {
-    was.has_same_tiles(@image())
-      or Disk.write_marker(written: :update(block, @last_sequence)) failed _
-  }
-
-  claim if succeeds {
-    every slot: Int { @log.listings(slot) == (old @log).listings(slot) }
-  }
-
-  claim before Disk.write_marker(_, sector, _) {
-    Drive.write(sector - old @layout.block_sectors, contents) returned _
-  }
-
-  claim if succeeds {
-    @log.find(@layout.band_of(block), block) is some(entry) and entry.sequence >= @last_sequence
-  }
-
-  claim if succeeds {
-    Disk.write_marker(written: :update(block, @last_sequence)) returned _
-  }
-
-  // The map is told of the very slot that was written, and only once its marker has landed.
-  claim before LogMap.record(_, _, recorded, entry) {
-    recorded == block
-      and LogMap.take_slot returned some(entry.slot)
-      and Drive.write((old @layout).slot_start(entry.slot), contents) returned _
-      and Disk.write_marker(
-        _,
-        (old @layout).slot_marker_sector(entry.slot),
-        :update(block, entry.sequence),
-      ) returned _
-  }
-
-  slot = @log.take_slot() else panic("cleaning frees at least one slot")
-  @last_sequence += 1
-  entry = Entry { slot, sequence: @last_sequence }
-  proof if (old self).is_in_step() {
-    prove (old @log).listings(slot) == @log.listings(slot) + 1
-    prove @log.listings(slot) == 0 and slot < @layout.slots
-    image.a_home_is_in_its_band(@layout, block)
-    image.an_unlisted_slot_is_free(@image(), @log, slot)
-  }
-
-  proof image.writing(@disk, @layout, :slot(slot), contents)
-  proof image.filling_a_free_slot_is_safe(@image(), @next_image(), slot)
-  proof image.the_map_stays_right(@image(), @next_image(), @log, old @last_sequence)
-  proof image.the_map_finds_every_tile(@image(), @log)
-  @disk.write(@layout.slot_start(slot), contents)
-
-  proof image.marking(@disk, @layout, :slot_marker(slot), :update(block, @last_sequence))
-  proof image.marking_a_slot_is_safe(@image(), @next_image(), block, entry)
-  spec filled = @image()
-  @disk.write_marker(@layout.slot_marker_sector(slot), :update(block, @last_sequence)) catch e {
-    updates = Map.of_pairs([(block, entry)])
-    proof image.a_cut_update_hides_no_tile(filled, @image(), @log, block, entry, updates)
-    @doubt = :landing(updates)
-    fail e
-  }
-
-  spec unrecorded = @log
-  @log.record(@layout.band_of(block), block, entry)
-  proof image.the_map_follows_an_update(filled, @image(), unrecorded, @log, block, entry)
-}
-
-// Moves all of a band's pending updates from the log to the band.
-fn Store.clean(edit self, band: Size) {
-  spec was = (old self).image()
-  claim if @disk.is_faithful { (old @disk).is_faithful }
-  claim if @disk.is_faithful and (old self).is_in_step() and (old @log).has_backlog(band) {
-    @image().is_sound()
-      and was.has_same_owner(@image())
-      and was.has_same_tiles(@image())
-      and if fails { @finds_every_tile() } else { @is_in_step() }
-  }
-
-  claim every slot: Int { @log.listings(slot) == (old @log).listings(slot) }
-  claim if succeeds { (old @log).clears(@log, band) }
-  claim fails == (Drive.read failed _ or Drive.write failed _)
-
-  // Its slots can't be used again until the rewrite has finished.
-  claim before LogMap.clear_band(_, cleared) { bands.rewrite(band: cleared) returned _ }
-  claim if fails { identical(@log, old @log) }
-
-  proof image.the_map_finds_every_tile(was, @log)
-  @merge(band)
-  proof image.a_backlog_is_ahead_of_its_band(was, @log, band, @last_sequence)
-  bands.rewrite(edit @disk, @layout, band, @last_sequence, @band_buffer) catch e {
-    proof image.a_cut_rewrite_hides_no_tile(was, @image(), @log, band, @band_buffer)
-    @doubt = :rewrite(band)
-    fail e
-  }
-
-  @log.clear_band(band)
-  @rewrites += 1
-  if @rewrites % @layout.bands == 0 { @log.fade_history() }
-  proof image.the_map_follows_a_rewrite(was, @image(), old @log, @log, band, @last_sequence)
-}
-
-// Reads a band into the buffer, and its pending updates over it.
-fn Store.merge(edit self, band: Size) {
-  spec was = (old self).image()
-  spec size = (old @layout).sectors_of(:spare) * sector_size
-  spec applies = was.fits() and was.is_at_rest() and was.is_mapped_by(old @log)
-  claim identical(@disk.now, (old @disk).now)
-  claim if @disk.is_faithful { (old @disk).is_faithful }
-  claim if succeeds and applies and @disk.is_faithful and @band_buffer.size == size {
-    was.is_merged_in(@band_buffer, band)
-  }
-
-  @band_buffer.grow_to(@layout.band_size(), 0)
-  @disk.read(@layout.band_start(band), edit @band_buffer)
-  proof image.a_band_lacks_only_its_backlog(was, @log, band, @band_buffer)
-
-  block_size = @block_size()
-  updates = @log.backlogs[band].entries
-  for block, entry in updates {
-    invariant identical(@disk.now, (old @disk).now)
-    invariant if @disk.is_faithful { (old @disk).is_faithful }
-    invariant if applies and @disk.is_faithful and @band_buffer.size == size {
-      every done: Size { _rest.has(done) or was.has_merged(@band_buffer, band, done) }
-    }
-
-    spec before = @band_buffer
-    edit home = @band_buffer.chunk(@layout.place_in_band(block), block_size)
-    @disk.read(@layout.slot_start(entry.slot), edit home)
-    proof if applies and @disk.is_faithful and @band_buffer.size == size {
-      image.a_home_is_in_its_band(@layout, block)
-      prove was.fills_home(before, @band_buffer, block, @layout.start_of(:slot(entry.slot)))
-      image.an_entry_is_the_newest_copy(was, @log, band, block)
-      image.an_update_goes_to_its_home(was, before, @band_buffer, block, entry)
-    }
-  }
 }

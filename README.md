@@ -108,7 +108,7 @@ those with at least an average number of updates, or among 256 of them if there 
 
 A revision rewrites bands until each of its blocks has a free slot. It then writes a marker which
 says that later updates don't count yet, logs its blocks, and lands by erasing that marker. An
-opening that finds the marker erases those updates instead (src/revisions.stet).
+opening that finds the marker erases those updates instead (src/store/revisions.stet).
 
 An opening wipes each torn marker of a slot or the spare, since a second tear could turn what's left
 into a marker that counts. It clears one byte first, so that a cut in the wipe can't do that either

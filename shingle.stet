@@ -15,10 +15,9 @@ import ./src/layout { Layout, label_sector }
 import ./src/log_map { Entry, LogMap }
 import ./src/marker { Dimensions, Marker, Sequence, dimensions_of }
 import ./src/policy
-import ./src/revisions
 
 part src/store/cleaning, src/store/formatting, src/store/invariants
-part src/store/opening, src/store/updates
+part src/store/opening, src/store/revisions, src/store/updates
 
 pub type Misfit = layout.Misfit
 pub type Corrupt = marker.Corrupt
@@ -327,7 +326,7 @@ pub fn Store.revise(edit self, revision: [Update]) fails Refusal | PowerLost use
 
   // After a cut the Store can still read, and only one in the last sector can change a block.
   claim if (old self).is_ready() and @disk.is_faithful and fails PowerLost {
-    @can_still_read() and ((old self).image().has_same_tiles(@image()) or revisions.land failed _)
+    @can_still_read() and ((old self).image().has_same_tiles(@image()) or land_revision failed _)
   }
 
   // A band is only rewritten while the log lacks room.
@@ -351,265 +350,6 @@ pub fn Store.revise(edit self, revision: [Update]) fails Refusal | PowerLost use
   }
 
   @was_interrupted = false
-}
-
-// Where a revision last lists this block.
-spec fn last_place(revision: [Update], block: Int) -> Int? {
-  claim match result {
-    some(at) => 0 <= at < revision.size
-      and revision[at].block == block
-      and every later in at + 1..revision.size { revision[later].block != block }
-    none => every update in revision { update.block != block }
-  }
-
-  last = revision.last() else return none
-  if last.block == block { return revision.size - 1 }
-  last_place(revision[..revision.size - 1], block)
-}
-
-// A repeated block counts once.
-spec fn blocks_in(revision: [Update]) -> Int {
-  last = revision.last() else return 0
-  earlier = revision[..revision.size - 1]
-  blocks_in(earlier) + Int(last_place(earlier, last.block) is none)
-}
-
-// Each block that the revision lists has its last contents there, and the rest are as they were.
-spec fn is_revised(was: Image, now: Image, revision: [Update]) -> Bool {
-  every block: Size {
-    match last_place(revision, block) {
-      some(at) => now.tile(block) == revision[at].contents
-      none => now.tile(block) == was.tile(block)
-    }
-  }
-}
-
-spec fn Store.suits(self, revision: [Update]) -> Bool {
-  every update in revision {
-    0 <= update.block < @layout.bands * @layout.blocks_per_band
-      and update.contents.size == @layout.block_sectors * sector_size
-  }
-}
-
-spec fn is_latest_in(latest: Map<Size, Size>, revision: [Update]) -> Bool {
-  every block: Size { latest.get(block) == last_place(revision, block) }
-}
-
-// Checks each entry, and returns the position of each block's last one.
-fn Store.latest_in(self, revision: [Update]) -> Map<Size, Size> fails Refusal {
-  claim succeeds == @suits(revision)
-  claim if succeeds {
-    is_latest_in(result, revision) and result.size == blocks_in(revision)
-  }
-
-  var latest = Map<Size, Size>()
-  for at, update in revision {
-    invariant is_latest_in(latest, revision[..at]) and latest.size == blocks_in(revision[..at])
-
-    if @refusal(update.block, update.contents.size) is some(reason) { fail reason }
-    latest[update.block] = at
-  }
-
-  latest
-}
-
-// The map is only told once the revision has landed, so the blocks' previous copies keep their
-// slots until then.
-fn Store.log_revision(edit self, revision: [Update], latest: Map<Size, Size>) {
-  spec was = (old self).image()
-  spec applies =
-    (old self).is_in_step() and (old self).suits(revision) and is_latest_in(latest, revision)
-  claim if @disk.is_faithful { (old @disk).is_faithful }
-  claim if applies and @disk.is_faithful {
-    @image().is_sound()
-      and was.has_same_owner(@image())
-      and (is_revised(was, @image(), revision) or (fails and was.has_same_tiles(@image())))
-      and (fails or @is_in_step())
-  }
-
-  claim if fails and applies and @disk.is_faithful { @finds_every_tile() }
-  claim if fails and applies and @disk.is_faithful {
-    was.has_same_tiles(@image()) or revisions.land failed _
-  }
-
-  claim if succeeds {
-    every slot: Int { @log.listings(slot) == (old @log).listings(slot) }
-  }
-
-  claim fails == (Drive.read failed _ or Drive.write failed _)
-
-  proof image.the_map_finds_every_tile(was, @log)
-  revisions.begin(edit @disk, @layout, @last_sequence)
-
-  // The copies that count are the same at each step until the revision lands.
-  proof image.the_map_stays_right(was, @image(), @log, @last_sequence)
-  prove if applies and @disk.is_faithful { was.is_like(@image()) and @image().is_mapped_by(@log) }
-  spec begun = @image()
-  staged = @stage_revision(revision, latest)
-
-  // So they're still those from before it began.
-  prove if applies and @disk.is_faithful { begun.is_like(@image()) }
-  spec unlanded = @image()
-  proof image.the_map_stays_right(was, unlanded, @log, old @last_sequence)
-  prove if applies and @disk.is_faithful { was.is_like(unlanded) and unlanded.may_land(staged) }
-  revisions.land(edit @disk, @layout, proof_only(staged)) catch e {
-    proof image.a_cut_landing_hides_no_tile(unlanded, @image(), @log, staged)
-    @doubt = :landing(staged)
-    fail e
-  }
-
-  spec unrecorded = @log
-  @record_revision(staged)
-  proof image.the_map_follows_a_revision(unlanded, @image(), unrecorded, @log, staged)
-}
-
-// Writes each block's last contents to a free slot, and returns where they are.
-fn Store.stage_revision(
-  edit self,
-  revision: [Update],
-  latest: Map<Size, Size>,
-) -> Map<Size, Entry> {
-  spec was = (old self).image()
-  spec applies = was.is_sound()
-    and was.is_mapped_by(old @log)
-    and was.revising_after() == old @last_sequence
-    and was.has_nothing_staged()
-    and was.has_no_tear()
-    and (old self).suits(revision)
-    and is_latest_in(latest, revision)
-    and every slot: Int {
-      (old @log).listings(slot) == Int(0 <= slot < was.layout.slots)
-    }
-
-  claim if @disk.is_faithful { (old @disk).is_faithful }
-  claim if applies and @disk.is_faithful {
-    was.is_like(@image())
-      and was.has_same_owner(@image())
-      and @image().revising_after() == was.revising_after()
-  }
-
-  claim if succeeds and applies and @disk.is_faithful {
-    @image().has_no_tear() and @image().has_staged_just(result) and every block: Size {
-      @holds_staged(revision, latest.get(block), result.get(block))
-    }
-  }
-
-  claim identical(@log.backlogs, (old @log).backlogs) and @last_sequence >= old @last_sequence
-  claim if succeeds {
-    every slot: Int {
-      @log.listings(slot) + uses_of(result, slot) == (old @log).listings(slot)
-    }
-  }
-
-  claim fails == (Drive.write failed _)
-
-  var staged = Map<Size, Entry>()
-  for block, at in latest {
-    invariant not (Drive.write failed _)
-    invariant identical(@log.backlogs, (old @log).backlogs) and @last_sequence >= old @last_sequence
-    invariant every other: Size {
-      staged.has(other) == (latest.has(other) and not _rest.has(other))
-    }
-
-    invariant every slot: Int {
-      @log.listings(slot) + uses_of(staged, slot) == (old @log).listings(slot)
-    }
-
-    invariant if @disk.is_faithful { (old @disk).is_faithful }
-    invariant if applies and @disk.is_faithful {
-      was.is_like(@image())
-        and was.has_same_owner(@image())
-        and @image().revising_after() == was.revising_after()
-        and @image().has_no_tear()
-        and @image().has_staged_just(staged)
-        and every done: Size {
-          _rest.has(done) or @holds_staged(revision, latest.get(done), staged.get(done))
-        }
-    }
-
-    spec before = @image()
-    spec old_staged = staged
-    spec old_log = @log
-    slot = @log.take_slot() else panic("room was made for every block")
-    @last_sequence += 1
-    entry = Entry { slot, sequence: @last_sequence }
-    proof if applies and @disk.is_faithful {
-      prove old_log.listings(slot) == @log.listings(slot) + 1
-      prove @log.listings(slot) == 0 and uses_of(staged, slot) == 0 and slot < @layout.slots
-      prove every other: Size { staged.get(other)?.slot != slot }
-      prove before.is_mapped_by(@log)
-      image.a_home_is_in_its_band(@layout, block)
-      image.an_unlisted_slot_is_free(before, @log, slot)
-      prove last_place(revision, block) == at
-      prove before.may_stage(block, entry, revision[at].contents)
-    }
-
-    revisions.stage(edit @disk, @layout, block, entry, revision[at].contents)
-    staged[block] = entry
-    proof image.staging_an_update(
-      before,
-      @image(),
-      old_staged,
-      staged,
-      block,
-      entry,
-      revision[at].contents,
-    )
-  }
-
-  staged
-}
-
-// A block has a slot exactly if it has a place in the revision, and then they hold the same.
-spec fn Store.holds_staged(self, revision: [Update], place: Size?, staged: Entry?) -> Bool {
-  at = place else return staged is none
-  staged is some(entry)
-    and entry.sequence <= @last_sequence
-    and at < revision.size
-    and @image().bytes_in(:slot(entry.slot)) == revision[at].contents
-}
-
-spec fn uses_of(staged: Map<Size, Entry>, slot: Int) -> Int {
-  staged.values().count(entry => entry.slot == slot)
-}
-
-fn Store.record_revision(edit self, staged: Map<Size, Entry>) {
-  claim @log.backlogs.size == (old @log).backlogs.size
-  claim every slot: Int {
-    @log.listings(slot) == (old @log).listings(slot) + uses_of(staged, slot)
-  }
-
-  claim every band: Int {
-    every block: Size {
-      @log.entry(band, block)
-        == if @layout.band_of(block) == band {
-          (old @log).newer(band, block, staged.get(block))
-        } else {
-          (old @log).entry(band, block)
-        }
-    }
-  }
-
-  for block, entry in staged {
-    invariant @log.backlogs.size == (old @log).backlogs.size
-    invariant every slot: Int {
-      @log.listings(slot) + _rest.entry_list().count(each => each.value.slot == slot)
-        == (old @log).listings(slot) + uses_of(staged, slot)
-    }
-
-    invariant every band: Int {
-      every done: Size {
-        @log.entry(band, done)
-          == if @layout.band_of(done) == band and not _rest.has(done) {
-            (old @log).newer(band, done, staged.get(done))
-          } else {
-            (old @log).entry(band, done)
-          }
-      }
-    }
-
-    @log.record(@layout.band_of(block), block, entry)
-  }
 }
 
 fn Store.without_slots(layout: Layout) -> Store { Store { layout, log: LogMap(layout.bands) } }

@@ -92,7 +92,7 @@ pub fn rewrite(edit disk: Disk, layout: Layout, band: Size, through: Sequence, c
   overwrite(edit disk, layout, band, through, contents)
 }
 
-// Finishes the rewrite that a power cut interrupted, if there is one. Call `revisions.recover`
+// Finishes the rewrite that a power cut interrupted, if there is one. Call `undo_revision`
 // first, since an unfinished revision has the spare's marker.
 pub fn recover(edit disk: Disk, layout: Layout) {
   // No tile changes, wherever the power is cut again.

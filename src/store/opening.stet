@@ -43,7 +43,7 @@ fn Store.recover(edit self) {
   // This comes first, so that no earlier Store can go on with a disk that recovery has changed.
   header.take_over(edit @disk, @layout)
   @header = header.read(edit @disk, @layout)
-  revisions.recover(edit @disk, @layout)
+  undo_revision(edit @disk, @layout)
   bands.recover(edit @disk, @layout)
   @scan_log()
 }

@@ -92,7 +92,7 @@ fn Store.newest_copy(self, block: Size) -> Entry? {
 
   if @doubt is :landing(updates)
       and updates.get(block) is some(entry)
-      and revisions.has_landed(@disk, @layout, block, entry) {
+      and has_landed(@disk, @layout, block, entry) {
     return entry
   }
 

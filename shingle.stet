@@ -60,11 +60,11 @@ Refusal is Shown {
   }
 }
 
-// What an interrupted call may have done to the disk that the map doesn't show.
-type Doubt =
-  | nothing
-  | rewrite(band: Size)  // The band may be ruined, but the band buffer has all of its tiles.
-  | landing(updates: Map<Size, Entry>)  // The call was cut in its last sector, so these may count.
+// Where the power failed in a write or a revision, which says where to find the tiles afterwards.
+type Interruption =
+  | in_rewrite(band: Size)  // The band may be ruined, but the band buffer has all of its tiles.
+  | in_last_sector(updates: Map<Size, Entry>)  // Only the disk knows whether these count.
+  | elsewhere  // Every tile is where the map says.
 
 // A Store remembers what's on its disk, so it mustn't be used with another disk. It refuses reads,
 // writes and revisions once another Store has opened or formatted its own.
@@ -76,9 +76,8 @@ pub unique type Store {
   last_sequence: Sequence = 0,
   band_buffer: List<u8> = [],  // It's empty until the first rewrite.
 
-  // After a write fails, only the disk knows how far it got.
-  was_interrupted: Bool = false,
-  doubt: Doubt = :nothing,
+  // Once this is set, the disk may need recovery, so the Store only reads.
+  interruption: Interruption? = none,
 
   // How many bands this Store has rewritten to make room in the log.
   pub readonly rewrites: Int = 0,
@@ -94,12 +93,12 @@ pub unique type Store {
   }
   // An interrupted Store stays just as it is, and never writes again.
   claim every pub method {
-    if old @was_interrupted { identical(self, old self) and Drive.write never called }
+    if (old self).is_interrupted() { identical(self, old self) and Drive.write never called }
   }
 
 // Erases the disk, and returns a store whose blocks are all zeros.
 pub fn Store.format(block_size: Int = 4096) -> Store fails Misfit | PowerLost uses Drive {
-  claim if succeeds { not result.was_interrupted and result.accounts_for_slots() }
+  claim if succeeds { not result.is_interrupted() and result.accounts_for_slots() }
 
   // The Store has this disk's layout, and is just as erasing it left it.
   claim if succeeds {
@@ -127,7 +126,7 @@ pub fn Store.format(block_size: Int = 4096) -> Store fails Misfit | PowerLost us
 // Takes a formatted disk over from its earlier Stores, and recovers from the power cut, if there
 // was one. If the power is lost again meanwhile, just call this again.
 pub fn Store.open() -> Store fails NotFormatted | WrongGeometry | Corrupt | PowerLost uses Drive {
-  claim if succeeds { not result.was_interrupted and result.accounts_for_slots() }
+  claim if succeeds { not result.is_interrupted() and result.accounts_for_slots() }
 
   // The Store has the layout for this disk and its label, and is just as recovery left it.
   claim if succeeds {
@@ -212,10 +211,10 @@ pub fn Store.read_into(self, block: Int, edit contents: [u8]) fails Refusal | Po
   claim never uses Drive.write
 
   if @refusal(block, contents.size) is some(reason) { fail reason }
-  if header.has_changed(@disk, @layout, @header) { fail :out_of_date }
+  @refuse_if_out_of_date()
 
   proof image.the_map_finds_every_tile(@image(), @log)
-  if @doubt is :rewrite(band) and band == @layout.band_of(block) {
+  if @interruption is some(:in_rewrite(band)) and band == @layout.band_of(block) {
     contents.copy_from(@band_buffer.chunk(@layout.place_in_band(block), contents.size))
     return
   }
@@ -233,7 +232,7 @@ pub fn Store.read_into(self, block: Int, edit contents: [u8]) fails Refusal | Po
 // Replaces a block. Once this returns, the update survives any power cut. If the power is lost
 // first, the block is wholly old or wholly new, and from then on this Store can only read.
 pub fn Store.write(edit self, block: Int, contents: [u8]) fails Refusal | PowerLost uses Drive {
-  claim if old @was_interrupted {
+  claim if (old self).is_interrupted() {
     fails Refusal
   } else {
     (old self).is_refused_rightly(block, contents.size, fails Refusal)
@@ -242,8 +241,8 @@ pub fn Store.write(edit self, block: Int, contents: [u8]) fails Refusal | PowerL
   claim if fails Refusal { Drive.write never called and identical(self, old self) }
   claim before Drive.write(_, _) { header.has_changed(_, _, old @header) returned false }
   claim (fails PowerLost) == (Drive.read failed _ or Drive.write failed _)
-  claim if fails PowerLost { @was_interrupted }
-  claim if succeeds { not @was_interrupted }
+  claim if fails PowerLost { @is_interrupted() }
+  claim if succeeds { not @is_interrupted() }
   claim never uses Drive.write except [Disk.write]
 
   // The block is new, unless the write fails and it's wholly old. No other block changes.
@@ -272,46 +271,45 @@ pub fn Store.write(edit self, block: Int, contents: [u8]) fails Refusal | PowerL
     backlogs[band].entries.size * backlogs.size >= backlogs.sum(backlog => backlog.entries.size)
   }
 
-  if @was_interrupted { fail :needs_recovery }
+  if @is_interrupted() { fail :needs_recovery }
   if @refusal(block, contents.size) is some(reason) { fail reason }
 
   proof image.the_map_finds_every_tile(@image(), @log)
-  @was_interrupted = true
-  if header.has_changed(@disk, @layout, @header) {
-    @was_interrupted = false
-    fail :out_of_date
-  }
+  {
+    @refuse_if_out_of_date()
+    proof log_map.a_full_log_has_updates(@log)
+    if @log.free_slots() == 0 {
+      band = policy.band_to_clean(@log, @last_sequence, @rewrites)
+      prove if (old self).is_ready() { @is_in_step() and @log.has_backlog(band) }
+      @clean(band)
+    }
 
-  proof log_map.a_full_log_has_updates(@log)
-  if @log.free_slots() == 0 {
-    band = policy.band_to_clean(@log, @last_sequence, @rewrites)
-    prove if (old self).is_ready() { @is_in_step() and @log.has_backlog(band) }
-    @clean(band)
-  }
+    prove if (old self).is_ready() and @disk.is_faithful {
+      @is_in_step()
+        and (old self).image().has_same_owner(@image())
+        and (old self).image().has_same_tiles(@image())
+    }
 
-  prove if (old self).is_ready() and @disk.is_faithful {
-    @is_in_step()
-      and (old self).image().has_same_owner(@image())
-      and (old self).image().has_same_tiles(@image())
+    @log_update(block, contents)
+  } catch PowerLost(e) {
+    @note_interruption()
+    fail e
   }
-
-  @log_update(block, contents)
-  @was_interrupted = false
 }
 
 // Replaces all of these blocks, or none. If one is listed more than once, its last contents win.
 // Once this returns, the revision survives any power cut. If the power is lost first, the blocks
 // are all old or all new, and from then on this Store can only read.
 pub fn Store.revise(edit self, revision: [Update]) fails Refusal | PowerLost uses Drive {
-  spec is_acceptable = not old @was_interrupted
+  spec is_acceptable = not (old self).is_interrupted()
     and (old self).suits(revision)
     and blocks_in(revision) <= (old self).revision_limit()
   claim if is_acceptable { (old self).is_refused_by_header(fails Refusal) } else { fails Refusal }
   claim if fails Refusal { Drive.write never called and identical(self, old self) }
   claim before Drive.write(_, _) { header.has_changed(_, _, old @header) returned false }
   claim (fails PowerLost) == (Drive.read failed _ or Drive.write failed _)
-  claim if fails PowerLost { @was_interrupted }
-  claim if succeeds { not @was_interrupted }
+  claim if fails PowerLost { @is_interrupted() }
+  claim if succeeds { not @is_interrupted() }
   claim if revision.is_empty() { Drive.write never called }
   claim never uses Drive.write except [Disk.write]
 
@@ -333,23 +331,20 @@ pub fn Store.revise(edit self, revision: [Update]) fails Refusal | PowerLost use
   claim before Store.clean(store, _) { store.log.free_slots() < blocks_in(revision) }
   claim never uses bands.rewrite except [Store.clean]
 
-  if @was_interrupted { fail :needs_recovery }
+  if @is_interrupted() { fail :needs_recovery }
   latest = @latest_in(revision)
   if latest.size > @revision_limit() { fail :too_many_blocks(@revision_limit()) }
 
   proof image.the_map_finds_every_tile(@image(), @log)
-  @was_interrupted = true
-  if header.has_changed(@disk, @layout, @header) {
-    @was_interrupted = false
-    fail :out_of_date
-  }
-
-  if not latest.is_empty() {
+  {
+    @refuse_if_out_of_date()
+    if latest.is_empty() { return }
     @make_room(latest.size)
     @log_revision(revision, latest)
+  } catch PowerLost(e) {
+    @note_interruption()
+    fail e
   }
-
-  @was_interrupted = false
 }
 
 fn Store.without_slots(layout: Layout) -> Store { Store { layout, log: LogMap(layout.bands) } }
@@ -358,4 +353,16 @@ fn Store.refusal(self, block: Int, size: Size) -> Refusal? {
   if not 0 <= block < @blocks() { return :no_such_block(block) }
   if size != @block_size() { return :wrong_size(size) }
   none
+}
+
+fn Store.refuse_if_out_of_date(self) {
+  if header.has_changed(@disk, @layout, @header) { fail Refusal.out_of_date }
+}
+
+fn Store.is_interrupted(self) -> Bool { @interruption is not none }
+
+// Any loss of power interrupts a write or a revision, even one that has only read so far. The steps
+// that can move a tile from where the map says have noted their own interruptions already.
+fn Store.note_interruption(edit self) {
+  if not @is_interrupted() { @interruption = :elsewhere }
 }

@@ -15,11 +15,15 @@ fn Store.make_room(edit self, slots: Size) {
   }
 
   claim every slot: Int { @log.listings(slot) == (old @log).listings(slot) }
-  claim if succeeds { @log.free_slots() >= slots }
+  claim if succeeds {
+    @log.free_slots() >= slots and identical(@interruption, old @interruption)
+  }
+
   claim fails == (Drive.read failed _ or Drive.write failed _)
 
   while @log.free_slots() < slots {
     invariant not (Drive.read failed _ or Drive.write failed _)
+    invariant identical(@interruption, old @interruption)
     invariant every slot: Int { @log.listings(slot) == (old @log).listings(slot) }
     invariant if @disk.is_faithful { (old @disk).is_faithful }
     invariant if applies and @disk.is_faithful {
@@ -57,7 +61,7 @@ fn Store.clean(edit self, band: Size) {
   proof image.a_backlog_is_ahead_of_its_band(was, @log, band, @last_sequence)
   bands.rewrite(edit @disk, @layout, band, @last_sequence, @band_buffer) catch e {
     proof image.a_cut_rewrite_hides_no_tile(was, @image(), @log, band, @band_buffer)
-    @doubt = :rewrite(band)
+    @interruption = :in_rewrite(band)
     fail e
   }
 

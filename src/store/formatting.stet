@@ -4,7 +4,7 @@ part of shingle
 
 // The label goes first and comes back last, so a disk that's half erased can't be opened.
 fn Store.erase(edit self, shape: Dimensions) {
-  proved require not @layout.is_old(), @doubt is :nothing
+  proved require not @layout.is_old(), not @is_interrupted()
   proved require @log.is_empty(@layout.bands), every slot: Int { @log.listings(slot) == 0 }
   claim if succeeds {
     every slot: Int { @log.listings(slot) == Int(0 <= slot < @layout.slots) }

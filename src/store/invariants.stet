@@ -4,21 +4,19 @@ part of shingle
 
 // Each slot is either free or one block's, so an update can't land on a copy that's still needed.
 spec fn Store.accounts_for_slots(self) -> Bool {
-  @was_interrupted or every slot: Int { @log.listings(slot) == Int(0 <= slot < @layout.slots) }
+  @is_interrupted() or every slot: Int { @log.listings(slot) == Int(0 <= slot < @layout.slots) }
 }
 
 spec fn Store.image(self) -> Image { Image.of(@disk, @layout) }
 spec fn Store.next_image(self) -> Image { Image.next(@disk, @layout) }
 
 // The disk has kept its rules, and what the Store remembers of it is right.
-spec fn Store.is_ready(self) -> Bool {
-  @disk.is_faithful and not @was_interrupted and @is_in_step()
-}
+spec fn Store.is_ready(self) -> Bool { @disk.is_faithful and @is_in_step() }
 
 spec fn Store.is_in_step(self) -> Bool {
   @image().is_sound()
     and @is_owner()
-    and @doubt is :nothing
+    and not @is_interrupted()
     and @image().is_at_rest()
     and @image().has_no_tear()
     and @image().is_mapped_by(@log)
@@ -26,16 +24,20 @@ spec fn Store.is_in_step(self) -> Bool {
     and every slot: Int { @log.listings(slot) == Int(0 <= slot < @layout.slots) }
 }
 
-// The Store was interrupted, and between its map and its doubt it knows where each tile is.
+// The Store was interrupted, and between its map and its interruption it knows where each tile is.
 spec fn Store.can_still_read(self) -> Bool {
-  @disk.is_faithful and @was_interrupted and @image().fits() and @is_owner() and @finds_every_tile()
+  @disk.is_faithful
+    and @is_interrupted()
+    and @image().fits()
+    and @is_owner()
+    and @finds_every_tile()
 }
 
 spec fn Store.finds_every_tile(self) -> Bool {
-  match @doubt {
-    :nothing => @image().maps_all(@log)
-    :rewrite(band) => @image().maps_all_but_band(@log, band, @band_buffer)
-    :landing(updates) => @image().maps_all_but_landed(@log, updates)
+  match @interruption {
+    none | some(:elsewhere) => @image().maps_all(@log)
+    some(:in_rewrite(band)) => @image().maps_all_but_band(@log, band, @band_buffer)
+    some(:in_last_sector(updates)) => @image().maps_all_but_landed(@log, updates)
   }
 }
 

@@ -18,7 +18,7 @@ spec fn has_changed_shape() -> Bool {
 }
 
 fn Store.recover(edit self) {
-  proved require @doubt is :nothing
+  proved require not @is_interrupted()
   proved require @log.is_empty(@layout.bands), every slot: Int { @log.listings(slot) == 0 }
 
   // Whatever power cuts have left can be opened, and no tile changes, even if this is cut too.
@@ -51,7 +51,7 @@ fn Store.recover(edit self) {
 // Rebuilds the map and the last sequence number from the markers. It wipes each torn marker of a
 // slot or the spare, since a second tear there could turn what's left into one that counts.
 fn Store.scan_log(edit self) {
-  proved require @doubt is :nothing
+  proved require not @is_interrupted()
   proved require @log.is_empty(@layout.bands), every slot: Int { @log.listings(slot) == 0 }
 
   spec was = (old self).image()

@@ -111,7 +111,7 @@ fn Store.log_revision(edit self, revision: [Update], latest: Map<Size, Size>) {
   prove if applies and @disk.is_faithful { was.is_like(unlanded) and unlanded.may_land(staged) }
   land_revision(edit @disk, @layout, proof_only(staged)) catch e {
     proof image.a_cut_landing_hides_no_tile(unlanded, @image(), @log, staged)
-    @doubt = :landing(staged)
+    @interruption = :in_last_sector(staged)
     fail e
   }
 

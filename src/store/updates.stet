@@ -75,7 +75,7 @@ fn Store.log_update(edit self, block: Size, contents: [u8]) {
   @disk.write_marker(@layout.slot_marker_sector(slot), :update(block, @last_sequence)) catch e {
     updates = Map.of_pairs([(block, entry)])
     proof image.a_cut_update_hides_no_tile(filled, @image(), @log, block, entry, updates)
-    @doubt = :landing(updates)
+    @interruption = :in_last_sector(updates)
     fail e
   }
 
@@ -84,13 +84,13 @@ fn Store.log_update(edit self, block: Size, contents: [u8]) {
   proof image.the_map_follows_an_update(filled, @image(), unrecorded, @log, block, entry)
 }
 
-// Where the log has a block, if it does. Only the disk knows whether an update in doubt counts.
+// Where the log has a block, if it does. After a cut in a call's last sector, it asks the disk.
 fn Store.newest_copy(self, block: Size) -> Entry? {
   claim if succeeds and @image().fits() and @finds_every_tile() and @disk.was_read_faithfully() {
-    @doubt == :rewrite(@layout.band_of(block)) or @image().has_copy(block, result)
+    @interruption == :in_rewrite(@layout.band_of(block)) or @image().has_copy(block, result)
   }
 
-  if @doubt is :landing(updates)
+  if @interruption is some(:in_last_sector(updates))
       and updates.get(block) is some(entry)
       and has_landed(@disk, @layout, block, entry) {
     return entry

@@ -11,7 +11,7 @@ import ./src/bands
 import ./src/disk { Disk }
 import ./src/header
 import ./src/image { Image }
-import ./src/layout { Layout, label_sector }
+import ./src/layout { Area, Layout, label_sector }
 import ./src/log_map { Entry, LogMap }
 import ./src/marker { Dimensions, Marker, Sequence, dimensions_of }
 import ./src/policy

@@ -128,6 +128,34 @@ pub spec fn Image.stages(self, now: Image, block: Size, entry: Entry, contents: 
     and every slot: Int { slot == entry.slot or @keeps_slot(now, slot) }
 }
 
+// This is cited between an update's two writes, and `was` is from before the first.
+pub proof fn marking_a_staged_slot_is_safe(
+  was: Image,
+  disk: Disk,
+  block: Size,
+  entry: Entry,
+  contents: [u8],
+) {
+  spec filled = Image.of(disk, was.layout)
+  spec now = Image.next(disk, was.layout)
+  spec written = Marker.update(block, entry.sequence)
+  spec applies = was.may_stage(block, entry, contents)
+    and was.is_like(filled)
+    and was.fills(filled, entry.slot, contents)
+    and filled.may_be_marked(now, :slot_marker(entry.slot), written)
+  claim if applies {
+    was.is_like(now) and was.has_same_owner(now) and now.revising_after() == was.revising_after()
+  }
+
+  claim if applies and now.marker_in(:slot_marker(entry.slot)) == written {
+    was.stages(now, block, entry, contents)
+  }
+
+  if not applies { return }
+  prove not filled.is_torn(:slot_marker(entry.slot))
+  an_unused_marker_may_change(disk, was.layout, entry.slot, written)
+}
+
 spec fn Image.keeps_slot(self, now: Image, slot: Int) -> Bool {
   now.bytes_in(:slot(slot)) == @bytes_in(:slot(slot))
     and now.marker_in(:slot_marker(slot)) == @marker_in(:slot_marker(slot))

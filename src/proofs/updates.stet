@@ -19,6 +19,15 @@ pub proof fn an_unlisted_slot_is_free(image: Image, log: LogMap, slot: Int) {
   }
 }
 
+// A slot that's free has been given these contents, and nothing else has changed.
+pub spec fn Image.fills(self, now: Image, slot: Size, contents: [u8]) -> Bool {
+  slot < @layout.slots
+    and @is_free(slot)
+    and now.is_free(slot)
+    and @differs_only_in(now, :slot(slot))
+    and now.bytes_in(:slot(slot)) == contents
+}
+
 pub proof fn filling_a_free_slot_is_safe(was: Image, now: Image, slot: Int) {
   spec applies = was.is_sound() and was.is_free(slot) and was.differs_only_in(now, :slot(slot))
   claim if applies { was.is_like(now) and now.is_at_rest() == was.is_at_rest() }

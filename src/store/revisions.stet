@@ -208,22 +208,18 @@ fn Store.stage_revision(
 
     spec before = @image()
     spec old_staged = staged
-    spec old_log = @log
-    slot = @log.take_slot() else panic("room was made for every block")
-    @last_sequence += 1
-    entry = Entry { slot, sequence: @last_sequence }
+    prove if applies and @disk.is_faithful { before.is_mapped_by(@log) }
+    prove if applies { last_place(revision, block) == at }
+    entry = @fill_slot(revision[at].contents)
     proof if applies and @disk.is_faithful {
-      prove old_log.listings(slot) == @log.listings(slot) + 1
-      prove @log.listings(slot) == 0 and uses_of(staged, slot) == 0 and slot < @layout.slots
-      prove every other: Size { staged.get(other)?.slot != slot }
-      prove before.is_mapped_by(@log)
+      prove uses_of(staged, entry.slot) == 0
+      prove every other: Size { staged.get(other)?.slot != entry.slot }
       image.a_home_is_in_its_band(@layout, block)
-      image.an_unlisted_slot_is_free(before, @log, slot)
-      prove last_place(revision, block) == at
       prove before.may_stage(block, entry, revision[at].contents)
     }
 
-    stage_update(edit @disk, @layout, block, entry, revision[at].contents)
+    proof image.marking_a_staged_slot_is_safe(before, @disk, block, entry, revision[at].contents)
+    @mark_slot(block, entry)
     staged[block] = entry
     proof image.staging_an_update(
       before,
@@ -250,33 +246,6 @@ spec fn Store.holds_staged(self, revision: [Update], place: Size?, staged: Entry
 
 spec fn uses_of(staged: Map<Size, Entry>, slot: Int) -> Int {
   staged.values().count(entry => entry.slot == slot)
-}
-
-// Writes one of the revision's updates to a free slot.
-fn stage_update(edit disk: Disk, layout: Layout, block: Size, entry: Entry, contents: [u8]) {
-  spec was = Image.of(old disk, layout)
-  claim if disk.is_faithful { (old disk).is_faithful }
-  claim if disk.is_faithful and was.may_stage(block, entry, contents) {
-    now = Image.of(disk, layout)
-    was.is_like(now)
-      and was.has_same_owner(now)
-      and now.revising_after() == was.revising_after()
-      and (fails or was.stages(now, block, entry, contents))
-  }
-
-  proof image.writing(disk, layout, :slot(entry.slot), contents)
-  proof image.filling_a_free_slot_is_safe(was, Image.next(disk, layout), entry.slot)
-  disk.write(layout.slot_start(entry.slot), contents)
-
-  spec written = Marker.update(block, entry.sequence)
-  prove if disk.is_faithful and was.may_stage(block, entry, contents) {
-    Image.of(disk, layout).may_stage(block, entry, contents)
-      and not Image.of(disk, layout).is_torn(:slot_marker(entry.slot))
-  }
-
-  proof image.marking(disk, layout, :slot_marker(entry.slot), written)
-  proof image.an_unused_marker_may_change(disk, layout, entry.slot, written)
-  disk.write_marker(layout.slot_marker_sector(entry.slot), :update(block, entry.sequence))
 }
 
 // Makes all of the staged updates count.

@@ -210,7 +210,7 @@ The steps inside, as "How it works" describes them:
 
 ### Where the proofs stop
 
-- **They assume that the disk keeps the rules in src/disk.stet.** Reads give what's there, and a
+- **They assume that the disk keeps the rules in src/assumptions.stet.** Reads give what's there, and a
   write harms no more than the simulator's does. A cut leaves noise, or a mixture of the sector's
   old and new bytes. Neither noise nor a mixture of two whole sectors, each a marker or zeros,
   passes a marker's 64-bit checksum by chance. Nothing checks these as the store runs.

@@ -189,7 +189,7 @@ pub fn Store.revision_limit(self) -> Size {
 pub fn Store.read(self, block: Int) -> List<u8> fails Refusal | PowerLost uses Drive {
   claim @is_refused_rightly(block, @block_size(), fails Refusal)
   claim (fails PowerLost) == (Drive.read failed _)
-  claim if succeeds and (@is_ready() or @can_still_read()) and @disk.was_read_faithfully() {
+  claim if succeeds and (@is_ready() or @can_still_read()) and @disk.now.gave_every_read() {
     result == @image().tile(block)
   }
 
@@ -204,7 +204,7 @@ pub fn Store.read(self, block: Int) -> List<u8> fails Refusal | PowerLost uses D
 pub fn Store.read_into(self, block: Int, edit contents: [u8]) fails Refusal | PowerLost uses Drive {
   claim @is_refused_rightly(block, contents.size, fails Refusal)
   claim (fails PowerLost) == (Drive.read failed _)
-  claim if succeeds and (@is_ready() or @can_still_read()) and @disk.was_read_faithfully() {
+  claim if succeeds and (@is_ready() or @can_still_read()) and @disk.now.gave_every_read() {
     contents == @image().tile(block)
   }
 

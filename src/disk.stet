@@ -1,74 +1,15 @@
-// The store's way to the Drive. For the proofs alone, it also follows what's on the disk, so this
-// file says all that they assume of one.
+// The store's way to the Drive: it reads and writes sectors and markers, and wipes torn markers.
 //
-// What's on a disk, and what each write will leave there, is up to the disk. So a Disk is given
-// those surfaces in advance, and notes whether each read and write kept the rules below. Claims
-// hold for any surfaces, and so for the ones that a real disk goes through. None of this is built.
+// For the proofs alone, a Disk also follows what's on the disk, in fields that aren't built. What's
+// there, and what each write will leave, is up to the disk. So a Disk is given those surfaces in
+// advance, and notes whether each read and write kept the rules in assumptions.stet. Claims hold
+// for any surfaces, and so for the ones that a real disk goes through.
 
-import ../drive { Drive, Geometry, quarter_gigabyte, sector_size }
-import ./marker { Marker, a_marker_has_a_kind, decode, encode, kind_at, reads_back }
+import ../drive { Drive, quarter_gigabyte, sector_size }
+import ./assumptions { Surface }
+import ./marker { Marker, a_marker_has_a_kind, blank, decode, encode, kind_at, reads_back }
 
-const blank = [u8(0); sector_size]
-
-pub spec data Surface { shape: Geometry, bytes: List<u8> }
-
-// Nothing is assumed of a transfer that isn't whole sectors of the disk.
-pub spec fn Surface.has_room(self, first: Int, size: Int) -> Bool {
-  first >= 0 and size % sector_size == 0 and first * sector_size + size <= @shape.size()
-}
-
-pub spec fn Surface.shows(self, first: Int, bytes: [u8]) -> Bool {
-  not @has_room(first, bytes.size) or appears_at(@bytes, bytes, first * sector_size)
-}
-
-pub spec fn Surface.marker_at(self, sector: Int) -> Marker? {
-  opaque
-  start = sector * sector_size
-  if 0 <= start <= @bytes.size - sector_size {
-    decode(@bytes[start..start + sector_size])
-  } else {
-    none
-  }
-}
-
-pub spec fn Surface.is_blank(self, sector: Int) -> Bool {
-  opaque
-  start = sector * sector_size
-  not 0 <= start <= @bytes.size - sector_size or @bytes[start..start + sector_size] == blank
-}
-
-pub spec fn Surface.is_torn(self, sector: Int) -> Bool {
-  @marker_at(sector) is none and not @is_blank(sector)
-}
-
-// A write, finished or not, harms at most its own sectors and the rest of their band.
-pub spec fn Surface.may_become(self, next: Surface, first: Int, size: Int) -> Bool {
-  opaque
-  next.shape == @shape
-    and (not @has_room(first, size) or @shape.spares_the_rest(@bytes, next.bytes, first, size))
-}
-
-// Neither noise nor a mixture of two whole sectors passes a checksum by chance. So a marker's write
-// leaves that marker, the one before or none. But if the sector was torn already, a mixture may be
-// any marker at all, even if the write is an erasure.
-pub spec fn Surface.may_be_marked(self, next: Surface, sector: Int, written: Marker?) -> Bool {
-  found = next.marker_at(sector)
-  @is_torn(sector) or found is none or found == written or found == @marker_at(sector)
-}
-
-// A sector's write leaves noise, which is no marker, or a mixture of its old and new bytes.
-spec fn Surface.may_be_mixed(self, next: Surface, sector: Int, written: [u8; sector_size]) -> Bool {
-  opaque
-  start = sector * sector_size
-  next.marker_at(sector) is none or every at, byte in written {
-    next.bytes.get(start + at) == byte or next.bytes.get(start + at) == @bytes.get(start + at)
-  }
-}
-
-// At most this sector has changed, and it reads as it did.
-pub spec fn Surface.keeps_marker(self, next: Surface, sector: Int) -> Bool {
-  @may_become(next, sector, sector_size) and next.marker_at(sector) == @marker_at(sector)
-}
+part proofs/markers
 
 pub type Disk {
   pub readonly now: ProofOnly<Surface>,
@@ -135,7 +76,7 @@ pub fn Disk.read_marker(edit self, sector: Size) -> Marker? {
 
 // The same as `read_marker`, for a caller that can't change its Disk.
 pub fn Disk.peek_marker(self, sector: Size) -> Marker? {
-  claim if succeeds and @was_read_faithfully() and @now.has_room(sector, sector_size) {
+  claim if succeeds and @now.gave_every_read() and @now.has_room(sector, sector_size) {
     result == @now.marker_at(sector)
   }
 
@@ -143,11 +84,6 @@ pub fn Disk.peek_marker(self, sector: Size) -> Marker? {
   Drive.read(sector, edit bytes)
   proof shown_bytes_are_decoded(@now, sector, bytes)
   decode(bytes)
-}
-
-// Each read so far gave what's on the disk.
-pub spec fn Disk.was_read_faithfully(self) -> Bool {
-  every Drive.read(first, found) returned _ { @now.shows(first, found) }
 }
 
 // The same as `read_marker`, but a torn sector is then wiped, so that it's safe to write again.
@@ -216,48 +152,4 @@ pub fn Disk.write_marker(edit self, sector: Size, written: Marker?) {
 
   @is_faithful = proof_only(@is_faithful and @now.may_be_marked(@next(), sector, written))
   @write(sector, bytes)
-}
-
-proof fn shown_bytes_are_decoded(surface: Surface, sector: Int, bytes: [u8; sector_size]) {
-  claim if surface.has_room(sector, sector_size) and surface.shows(sector, bytes) {
-    surface.marker_at(sector) == decode(bytes) and surface.is_blank(sector) == (bytes == blank)
-  }
-}
-
-proof fn clearing_the_kind_makes_no_marker(
-  was: Surface,
-  now: Surface,
-  sector: Int,
-  torn: [u8; sector_size],
-  cleared: [u8; sector_size],
-) {
-  spec applies = was.has_room(sector, sector_size)
-    and was.shows(sector, torn)
-    and decode(torn) is none
-    and was.may_be_mixed(now, sector, cleared)
-    and every at, byte in cleared {
-      byte == if at == kind_at { 0 } else { torn[at] }
-    }
-
-  claim if applies { now.marker_at(sector) is none }
-
-  if not applies or now.marker_at(sector) is none { return }
-  start = sector * sector_size
-  a_marker_has_a_kind(now.bytes[start..start + sector_size])
-
-  // A marker would have the old kind, and every other byte is the same either way.
-  prove now.bytes[start..start + sector_size] == torn
-}
-
-proof fn erasing_the_rest_makes_no_marker(
-  was: Surface,
-  now: Surface,
-  sector: Int,
-  cleared: [u8; sector_size],
-) {
-  spec applies = was.has_room(sector, sector_size)
-    and was.shows(sector, cleared)
-    and cleared[kind_at] == 0
-    and was.may_be_mixed(now, sector, blank)
-  claim if applies { now.marker_at(sector) is none }
 }

@@ -66,7 +66,7 @@ pub fn read(edit disk: Disk, layout: Layout) -> List<u8> {
 // Every read and write of a block asks this, so it compares the bytes and doesn't decode them.
 pub fn has_changed(disk: Disk, layout: Layout, known: [u8]) -> Bool {
   spec now = Image.of(disk, layout)
-  claim if succeeds and now.fits() and was_read_faithfully(disk) {
+  claim if succeeds and now.fits() and disk.now.gave_every_header_read() {
     result == (known != now.header())
   }
 
@@ -75,11 +75,4 @@ pub fn has_changed(disk: Disk, layout: Layout, known: [u8]) -> Bool {
   Drive.read(label_sector, edit found)
   proof image.shown_bytes_are_the_header(now, found)
   found != known
-}
-
-// Each read of the header so far gave what's on this disk.
-pub spec fn was_read_faithfully(disk: Disk) -> Bool {
-  every Drive.read(first, found) returned _ {
-    first != label_sector or disk.now.shows(first, found)
-  }
 }

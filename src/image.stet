@@ -2,7 +2,8 @@
 // is built, and none of it calls the code that it's used to check.
 
 import ../drive { sector_size }
-import ./disk { Disk, Surface }
+import ./assumptions { Surface }
+import ./disk { Disk }
 import ./layout { Area, Layout, an_area_is_on_the_disk, areas_are_apart }
 import ./log_map { Entry, LogMap }
 import ./marker { Generation, Marker, Sequence }

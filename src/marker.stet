@@ -12,6 +12,9 @@ import ./xxh64 { checksum_at }
 // A kind fits in this byte, and is never 0.
 pub const kind_at = 0
 
+// An erased sector, which is no marker.
+pub const blank = [u8(0); sector_size]
+
 // Updates are numbered from 1, in the order that they were made.
 pub type Sequence = Size
 

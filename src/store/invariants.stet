@@ -58,6 +58,6 @@ spec fn Store.is_refused_by_header(self, is_refused: Bool) -> Bool {
   if not (header.has_changed returned _) {
     not is_refused and Drive.read failed _
   } else {
-    if @image().fits() and header.was_read_faithfully(@disk) { is_refused == not @is_owner() }
+    if @image().fits() and @disk.now.gave_every_header_read() { is_refused == not @is_owner() }
   }
 }

@@ -308,7 +308,7 @@ fn Store.record_revision(edit self, staged: Map<Size, Entry>) {
 // A revision's marker is gone after it's undone too, but then so is the update's.
 fn has_landed(disk: Disk, layout: Layout, block: Size, entry: Entry) -> Bool {
   spec now = Image.of(disk, layout)
-  claim if succeeds and disk.was_read_faithfully() and now.fits() and entry.slot < layout.slots {
+  claim if succeeds and disk.now.gave_every_read() and now.fits() and entry.slot < layout.slots {
     result == now.has_landed(block, entry)
   }
 

@@ -132,7 +132,7 @@ fn Store.mark_slot(edit self, block: Size, entry: Entry) {
 
 // Where the log has a block, if it does. After a cut in a call's last sector, it asks the disk.
 fn Store.newest_copy(self, block: Size) -> Entry? {
-  claim if succeeds and @image().fits() and @finds_every_tile() and @disk.was_read_faithfully() {
+  claim if succeeds and @image().fits() and @finds_every_tile() and @disk.now.gave_every_read() {
     @interruption == :in_rewrite(@layout.band_of(block)) or @image().has_copy(block, result)
   }
 

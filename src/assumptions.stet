@@ -51,8 +51,8 @@ pub spec fn Surface.may_be_mixed(
   }
 }
 
-// A Store's reads can't change it, so they can't note anything in `is_faithful`. Their claims use
-// these two forms of the first rule instead, which look back at the calls so far.
+// Reading a block or checking the header doesn't change a Store, so nothing is noted in
+// `is_faithful`. Those claims use two forms of the first rule that look back at the calls so far.
 
 pub spec fn Surface.gave_every_read(self) -> Bool {
   every Drive.read(first, found) returned _ { @shows(first, found) }

@@ -64,26 +64,13 @@ pub fn Disk.write(edit self, first: Size, bytes: [u8]) {
 pub fn Disk.read_marker(edit self, sector: Size) -> Marker? {
   claim identical(@now, old @now)
   claim if @is_faithful { old @is_faithful }
-  claim if succeeds and @is_faithful and @now.has_room(sector, sector_size) {
+  claim if succeeds
+      and (@is_faithful or @now.gave_every_read())
+      and @now.has_room(sector, sector_size) {
     result == @now.marker_at(sector)
   }
 
-  var bytes = [u8(0); sector_size]
-  @read(sector, edit bytes)
-  proof shown_bytes_are_decoded(@now, sector, bytes)
-  decode(bytes)
-}
-
-// The same as `read_marker`, for a caller that can't change its Disk.
-pub fn Disk.peek_marker(self, sector: Size) -> Marker? {
-  claim if succeeds and @now.gave_every_read() and @now.has_room(sector, sector_size) {
-    result == @now.marker_at(sector)
-  }
-
-  var bytes = [u8(0); sector_size]
-  Drive.read(sector, edit bytes)
-  proof shown_bytes_are_decoded(@now, sector, bytes)
-  decode(bytes)
+  decode(@read_sector(sector))
 }
 
 // The same as `read_marker`, but a torn sector is then wiped, so that it's safe to write again.
@@ -103,9 +90,7 @@ pub fn Disk.settle_marker(edit self, sector: Size) -> Marker? {
     Drive.write never called
   }
 
-  var bytes = [u8(0); sector_size]
-  @read(sector, edit bytes)
-  proof shown_bytes_are_decoded(@now, sector, bytes)
+  var bytes = @read_sector(sector)
   found = decode(bytes)
   if found is not none or bytes == blank { return found }
 
@@ -118,6 +103,13 @@ pub fn Disk.settle_marker(edit self, sector: Size) -> Marker? {
   proof shown_bytes_are_decoded(@next(), sector, blank)
   @write_sector(sector, blank)
   none
+}
+
+fn Disk.read_sector(edit self, sector: Size) -> [u8; sector_size] {
+  var bytes = [u8(0); sector_size]
+  @read(sector, edit bytes)
+  proof shown_bytes_are_decoded(@now, sector, bytes)
+  bytes
 }
 
 fn Disk.write_sector(edit self, sector: Size, bytes: [u8; sector_size]) {

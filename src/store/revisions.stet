@@ -314,8 +314,11 @@ fn has_landed(disk: Disk, layout: Layout, block: Size, entry: Entry) -> Bool {
 
   proof image.a_marker_is_in_its_area(now, :slot_marker(entry.slot))
   proof image.a_marker_is_in_its_area(now, :spare_marker)
-  disk.peek_marker(layout.slot_marker_sector(entry.slot)) == :update(block, entry.sequence)
-    and disk.peek_marker(layout.spare_marker_sector()) is not some(:revising(_))
+
+  // A Store's read can't change its Disk, so this uses a copy, which costs nothing once it's built.
+  var reader = copy disk
+  reader.read_marker(layout.slot_marker_sector(entry.slot)) == :update(block, entry.sequence)
+    and reader.read_marker(layout.spare_marker_sector()) is not some(:revising(_))
 }
 
 // Undoes the revision that a power cut interrupted, if there is one. Its marker goes last, so this

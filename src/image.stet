@@ -42,13 +42,16 @@ pub spec fn Image.marker_in(self, area: Area) -> Marker? {
   if @layout.has(area) { @surface.marker_at(@layout.start_of(area)) } else { none }
 }
 
-pub spec fn Image.has_blank(self, area: Area) -> Bool {
+pub spec fn Image.is_erased(self, area: Area) -> Bool {
   opaque
+
+  claim if result { @marker_in(area) is none }
+
   not @layout.has(area) or @surface.is_blank(@layout.start_of(area))
 }
 
 pub spec fn Image.is_torn(self, area: Area) -> Bool {
-  @marker_in(area) is none and not @has_blank(area)
+  @marker_in(area) is none and not @is_erased(area)
 }
 
 // It's safe to write any slot's marker, or the spare's.

@@ -42,6 +42,7 @@ pub type Layout {
   claim @blocks_per_band * @block_sectors <= @band_sectors
   claim @overlap_sectors <= @band_sectors
   claim @header_sectors == 1 or @header_sectors == full_header_sectors
+  // Every marker and slot is in the unshingled region.
   claim @header_sectors + 1 + @bands + @slots * (@block_sectors + 1) <= @spare_start
   claim @spare_start + (@bands + 1) * @band_sectors <= max_sectors
 
@@ -123,38 +124,6 @@ pub fn Layout.home_of(self, block: Size) -> Size {
   @band_start(@band_of(block)) + @place_in_band(block) * @block_sectors
 }
 
-pub proof fn a_block_is_inside_its_band(layout: Layout, block: Size) {
-  require block < layout.bands * layout.blocks_per_band
-
-  claim layout.band_of(block) < layout.bands
-  claim layout.band_start(layout.band_of(block)) <= layout.home_of(block)
-  claim layout.home_of(block) + layout.block_sectors
-    <= layout.band_start(layout.band_of(block)) + layout.band_sectors
-}
-
-pub proof fn bands_are_apart(layout: Layout, band: Size, later: Size) {
-  require band < later
-
-  claim layout.band_size() <= layout.band_sectors * sector_size
-  claim layout.spare_start + layout.band_sectors <= layout.band_start(band)
-  claim layout.band_start(band) + layout.band_sectors <= layout.band_start(later)
-}
-
-pub proof fn blocks_are_apart(layout: Layout, block: Size, later: Size) {
-  require block < later
-
-  claim layout.home_of(block) + layout.block_sectors <= layout.home_of(later)
-}
-
-pub proof fn slots_are_apart_and_unshingled(layout: Layout, slot: Size, other: Size, band: Size) {
-  require slot < layout.slots, band < layout.bands
-
-  claim layout.spare_marker_sector() < layout.band_marker_sector(band) < layout.slot_start(slot)
-  claim layout.slot_start(slot) + layout.block_sectors <= layout.slot_marker_sector(slot)
-  claim layout.slot_marker_sector(slot) < layout.spare_start
-  claim if slot < other { layout.slot_marker_sector(slot) < layout.slot_start(other) }
-}
-
 // The parts of the disk, as the proofs name them. Each write is meant for one of these.
 pub spec type Area =
   | label
@@ -175,7 +144,7 @@ pub spec fn Layout.has(self, area: Area) -> Bool {
   }
 }
 
-// The area's first sector.
+// The area's first sector. It's worked out apart from the code above, so that it can check that.
 pub spec fn Layout.start_of(self, area: Area) -> Int {
   match area {
     :label => 0
@@ -212,4 +181,32 @@ pub proof fn areas_are_apart(layout: Layout, shape: Geometry, area: Area, end: I
 
   claim layout.start_of(other) + layout.sectors_of(other) <= layout.start_of(area)
     or shape.end_of_harm(end) <= layout.start_of(other)
+}
+
+// No proof cites the last three lemmas. They stay because they're about the sectors that the code
+// works out, where `areas_are_apart` is about `start_of`. This one carries it over to the code.
+pub proof fn the_code_finds_each_area(layout: Layout, slot: Size, band: Size) {
+  require slot < layout.slots, band < layout.bands
+
+  claim layout.spare_marker_sector() == layout.start_of(:spare_marker)
+  claim layout.band_marker_sector(band) == layout.start_of(:band_marker(band))
+  claim layout.slot_start(slot) == layout.start_of(:slot(slot))
+  claim layout.slot_marker_sector(slot) == layout.start_of(:slot_marker(slot))
+  claim layout.band_start(band) == layout.start_of(:band(band))
+}
+
+// A whole band is one area, so only this and the next say where the blocks lie within it.
+pub proof fn a_block_is_inside_its_band(layout: Layout, block: Size) {
+  require block < layout.bands * layout.blocks_per_band
+
+  claim layout.band_of(block) < layout.bands
+  claim layout.band_start(layout.band_of(block)) <= layout.home_of(block)
+  claim layout.home_of(block) + layout.block_sectors
+    <= layout.band_start(layout.band_of(block)) + layout.band_sectors
+}
+
+pub proof fn blocks_are_apart(layout: Layout, block: Size, later: Size) {
+  require block < later
+
+  claim layout.home_of(block) + layout.block_sectors <= layout.home_of(later)
 }

@@ -42,20 +42,11 @@ pub spec fn LogMap.newer(self, band: Int, block: Size, found: Entry?) -> Entry? 
 
 // Whether `now` has the newer of a block's two copies, and is otherwise the same.
 pub spec fn LogMap.records(self, now: LogMap, band: Int, block: Size, entry: Entry) -> Bool {
-  newer = if @entry(band, block) is some(known) and known.sequence > entry.sequence {
-    known
-  } else {
-    entry
-  }
-
+  newer = @newer(band, block, entry)
   now.backlogs.size == @backlogs.size and every other_band: Int {
     every other: Size {
       now.entry(other_band, other)
-        == if other_band == band and other == block {
-          some(newer)
-        } else {
-          @entry(other_band, other)
-        }
+        == if other_band == band and other == block { newer } else { @entry(other_band, other) }
     }
   }
 }
@@ -117,7 +108,11 @@ pub fn LogMap.new(bands: Size) -> LogMap {
   LogMap { backlogs: List.filled(bands, Backlog {}), ranking: Ranking(bands), free: [] }
 }
 
-pub fn LogMap.find(self, band: Size, block: Size) -> Entry? { @backlogs[band].entries.get(block) }
+pub fn LogMap.find(self, band: Size, block: Size) -> Entry? {
+  claim result == @entry(band, block)
+
+  @backlogs[band].entries.get(block)
+}
 
 pub fn LogMap.free_slots(self) -> Size { @free.size }
 
@@ -144,18 +139,6 @@ pub fn LogMap.release(edit self, freed: Size) {
 // in any order, so that may be this one.
 pub fn LogMap.record(edit self, band: Size, block: Size, entry: Entry) {
   claim (old self).records(self, band, block, entry)
-  claim @find(band, block) == match (old self).find(band, block) {
-    some(known) if known.sequence > entry.sequence => known
-    else => entry
-  }
-
-  claim every other_band in 0..@backlogs.size {
-    every other: Size {
-      (other_band == band and other == block)
-        or @find(other_band, other) == (old self).find(other_band, other)
-    }
-  }
-
   claim every slot: Int {
     @listings(slot) == (old self).listings(slot) + Int(slot == entry.slot)
   }

@@ -18,7 +18,7 @@ pub spec fn Image.differs_only_in(self, now: Image, area: Area) -> Bool {
     and (area is :spare_marker | :slot_marker(_) or now.has_no_tear() == @has_no_tear())
     and every other: Area { other == area or now.bytes_in(other) == @bytes_in(other) }
     and every other: Area { other == area or now.marker_in(other) == @marker_in(other) }
-    and every other: Area { other == area or now.has_blank(other) == @has_blank(other) }
+    and every other: Area { other == area or now.is_erased(other) == @is_erased(other) }
 }
 
 // For bytes that were read or written `skip` sectors into an area.
@@ -38,7 +38,7 @@ pub proof fn a_marker_is_in_its_area(image: Image, area: Area) {
   claim if image.fits() and image.layout.has(area) {
     image.surface.has_room(sector, sector_size)
       and image.marker_in(area) == image.surface.marker_at(sector)
-      and image.has_blank(area) == image.surface.is_blank(sector)
+      and image.is_erased(area) == image.surface.is_blank(sector)
   }
 }
 
@@ -59,7 +59,7 @@ pub proof fn a_write_stays_in_its_area(was: Image, now: Image, area: Area, skip:
     other == area
       or (now.bytes_in(other) == was.bytes_in(other)
         and now.marker_in(other) == was.marker_in(other)
-        and now.has_blank(other) == was.has_blank(other))
+        and now.is_erased(other) == was.is_erased(other))
   } by {
     if other != area and was.layout.has(other) {
       an_area_is_on_the_disk(was.layout, was.surface.shape, other)
@@ -77,7 +77,7 @@ proof fn a_tear_stays_in_its_area(was: Image, now: Image, area: Area, first: Siz
   }
 
   require every other: Area {
-    other == area or now.has_blank(other) == was.has_blank(other)
+    other == area or now.is_erased(other) == was.is_erased(other)
   }
 
   claim area is :spare_marker | :slot_marker(_)
@@ -121,7 +121,7 @@ pub proof fn marking(disk: Disk, layout: Layout, area: Area, written: Marker?) {
     was.may_be_marked(now, area, written)
       and now.surface.has_room(sector, sector_size)
       and now.marker_in(area) == now.surface.marker_at(sector)
-      and now.has_blank(area) == now.surface.is_blank(sector)
+      and now.is_erased(area) == now.surface.is_blank(sector)
   }
 
   if not (was.fits() and layout.has(area)) { return }

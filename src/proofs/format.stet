@@ -2,10 +2,6 @@
 
 part of image
 
-pub spec fn Image.is_erased(self, area: Area) -> Bool {
-  @marker_in(area) is none and @has_blank(area)
-}
-
 pub spec fn Image.is_blank_slot(self, slot: Int) -> Bool { @is_erased(:slot_marker(slot)) }
 
 pub spec fn Image.is_blank_band(self, band: Size) -> Bool {

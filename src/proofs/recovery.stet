@@ -81,7 +81,7 @@ pub spec fn Image.settles(self, now: Image, area: Area) -> Bool {
   @reads_like(now)
     and @differs_only_in(now, area)
     and now.marker_in(area) == now.surface.marker_at(sector)
-    and now.has_blank(area) == now.surface.is_blank(sector)
+    and now.is_erased(area) == now.surface.is_blank(sector)
 }
 
 pub proof fn settling_a_slot(was: Image, now: Image, slot: Size) {

@@ -9,7 +9,7 @@ import ../drive { Geometry, sector_size }
 import ./checksum { checksum, checksum_of_words, the_last_word_is_left_out }
 import ./xxh64 { checksum_at }
 
-// A kind fits in this byte, and is never 0.
+// A kind's number fits in this byte, and is never 0.
 pub const kind_at = 0
 
 // An erased sector, which is no marker.
@@ -45,6 +45,20 @@ pub type Marker =
   | owner(generation: Generation)  // The disk was opened or formatted.
   | revising(after: Sequence)  // Updates with higher numbers don't count yet.
 
+// The number that each kind of marker begins with. They're on existing disks, so none may change.
+// A label is an `old_label` if it has no geometry.
+table Kind  | number: u64 {
+  old_label | 1
+  update    | 2
+  saved     | 3
+  merged    | 4
+  label     | 5
+  owner     | 6
+  revising  | 7
+}
+
+fn Kind.numbered(number: u64) -> Kind? { Kind.all.first_where(kind => kind.number == number) }
+
 // A sector holds something that no power cut could have left there.
 pub data Corrupt { sector: Size }
 
@@ -56,30 +70,31 @@ pub fn encode(marker: Marker) -> [u8; sector_size] {
   claim result.load_le64(checksum_at) == checksum(result)
 
   (kind, subject, sequence) = match marker {
-    :label(block_size, none) => (1, block_size, Sequence(0))
+    :label(block_size, none) => (Kind.old_label, block_size, Sequence(0))
     :label(block_size, some(shape)) => return encode_label(block_size, shape)
-    :update(block, number) => (2, block, number)
-    :saved(band, through) => (3, band, through)
-    :merged(band, through) => (4, band, through)
-    :owner(generation) => (6, generation, Sequence(0))
-    :revising(after) => (7, 0, after)
+    :update(block, number) => (Kind.update, block, number)
+    :saved(band, through) => (Kind.saved, band, through)
+    :merged(band, through) => (Kind.merged, band, through)
+    :owner(generation) => (Kind.owner, generation, Sequence(0))
+    :revising(after) => (Kind.revising, 0, after)
   }
 
   var sector = [u8(0); sector_size]
-  sector.store_le64(0, u64(kind))
+  sector.store_le64(0, kind.number)
   sector.store_le64(8, u64(subject))
   sector.store_le64(16, u64(sequence))
-  sector.store_le64(checksum_at, checksum_of_words(u64(kind), u64(subject), u64(sequence)))
+  sector.store_le64(checksum_at, checksum_of_words(kind.number, u64(subject), u64(sequence)))
   sector
 }
 
 fn encode_label(block_size: Size, shape: Dimensions) -> [u8; sector_size] {
   claim result.load_le64(checksum_at) == checksum(result)
-  claim result.load_le64(0) == 5 and result.load_le64(8) == block_size and result.load_le64(16) == 0
+  claim result.load_le64(0) == Kind.label.number
+  claim result.load_le64(8) == block_size and result.load_le64(16) == 0
   claim every at, number in shape { result.load_le64(24 + at * 8) == number }
 
   var sector = [u8(0); sector_size]
-  sector.store_le64(0, 5)
+  sector.store_le64(0, Kind.label.number)
   sector.store_le64(8, u64(block_size))
   for at, number in shape { sector.store_le64(24 + at * 8, u64(number)) }
   spec unsealed = sector
@@ -94,15 +109,14 @@ pub fn decode(sector: [u8; sector_size]) -> Marker? {
 
   subject = try Size.of(sector.load_le64(8))
   sequence = try Sequence.of(sector.load_le64(16))
-  match sector.load_le64(0) {
-    1 => :label(subject, none)
-    2 => :update(subject, sequence)
-    3 => :saved(subject, sequence)
-    4 => :merged(subject, sequence)
-    5 => :label(subject, try decode_dimensions(sector))
-    6 => :owner(subject)
-    7 => :revising(sequence)
-    else => none
+  match try Kind.numbered(sector.load_le64(0)) {
+    :old_label => :label(subject, none)
+    :update => :update(subject, sequence)
+    :saved => :saved(subject, sequence)
+    :merged => :merged(subject, sequence)
+    :label => :label(subject, try decode_dimensions(sector))
+    :owner => :owner(subject)
+    :revising => :revising(sequence)
   }
 }
 

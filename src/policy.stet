@@ -1,9 +1,9 @@
-// Chooses which band to clean when the log is full.
+// Chooses which band to clean when a write or a revision needs more free slots than the log has.
 //
 // Cleaning frees a backlog's slots until the band has filled as many again, so it's worth the
 // square of the backlog's size, over the rate at which that band is updated. Two things hint at
-// that rate. A band that was updated a moment ago is probably still being revised, and one that has
-// had much cleaned out of it lately is probably a hot spot.
+// that rate. A band that was updated a moment ago is probably still being worked on, and one that
+// has had much cleaned out of it lately is probably a hot spot.
 
 import ./log_map { Backlog, LogMap }
 import ./marker { Sequence }
@@ -12,8 +12,8 @@ import ./marker { Sequence }
 const most_compared = 256
 
 // Only a backlog of at least average size is chosen, so no order of updates can make a rewrite
-// clear less than a band's share of the log. If there are too many of those to compare, each `turn`
-// takes another sample of them.
+// clear less than a band's share of the pending updates. If there are too many of those to compare,
+// each `turn` takes another sample of them.
 pub fn band_to_clean(log: LogMap, now: Sequence, turn: Int) -> Size {
   require log.backlogs.size > 0
   claim log.backlogs[result].entries.size * log.backlogs.size
@@ -38,11 +38,10 @@ pub fn band_to_clean(log: LogMap, now: Sequence, turn: Int) -> Size {
   best
 }
 
-// The fractions of the log were found by trying bursts, patches, hot spots and scattered updates.
-// Doubling or halving either makes little difference.
-fn worth(backlog: Backlog, now: Sequence, log_slots: F64) -> F64 {
+// `pending` is the number of updates in the whole log. Its fractions were found by trying bursts,
+// patches, hot spots and scattered updates. Doubling or halving either makes little difference.
+fn worth(backlog: Backlog, now: Sequence, pending: F64) -> F64 {
   size = F64(backlog.entries.size)
   idle = F64(now - backlog.newest)
-  size * size * idle
-    / ((idle + log_slots / 16.0) * (F64(backlog.cleared_lately) + log_slots / 32.0))
+  size * size * idle / ((idle + pending / 16.0) * (F64(backlog.cleared_lately) + pending / 32.0))
 }

@@ -45,12 +45,12 @@ fn Store.recover(edit self) {
   @header = header.read(edit @disk, @layout)
   undo_revision(edit @disk, @layout)
   bands.recover(edit @disk, @layout)
-  @scan_log()
+  @recover_log()
 }
 
 // Rebuilds the map and the last sequence number from the markers. It wipes each torn marker of a
 // slot or the spare, since a second tear there could turn what's left into one that counts.
-fn Store.scan_log(edit self) {
+fn Store.recover_log(edit self) {
   proved require not @is_interrupted()
   proved require @log.is_empty(@layout.bands), every slot: Int { @log.listings(slot) == 0 }
 

@@ -2,9 +2,10 @@
 
 import random
 import ../drive { Drive, Geometry, PowerLost, quarter_gigabyte }
-import ../shingle { Store, Update }
+import ../shingle { Store }
 import ../simulator { SimulatedDisk }
-import ../src/fixtures { filled, format_the_old_way, random_small_disk, tile }
+import ../src/fixtures { filled, random_small_disk, tile }
+import ./survey { Call, Ledger }
 
 // Which bytes of the torn sector are new.
 type Mixture = between(start: Size, end: Size) | drawn(Saboteur)
@@ -162,43 +163,23 @@ test "no tear completes the marker that a write left, whichever block it names" 
   }
 }
 
-// The version that each block should have, and the cut that's on its way.
-type Ordeal { cut: Cut, rng: random.Rng, versions: List<Int>, last_version: Int = 0 }
-
-fn shows(store: Store, versions: [Int]) -> Bool {
-  List.filled_by(store.blocks(), block => store.read(block))
-    == versions.map(version => tile(version, store.block_size()))
+fn random_call(store: Store, edit rng: random.Rng) -> Call {
+  if rng.chance(0.7) { return :write(rng.below(store.blocks())) }
+  :revise(List.filled_by(rng.between(1, store.revision_limit()), _ => rng.below(store.blocks())))
 }
 
 // Opens the disk, and makes writes and revisions until the power fails. What the interrupted Store
 // then reads is all old or all new, and the disk is held to it from then on.
-fn Ordeal.run_until_cut(edit self) {
-  @cut.sectors = @rng.below(if @rng.chance(0.7) { 8 } else { 40 })
-  var store = with Drive = edit @cut { Store.open() } catch PowerLost(_) { return }
-  expect shows(store, @versions)
+fn run_until_cut(edit ledger: Ledger, edit cut: Cut, edit rng: random.Rng) {
+  cut.sectors = rng.below(if rng.chance(0.7) { 8 } else { 40 })
+  var store = with Drive = edit cut { Store.open() } catch PowerLost(_) { return }
+  ledger.check(store)
   loop {
-    is_write = @rng.chance(0.7)
-    var landed = copy @versions, revision = List<Update>()
-    for _ in 0..(if is_write { 1 } else { @rng.between(1, store.revision_limit()) }) {
-      block = @rng.below(store.blocks())
-      @last_version += 1
-      landed[block] = @last_version
-      revision.push(Update { block, contents: tile(@last_version, store.block_size()) })
-    }
-
-    with Drive = edit @cut {
-      if is_write {
-        store.write(revision[0].block, revision[0].contents)
-      } else {
-        store.revise(revision)
-      }
-    } catch PowerLost(_) {
-      if shows(store, landed) { @versions = landed } else { expect shows(store, @versions) }
-      return
-    }
-
-    @versions = landed
+    call = random_call(store, edit rng)
+    with Drive = edit cut { ledger.call(edit store, call) } catch PowerLost(_) { break }
   }
+
+  ledger.check(store)
 }
 
 test "however sectors are torn, each block reads its own latest tile" (seed: u64, is_old: Bool) {
@@ -206,10 +187,10 @@ test "however sectors are torn, each block reads its own latest tile" (seed: u64
   var rng = random.new(seed)
   (shape, block_size) = random_small_disk(edit rng, is_old)
   with Drive = SimulatedDisk(shape) {
-    if is_old { format_the_old_way(block_size) } else { _ = Store.format(block_size) }
-    cut = Cut { sectors: 0, mixture: :drawn(Saboteur { rng: random.new(rng.next()) }) }
-    var ordeal = Ordeal { cut, rng, versions: List.filled(Store.open().blocks(), 0) }
-    for _ in 0..200 { ordeal.run_until_cut() }
-    expect shows(Store.open(), ordeal.versions)
+    var ledger = Ledger(block_size, is_old)
+    var cut = Cut { sectors: 0, mixture: :drawn(Saboteur { rng: random.new(rng.next()) }) }
+    ledger.check(Store.open())
+    for _ in 0..200 { run_until_cut(edit ledger, edit cut, edit rng) }
+    ledger.check(Store.open())
   }
 }

@@ -6,22 +6,10 @@ import random
 import ../drive { Drive, PowerLost, quarter_gigabyte }
 import ../shingle { Store, Update }
 import ../simulator { SimulatedDisk }
+import ./tiles { check_every_block, tile }
 
 const map_width = 247
 const patches = 750
-
-// Version 0 is zeros, and any two versions differ in every word.
-fn tile(version: Int) -> List<u8> {
-  var bytes = List.filled(4096, u8(0))
-  for at in 0..bytes.size by 8 { bytes.store_le64(at, u64(version * (at + 1))) }
-  bytes
-}
-
-fn check_every_block(store: Store, versions: [Int]) {
-  for block, version in versions {
-    if store.read(block) != tile(version) { panic("block {block} isn't at version {version}") }
-  }
-}
 
 // Writes patches of 20 by 20 tiles at random places.
 fn run_patches(as_revisions: Bool) {

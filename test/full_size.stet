@@ -5,6 +5,7 @@ import random
 import ../drive { Drive, PowerLost, quarter_gigabyte }
 import ../shingle { Store }
 import ../simulator { SimulatedDisk }
+import ./tiles { check_every_block, draw }
 
 const updates = 300_000
 
@@ -27,11 +28,6 @@ fn Workload.targets(self, blocks: Size) -> List<Int> {
   targets
 }
 
-// Version 0 is zeros, and any two versions differ in every word.
-fn draw(edit tile: [u8], version: Int) {
-  for at in 0..tile.size by 8 { tile.store_le64(at, u64(version * (at + 1))) }
-}
-
 // Writes blocks with what they already hold, until the power fails in the middle of a band.
 fn interrupt_a_rewrite(edit disk: SimulatedDisk) {
   for cut in 3000..100_000 by 1000 {
@@ -52,15 +48,6 @@ fn interrupt_a_rewrite(edit disk: SimulatedDisk) {
   }
 
   panic("no cut fell in a rewrite")
-}
-
-fn check_every_block(versions: [Int]) {
-  store = Store.open()
-  var tile = List.filled(store.block_size(), u8(0))
-  for block, version in versions {
-    draw(edit tile, version)
-    if store.read(block) != tile { panic("block {block} isn't at version {version}") }
-  }
 }
 
 // Returns the version that each block should now have.
@@ -89,6 +76,6 @@ fn main() {
     versions = with Drive = edit disk { workload.run() }
     interrupt_a_rewrite(edit disk)
     disk.restore_power()
-    with Drive = edit disk { check_every_block(versions) }
+    with Drive = edit disk { check_every_block(Store.open(), versions) }
   }
 }

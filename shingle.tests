@@ -25,7 +25,7 @@ test "a full log costs one rewrite, which clears all of that band's updates" {
   }
 }
 
-test "revising the same few blocks never rewrites a band" {
+test "writing the same few blocks never rewrites a band" {
   var store = Store.format(tiny_block_size)
   for version in 1..100 { store.write(version % 3 * 4, tile(version)) }
   expect store.rewrites == 0

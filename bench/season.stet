@@ -53,7 +53,7 @@ fn Season.check(edit self, block: Int) {
 }
 
 // Writes a block's next version. If the power fails, opens the store again and returns false.
-fn Season.try_revision(edit self, block: Int) -> Bool {
+fn Season.try_write(edit self, block: Int) -> Bool {
   for at in 0..block_size by 512 { @tile.store_le64(at, stamp(block, @versions[block] + 1)) }
   with Drive = edit @disk { @store.write(block, @tile) } catch PowerLost(_) {
     @disk.restore_power()
@@ -65,15 +65,15 @@ fn Season.try_revision(edit self, block: Int) -> Bool {
   true
 }
 
-fn Season.revise(edit self, block: Int) {
-  while not @try_revision(block) {}
+fn Season.write(edit self, block: Int) {
+  while not @try_write(block) {}
 }
 
 // Returns how many sectors were written.
 fn run_season(seed: Int) -> Int {
   var season = Season(), rng = random.new(seed), done = 0
   blocks = season.versions.size
-  for block in 0..blocks { season.revise(block) }
+  for block in 0..blocks { season.write(block) }
 
   var jobs = Job.all.flat_map(job => List.filled(job.in_a_round, job))
   while done < updates {
@@ -85,7 +85,7 @@ fn run_season(seed: Int) -> Int {
         }
 
         season.check(block)
-        season.revise(block)
+        season.write(block)
         done += 1
       }
     }

@@ -1,4 +1,4 @@
-// A mapmaker revises a survey until the power fails, and then sees what survived.
+// A mapmaker writes a survey tile by tile until the power fails, and then sees what survived.
 
 import shingle { Store }
 import shingle/drive { Drive, PowerLost, quarter_gigabyte }

@@ -10,7 +10,7 @@
 // nothing that they depend on, so they can be started again any number of times. That happens to a
 // finished rewrite too, if its band's marker is lost, and step 1 is what makes it safe.
 
-import ../drive { Drive, sector_size }
+import ../drive { Drive, PowerLost, sector_size }
 import ./disk { Disk }
 import ./image { Image }
 import ./layout { Layout }
@@ -106,6 +106,7 @@ pub fn recover(edit disk: Disk, layout: Layout) {
   }
 
   claim if disk.is_faithful { (old disk).is_faithful }
+  claim (fails PowerLost) == (Drive.read failed _ or Drive.write failed _)
 
   // Nothing is written unless a rewrite was unfinished.
   claim if succeeds and disk.is_faithful and was.is_sound() and was.is_at_rest() {
@@ -175,10 +176,13 @@ fn copy_spare_to(edit disk: Disk, layout: Layout, band: Size) {
     Drive.write.calls.size * piece_size >= layout.band_size() and not (Drive.write failed _)
   }
 
+  claim fails == (Drive.read failed _ or Drive.write failed _)
+
   step = piece_size_for(layout)
   var buffer = List.filled(min(step, layout.band_size()), u8(0))
   for done in 0..layout.band_size() by step {
     invariant Drive.write.calls.size * piece_size == done
+    invariant not (Drive.read failed _ or Drive.write failed _)
     invariant if disk.is_faithful { (old disk).is_faithful }
     invariant if disk.is_faithful and was.is_rewriting(band, through) {
       now = Image.of(disk, layout)

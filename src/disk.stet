@@ -106,6 +106,16 @@ pub fn Disk.settle_marker(edit self, sector: Size) -> Marker? {
 }
 
 fn Disk.read_sector(edit self, sector: Size) -> [u8; sector_size] {
+  claim identical(@now, old @now)
+  claim if @is_faithful { old @is_faithful }
+  claim if succeeds
+      and (@is_faithful or @now.gave_every_read())
+      and @now.has_room(sector, sector_size) {
+    @now.shows(sector, result)
+      and @now.marker_at(sector) == decode(result)
+      and @now.is_blank(sector) == (result == blank)
+  }
+
   var bytes = [u8(0); sector_size]
   @read(sector, edit bytes)
   proof shown_bytes_are_decoded(@now, sector, bytes)

@@ -32,6 +32,8 @@ pub fn take_over(edit disk: Disk, layout: Layout) {
     was.is_like(now) and now.is_at_rest() == was.is_at_rest()
   }
 
+  claim fails == (Drive.read failed _ or Drive.write failed _)
+
   if layout.is_old() { return }
 
   proof image.a_marker_is_in_its_area(was, :owner(0))

@@ -69,6 +69,8 @@ fn Store.recover_log(edit self) {
 
   proof image.settling_is_safe(was, :spare_marker)
   _ = @disk.settle_marker(@layout.spare_marker_sector())
+  prove if applies and @disk.is_faithful { was.settles(@image(), :spare_marker) }
+  prove if applies and @disk.is_faithful { @image().has_no_tear_from(@layout.slots) }
 
   proof image.a_scan_starts_empty(was, @log, @last_sequence)
   for slot in reverse 0..@layout.slots {

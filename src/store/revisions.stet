@@ -352,12 +352,19 @@ fn undo_revision(edit disk: Disk, layout: Layout) {
 
     proof image.a_marker_is_in_its_area(Image.of(disk, layout), :slot_marker(slot))
     proof image.a_staged_slot_is_free(Image.of(disk, layout), slot)
+    spec before = Image.of(disk, layout)
     found = disk.read_marker(layout.slot_marker_sector(slot))
     if found is some(:update(_, sequence)) and sequence > after {
       proof image.marking(disk, layout, :slot_marker(slot), none)
       proof image.an_unused_marker_may_change(disk, layout, slot, none)
       disk.write_marker(layout.slot_marker_sector(slot), none)
+      prove if disk.is_faithful and was.is_sound() {
+        before.differs_only_in(Image.of(disk, layout), :slot_marker(slot))
+          and before.is_like(Image.of(disk, layout))
+      }
     }
+
+    prove if disk.is_faithful and was.is_sound() { not Image.of(disk, layout).has_staged(slot) }
   }
 
   proof image.marking(disk, layout, :spare_marker, none)

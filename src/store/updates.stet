@@ -27,6 +27,7 @@ fn Store.log_update(edit self, block: Size, contents: [u8]) {
     every slot: Int { @log.listings(slot) == (old @log).listings(slot) }
   }
 
+  claim fails == (Drive.write failed _)
   claim before Disk.write_marker(_, sector, _) {
     Drive.write(sector - old @layout.block_sectors, contents) returned _
   }
@@ -100,6 +101,8 @@ fn Store.fill_slot(edit self, contents: [u8]) -> Entry {
     }
   }
 
+  claim fails == (Drive.write failed _)
+
   slot = @log.take_slot() else panic("room was made for this update")
   @last_sequence += 1
   proof if applies {
@@ -125,6 +128,8 @@ fn Store.mark_slot(edit self, block: Size, entry: Entry) {
   claim if @disk.is_faithful and was.fits() and entry.slot < was.layout.slots {
     was.may_be_marked(@image(), area, written) and (fails or @image().marker_in(area) == written)
   }
+
+  claim fails == (Drive.write failed _)
 
   proof image.marking(@disk, @layout, area, written)
   @disk.write_marker(@layout.slot_marker_sector(entry.slot), :update(block, entry.sequence))

@@ -21,12 +21,6 @@ before that one are safe.
 Rules 5 and 6 hold for an old disk only once it's formatted again, as README.md says.
 
 ## Other rules
-- The disk doesn't decay by itself, so blocks have no checksums.
-- A tile is one block. Anything that's spread over several is old or new block by block, unless
-  it's written as one revision.
-- Revisions and single writes mix freely, and the latest wins.
-- A revision within the limit fits however full the log is.
-- There's nothing to flush or close.
 - A call gets the first refusal that applies: the Store was interrupted, unless the call is a read;
   there's no such block; the size is wrong; a revision has too many blocks; the Store is out of
   date. A revision is refused for its first bad entry, even one that a later entry replaces.
@@ -37,10 +31,8 @@ Rules 5 and 6 hold for an old disk only once it's formatted again, as README.md 
 - An interrupted format leaves the old store untouched, no store at all, or the new empty one.
 - A store needs three unshingled sectors, one more for each band, and room for a block and a sector.
   An old disk that has up to two fewer still opens, but formatting it again is a `Misfit`.
-- A format whose block size doesn't suit the disk is a `Misfit` too. After any `Misfit`, the earlier
-  Store goes on working.
-- A change in any of the geometry's five numbers makes it the `WrongGeometry`. Such a disk can be
-  formatted again.
+- After a `Misfit`, the earlier Store goes on working.
+- A disk that fails to open with `WrongGeometry` can be formatted in its new shape.
 - Opening fails with `Corrupt` if the label, or a marker of the spare, a band or a slot, names what
   can't be there. So it does if a band's marker is lost, unless the spare still holds that band,
   which is then restored. The spare holds the last band that was rewritten until the next rewrite or

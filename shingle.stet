@@ -1,8 +1,10 @@
 // Ordinary block reads and writes on a shingled disk, which survive power cuts.
 //
-// An update goes into a free slot of a log in the unshingled region. When no slot is free, one band
-// is rewritten with all of its pending updates, which frees theirs. A revision is many updates that
-// count all at once.
+// An update goes into a free slot of a log in the unshingled region. When too few slots are free, a
+// band is rewritten with all of its pending updates, which frees theirs. A revision is many updates
+// that count all at once.
+//
+// This file has the public calls and their claims. Its parts, in src/store/, carry them out.
 
 pub module
 

@@ -215,7 +215,6 @@ pub fn Store.read_into(self, block: Int, edit contents: [u8]) fails Refusal | Po
   if @refusal(block, contents.size) is some(reason) { fail reason }
   @refuse_if_out_of_date()
 
-  proof image.the_map_finds_every_tile(@image(), @log)
   if @interruption is some(:in_rewrite(band)) and band == @layout.band_of(block) {
     contents.copy_from(@band_buffer.chunk(@layout.place_in_band(block), contents.size))
     return

@@ -128,6 +128,8 @@ pub fn recover(edit disk: Disk, layout: Layout) {
   }
 
   proof image.a_marker_is_in_its_area(was, :spare_marker)
+
+  // On a sound disk, neither of the failures below can happen.
   proof image.the_spare_names_a_band(was)
   found = disk.read_marker(layout.spare_marker_sector()) else return
   :saved(band, through) = found else fail Corrupt { sector: layout.spare_marker_sector() }

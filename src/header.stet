@@ -61,7 +61,6 @@ pub fn read(edit disk: Disk, layout: Layout) -> List<u8> {
 
   var bytes = List.filled(layout.header_sectors * sector_size, u8(0))
   disk.read(label_sector, edit bytes)
-  proof image.shown_bytes_are_the_header(was, bytes)
   bytes
 }
 

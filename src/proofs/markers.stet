@@ -27,9 +27,11 @@ proof fn clearing_the_kind_makes_no_marker(
 
   if not applies or now.marker_at(sector) is none { return }
   start = sector * sector_size
+
+  // A marker's kind isn't 0, so it would have the old one.
   a_marker_has_a_kind(now.bytes[start..start + sector_size])
 
-  // A marker would have the old kind, and every other byte is the same either way.
+  // Every other byte is the same either way.
   prove now.bytes[start..start + sector_size] == torn
 }
 

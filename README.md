@@ -310,10 +310,10 @@ These hold of the steps inside, as "How it works" describes them:
 
 ### Where the proofs stop
 
-- **They assume that the disk keeps the rules in src/assumptions.stet.** Reads give what's there, and a
-  write harms no more than the simulator's does. A cut leaves noise, or a mixture of the sector's
-  old and new bytes. Neither noise nor a mixture of two whole sectors, each a marker or zeros,
-  passes a marker's 64-bit checksum by chance. Nothing checks these as the store runs.
+- **They assume that the disk keeps the rules in src/assumptions.stet.** Reads give what's there,
+  and a write harms no more than the simulator's does. A cut leaves noise, or a mixture of the
+  sector's old and new bytes. Neither noise nor a mixture of two whole sectors, each a marker or
+  zeros, passes a marker's 64-bit checksum by chance. Nothing checks these as the store runs.
 - **No proof follows a disk from one Store to the next.** Each is about one call. So it's only
   tested that the next opening finds the same tiles and geometry, and that the earlier Store is
   refused from then on. The rules for formats and openings are proved of `Store.erase` and
